@@ -1,0 +1,60 @@
+# Notes
+
+## Open questions
+
+1. **Should an approval lapse when it's no longer affordable?** A new calibration, firing, tank
+   estimate or required maneuver can leave an approved maneuver uncovered. It stays approved and is
+   still charged, the budget shows that it doesn't fit, and nothing more can be approved until the
+   manager withdraws enough approvals. The service doesn't withdraw one itself, since its commands
+   may already be on the craft.
+2. **Is "pessimistic" the worst case, or so many standard deviations?** It's the worst case: every
+   uncertainty is read as a hard bound, and all of them go against the craft at once. A team that
+   wants three sigma enters three sigma as each uncertainty.
+3. **Which is believed when a tank estimate and the firings disagree?** Neither. The range grows to
+   cover both, and the estimate is reported. So one estimate that disagrees never raises the
+   pessimistic figure, though a later one that agrees with it can.
+4. **When is a maneuver that takes several firings complete?** As soon as one recorded firing names
+   it. So enter all of its firings in one request. If a burn is cut short, plan the rest as a new
+   maneuver, or nothing is set aside for it.
+
+## What must always hold
+
+1. An optional maneuver is approved only if the pessimistic estimate still covers it, every required
+   maneuver, every other approved one and the reserve, even if two are approved at the same moment.
+2. Nothing is charged twice. A completed firing replaces its maneuver's planned cost, and a firing
+   that's entered again is refused.
+3. Every firing is accounted for, in whole milligrams, at the calibration in force when it began,
+   and the thrusters' use adds up exactly to the total.
+4. If every figure that was entered is within its uncertainty, the tank holds no less than the
+   pessimistic estimate.
+5. The requests that are shown to fit can all be flown together, and none of them takes the place of
+   a request of higher priority.
+6. Only engineers and the manager enter measurements, and only the manager approves.
+
+## Other rules
+
+- The service follows one craft, with one tank. Its dry mass is taken as exact.
+- A calibration is in force from its `effective_from` until the thruster's next one. Of two with the
+  same time, the one entered last wins, which is how a wrong one is corrected.
+- A calibration that's dated in the past reprices the firings that it covers.
+- A firing or a maneuver is refused if its thruster has no calibration in force at its time.
+- A firing's recorded use is rounded to the nearest milligram, with a half going up. Its bounds are
+  rounded outward.
+- A thruster's firings can't overlap, but one may begin as another ends.
+- A firing has to have ended, and a tank estimate to have been taken, before it's entered.
+- A firing may name any maneuver, even an unapproved or canceled one, since it has happened anyway.
+- A deleted firing or tank estimate stays in the database, but no longer counts. If no other firing
+  names its maneuver, that maneuver is planned again.
+- A tank estimate already includes the firings that had ended when it was taken. A firing that was
+  under way is charged after it in full, which errs on the safe side.
+- The expected propellant is the load less the recorded use, until there's a tank estimate. Each
+  estimate moves it to the middle of the range.
+- Figures go below zero if the records or the plan use more than there is.
+- A maneuver is priced at the mass that's left after the required and approved maneuvers before it,
+  with the calibration in force at its planned time. Costs are rounded up.
+- A maneuver whose time has passed is charged until it's flown or canceled.
+- A required maneuver is always accepted, affordable or not.
+- Priority 1 is the highest. Requests without one come last, and ties go to the earlier request.
+- Approved requests are served before proposed ones, whatever their priority. A request that
+  doesn't fit is skipped, so a cheaper one below it may still fit.
+- The manager may approve out of priority order, as long as rule 1 holds.
