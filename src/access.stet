@@ -1,0 +1,59 @@
+// Who is calling, and which tables they may change. The whole team may read everything. A statement
+// takes each table from one of these functions, and those that allow a write ask for the role.
+
+import json { Json }
+import keys
+import sql { Everyone, Row, Rows, Writable }
+import server/auth
+import server/http { Staff }
+import server/tables
+
+// ## Callers
+
+// In order of rank, since the library knows a role by its number. Each may do all that those before
+// it may.
+pub type Role = scientist | engineer | manager
+pub Role is Json
+pub Role is Row
+
+pub type Manager = Staff<Text>
+
+// The first migration adds this account, which is a manager's.
+const admin_id: Str = "1"
+
+data TokenOwner is Row { id: Int, role: Role }
+
+// The admin's token is a setting. Every other is stored, as its hash.
+pub fn sign_in(request: http.SignInRequest, admin_token: keys.Key) -> auth.SignIn<Text> {
+  proof = auth.verify_key("ADMIN_TOKEN", request.bearer(), admin_token) catch e {
+    return auth.key_unavailable(e)
+  }
+
+  if proof is not none {
+    return auth.by_proof_lookup(proof, _ => :found(copy admin_id, Int(Role.manager)))
+  }
+
+  auth.by_hash(request.bearer(), hash => {
+    owner = Accounts.whole().find_by_token<TokenOwner>("token_hash", hash) else return :unknown
+    :found("{owner.id}", Int(owner.role))
+  })
+}
+
+// ## Tables
+
+pub type Accounts {}
+
+Accounts is tables.OfMember {
+  name = "account"
+  member_column = "id"
+}
+
+pub fn accounts_for(manager: Manager) -> Writable<Accounts, Everyone> {
+  Accounts.whole().for_staff(manager)
+}
+
+pub type Crafts {}
+Crafts is tables.Shared { name = "craft" }
+
+pub fn craft() -> Rows<Crafts> { Crafts.rows().read_only() }
+pub fn craft_for(_: Manager) -> Writable<Crafts, Everyone> { Crafts.rows() }

@@ -1,0 +1,37 @@
+// The tables, and the rules that the database itself keeps.
+import server/db
+import server/idempotency_sql
+
+pub type Migrations {}
+
+// At startup the server runs any of these that it hasn't run before. To change a table, add a step
+// at the end, and never edit one that has run.
+pub Migrations is db.Schema {
+  steps = [
+    // Another app has another id, so neither starts on the other's database.
+    db.app_id("4ecccdd7bb68d6d0"),
+    idempotency_sql.create_table,
+    db.step(
+      "create_account",
+      """
+        create table account (
+          id bigserial primary key,
+          name text not null,
+          role text not null,
+          token_hash bytea unique);
+        insert into account (name, role) values ('admin', 'manager')
+        """,
+    ),
+    db.step(
+      "create_craft",
+      """
+        create table craft (
+          id bigint primary key default 1 check (id = 1),
+          dry_mass_mg bigint not null check (dry_mass_mg > 0),
+          loaded_mg bigint not null,
+          loaded_uncertainty_mg bigint not null check (loaded_uncertainty_mg between 0 and loaded_mg),
+          reserve_mg bigint not null check (reserve_mg >= 0))
+        """,
+    ),
+  ]
+}

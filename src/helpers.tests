@@ -1,0 +1,48 @@
+// What the tests of the routes share. They run the real server beside an empty database, on a
+// simulated network and a clock that starts at 09:00 UTC on 2027-03-01.
+import json
+import keys { FakeKeys }
+import server/db { Schema }
+import server/scenarios { Reply, TestClient, as_user }
+import server/test_db
+import ./database
+import ./main
+
+const admin_token: Str = "the admin's token for tests"
+
+// The test database accepts any client, so its password is empty.
+pub fn with_server(scene: fn()) {
+  with Keys, KeyChecks =
+      FakeKeys.with_keys([("DATABASE_URL", "".bytes), ("ADMIN_TOKEN", admin_token.bytes)]) {
+    test_db.run(main.main, database.Migrations.steps, scene)
+  }
+}
+
+fn with_token(name: Str, token: Str) -> TestClient {
+  as_user(name).with_header("authorization", "Bearer {token}")
+}
+
+pub fn manager() -> TestClient { with_token("admin", admin_token) }
+
+pub fn join(name: Str, role: Str) -> TestClient {
+  body = json.object().text("name", name).text("role", role).finish()
+  id = manager().post("/accounts", body).int_at("id")
+  with_token(name, manager().post("/accounts/{id}/token", "").text_at("token"))
+}
+
+pub const kg = 1_000_000
+
+pub fn set_craft(
+  dry: Int = 900 * kg,
+  loaded: Int = 100 * kg,
+  uncertainty: Int = 0,
+  reserve: Int = 10 * kg,
+  client: TestClient = manager(),
+) -> Reply {
+  body = json.object()
+    .int("dry_mass_mg", dry)
+    .int("loaded_mg", loaded)
+    .int("loaded_uncertainty_mg", uncertainty)
+    .int("reserve_mg", reserve)
+  client.put("/craft", body.finish())
+}
