@@ -5,8 +5,10 @@ import json { Json }
 import keys
 import sql { Everyone, Row, Rows, Writable }
 import server/auth
-import server/http { Staff }
+import server/http { SignedIn, Staff }
+import server/row_ids
 import server/tables
+import server/verbs
 
 // ## Callers
 
@@ -16,7 +18,12 @@ pub type Role = scientist | engineer | manager
 pub Role is Json
 pub Role is Row
 
+pub type Engineer = verbs.HasRole<Text, 1>
 pub type Manager = Staff<Text>
+
+pub fn account_id(caller: SignedIn<Text>) -> Int {
+  caller.id.to_int() else panic("sign_in only gives out the ids of accounts")
+}
 
 // The first migration adds this account, which is a manager's.
 const admin_id: Str = "1"
@@ -57,3 +64,20 @@ Crafts is tables.Shared { name = "craft" }
 
 pub fn craft() -> Rows<Crafts> { Crafts.rows().read_only() }
 pub fn craft_for(_: Manager) -> Writable<Crafts, Everyone> { Crafts.rows() }
+
+pub type Thrusters {}
+Thrusters is tables.Shared { name = "thruster" }
+
+pub Thrusters is row_ids.Table {
+  Key = Int
+  fn column() -> row_ids.Column { Thrusters.whole().ids_in("id") }
+}
+
+pub fn thrusters() -> Rows<Thrusters> { Thrusters.rows().read_only() }
+pub fn thrusters_for(_: Engineer) -> Writable<Thrusters, Everyone> { Thrusters.rows() }
+
+pub type Calibrations {}
+Calibrations is tables.Shared { name = "calibration" }
+
+pub fn calibrations() -> Rows<Calibrations> { Calibrations.rows().read_only() }
+pub fn calibrations_for(_: Engineer) -> Writable<Calibrations, Everyone> { Calibrations.rows() }

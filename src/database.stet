@@ -33,5 +33,26 @@ pub Migrations is db.Schema {
           reserve_mg bigint not null check (reserve_mg >= 0))
         """,
     ),
+    db.step(
+      "create_thruster",
+      "create table thruster (id bigserial primary key, name text not null unique)",
+    ),
+    db.step(
+      "create_calibration",
+      """
+        create table calibration (
+          id bigserial primary key,
+          thruster_id bigint not null references thruster,
+          effective_from timestamptz not null,
+          flow_ug_per_s bigint not null,
+          flow_uncertainty_ug_per_s bigint not null,
+          exhaust_m_per_s bigint not null,
+          exhaust_uncertainty_m_per_s bigint not null,
+          entered_by bigint not null references account,
+          check (flow_ug_per_s > 0 and flow_uncertainty_ug_per_s between 0 and flow_ug_per_s),
+          check (exhaust_uncertainty_m_per_s between 0 and exhaust_m_per_s - 1));
+        create index calibration_in_force on calibration (thruster_id, effective_from, id)
+        """,
+    ),
   ]
 }

@@ -46,3 +46,27 @@ pub fn set_craft(
     .int("reserve_mg", reserve)
   client.put("/craft", body.finish())
 }
+
+pub fn add_thruster(name: Str = "main") -> Int {
+  manager().post("/thrusters", json.object().text("name", name).finish()).int_at("id")
+}
+
+// Unless it's told otherwise, the thruster uses exactly a milligram each millisecond.
+pub fn calibrate(
+  thruster: Int,
+  from: Str = "2027-01-01T00:00:00Z",
+  flow: Int = 1_000_000,
+  flow_uncertainty: Int = 0,
+  exhaust: Int = 2000,
+  exhaust_uncertainty: Int = 0,
+  client: TestClient = manager(),
+) -> Reply {
+  body = json.object()
+    .int("thruster_id", thruster)
+    .text("effective_from", from)
+    .int("flow_ug_per_s", flow)
+    .int("flow_uncertainty_ug_per_s", flow_uncertainty)
+    .int("exhaust_m_per_s", exhaust)
+    .int("exhaust_uncertainty_m_per_s", exhaust_uncertainty)
+  client.post("/calibrations", body.finish())
+}

@@ -10,12 +10,16 @@ import server/db { Db, Tx }
 import server/http
 import ./access { Role }
 import ./accounts
+import ./calibrations
 import ./craft
 import ./database
+import ./thrusters
 
 fn add_routes(edit router: http.Router<Text>) {
   accounts.add_routes(edit router)
   craft.add_routes(edit router)
+  thrusters.add_routes(edit router)
+  calibrations.add_routes(edit router)
   router.health("/healthz", () => true)
 }
 

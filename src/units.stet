@@ -2,3 +2,14 @@
 
 // Milligrams, up to 100 tonnes.
 pub type Mass = Int where 0 <= it <= 100_000_000_000
+
+// Micrograms a second, up to a kilogram a second.
+pub type Flow = Int where 0 <= it <= 1_000_000_000
+
+// Meters a second.
+pub type ExhaustSpeed = Int where 0 <= it <= 1_000_000
+
+// A time from 1950 on.
+pub type Time = Moment where it >= Moment.from_seconds(-631_152_000)
+
+pub type Name = Text where 1 <= it.char_count() <= 100
