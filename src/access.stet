@@ -81,3 +81,11 @@ Calibrations is tables.Shared { name = "calibration" }
 
 pub fn calibrations() -> Rows<Calibrations> { Calibrations.rows().read_only() }
 pub fn calibrations_for(_: Engineer) -> Writable<Calibrations, Everyone> { Calibrations.rows() }
+
+// No statement reaches a firing that has been voided.
+pub type Firings {}
+Firings is tables.Shared { name = "firing" }
+
+fn live_firings() -> Writable<Firings, Everyone> { Firings.rows().where("voided_by is null") }
+pub fn firings() -> Rows<Firings> { live_firings().read_only() }
+pub fn firings_for(_: Engineer) -> Writable<Firings, Everyone> { live_firings() }

@@ -9,8 +9,9 @@ import server/owned
 import server/row
 import server/verbs { Verbs }
 import ./access { Engineer }
+import ./flow
 import ./thrusters
-import ./units { ExhaustSpeed, Flow, Time }
+import ./units { Amount, BurnTime, ExhaustSpeed, Flow, Time }
 
 pub fn add_routes(edit router: http.Router<Text>) {
   router.read("GET /calibrations", list)
@@ -35,6 +36,39 @@ pub data Calibration is Json, Row {
   exhaust_m_per_s: ExhaustSpeed,
   exhaust_uncertainty_m_per_s: ExhaustSpeed,
   entered_by: Int,
+}
+
+pub fn Calibration.used_in(self, duration: BurnTime) -> Amount {
+  flow.used(@flow_ug_per_s, @flow_uncertainty_ug_per_s, duration)
+}
+
+data Match is Row { position: Int, calibration: Calibration }
+
+// Returns the calibration that's in force for each thruster at its time, or fails if one has none.
+pub fn in_force(edit tx: Tx, wanted: [(Int, Time)]) -> List<Calibration> {
+  (thruster_ids, times) = (wanted.map(each => each.0), wanted.map(each => each.1))
+  matches = tx.all<Match>("""
+    select wanted.number - 1 as position, latest.*
+    from unnest({thruster_ids}::bigint[], {times}::timestamptz[])
+      with ordinality as wanted (thruster_id, at, number),
+    lateral (
+      select * from {access.calibrations()}
+      where calibration.thruster_id = wanted.thruster_id and effective_from <= wanted.at
+      order by effective_from desc, id desc limit 1) as latest
+    order by wanted.number
+    """)
+
+  for position, (thruster_id, at) in wanted {
+    if matches.get(position)?.position != position {
+      thrusters.check_exists(edit tx, thruster_id)
+      fail error.conflict(
+        "Thruster {thruster_id} has no calibration in force at {at}.",
+        code: "not_calibrated",
+      )
+    }
+  }
+
+  matches.map(each => each.calibration)
 }
 
 data Filter is http.Query { thruster_id: Int? = none }

@@ -54,5 +54,28 @@ pub Migrations is db.Schema {
         create index calibration_in_force on calibration (thruster_id, effective_from, id)
         """,
     ),
+    db.step(
+      "create_firing",
+      """
+        create table firing (
+          id bigserial primary key,
+          thruster_id bigint not null references thruster,
+          started_at timestamptz not null,
+          ended_at timestamptz not null check (ended_at > started_at),
+          duration_ms bigint not null,
+          calibration_id bigint not null references calibration,
+          low_mg bigint not null check (low_mg >= 0),
+          best_mg bigint not null,
+          high_mg bigint not null check (best_mg between low_mg and high_mg),
+          entered_by bigint not null references account,
+          voided_by bigint references account,
+          -- The id is made a range because comparing it with = would need an extension.
+          constraint fires_once_at_a_time exclude using gist (
+            int8range(thruster_id, thruster_id, '[]') with &&,
+            tstzrange(started_at, ended_at) with &&) where (voided_by is null));
+        create index firing_by_start on firing (started_at, id);
+        create index firing_by_thruster on firing (thruster_id, started_at, id)
+        """,
+    ),
   ]
 }

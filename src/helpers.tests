@@ -70,3 +70,20 @@ pub fn calibrate(
     .int("exhaust_uncertainty_m_per_s", exhaust_uncertainty)
   client.post("/calibrations", body.finish())
 }
+
+// A time on 2027-02-01, which is in the past.
+pub fn second(n: Int) -> Text {
+  "{Moment.from_seconds(1_801_440_000) + Duration.from_seconds(n)}"
+}
+
+pub fn firing_json(thruster: Int, at: Str, ms: Int) -> Text {
+  json.object().int("thruster_id", thruster).text("started_at", at).int("duration_ms", ms).finish()
+}
+
+pub fn fire_all(firings: [Text], client: TestClient = manager()) -> Reply {
+  client.post("/firings", "\{\"firings\": [{firings.join(",")}]}")
+}
+
+pub fn fire(thruster: Int, at: Str, ms: Int, client: TestClient = manager()) -> Reply {
+  fire_all([firing_json(thruster, at, ms)], client)
+}

@@ -13,6 +13,7 @@ import ./accounts
 import ./calibrations
 import ./craft
 import ./database
+import ./firings
 import ./thrusters
 
 fn add_routes(edit router: http.Router<Text>) {
@@ -20,6 +21,7 @@ fn add_routes(edit router: http.Router<Text>) {
   craft.add_routes(edit router)
   thrusters.add_routes(edit router)
   calibrations.add_routes(edit router)
+  firings.add_routes(edit router)
   router.health("/healthz", () => true)
 }
 

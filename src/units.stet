@@ -1,4 +1,6 @@
 // The quantities that people enter. Their limits are far beyond any probe's, and keep sums exact.
+import json { Json }
+import sql { Row }
 
 // Milligrams, up to 100 tonnes.
 pub type Mass = Int where 0 <= it <= 100_000_000_000
@@ -13,3 +15,10 @@ pub type ExhaustSpeed = Int where 0 <= it <= 1_000_000
 pub type Time = Moment where it >= Moment.from_seconds(-631_152_000)
 
 pub type Name = Text where 1 <= it.char_count() <= 100
+
+// Milliseconds, up to 30 days.
+pub type BurnTime = Int where 1 <= it <= 2_592_000_000
+
+// An amount of propellant that's only known to be within bounds.
+pub data Amount is Json, Row { low_mg: Int, best_mg: Int, high_mg: Int }
+  where low_mg <= best_mg <= high_mg

@@ -1,0 +1,82 @@
+// The record of every firing, each with the propellant that it used.
+import error
+import json { Json }
+import sql { Row }
+import server/db { Page, Tx }
+import server/http { Created, SignedIn }
+import server/owned
+import server/verbs { Verbs }
+import ./access { Engineer }
+import ./calibrations { Calibration }
+import ./units { Amount, BurnTime, Time }
+
+pub fn add_routes(edit router: http.Router<Text>) {
+  router.read("GET /firings", list)
+  router.change("DELETE /firings/:id", void)
+  router.with(http.Options { max_body: 1_000_000, cpu: 2s }, large => {
+    large.change("POST /firings", add_all)
+  })
+}
+
+data Firing is Json, Row {
+  id: Int,
+  thruster_id: Int,
+  started_at: Moment,
+  duration_ms: Int,
+  calibration_id: Int,
+  used: Amount,
+  entered_by: Int,
+}
+
+data Filter is http.Query { thruster_id: Int? = none }
+
+fn list(_: SignedIn<Text>, filter: Filter, paging: owned.Wanted<1000>) -> Page<Firing> {
+  var rows = access.firings()
+  if filter.thruster_id is some(id) { rows = rows.where("thruster_id = {id}") }
+  db.page<Firing>(rows, "started_at, id", paging.page())
+}
+
+data NewFiring is Json { thruster_id: Int, started_at: Time, duration_ms: BurnTime }
+type Batch = List<NewFiring> where 1 <= it.size <= 1000
+data NewFirings is Json { firings: Batch }
+data Recorded is Json { firings: List<Firing> }
+
+// Records all of them or none.
+fn add_all(engineer: Engineer, edit tx: Tx, new: NewFirings) -> Created<Recorded> {
+  starts = new.firings.map(firing => (firing.thruster_id, firing.started_at))
+  in_force = calibrations.in_force(edit tx, starts)
+
+  var firings = List<Firing>()
+  for at, firing in new.firings { firings.push(add(engineer, edit tx, firing, in_force[at])) }
+  Created(Recorded { firings })
+}
+
+fn add(engineer: Engineer, edit tx: Tx, new: NewFiring, calibration: Calibration) -> Firing {
+  ended_at = new.started_at + Duration.from_ms(new.duration_ms)
+  if ended_at > Clock.now() {
+    fail error.bad_request("The firing at {new.started_at} hasn't ended yet.", code: "in_future")
+  }
+
+  used = calibration.used_in(new.duration_ms)
+  tx.execute_one<Firing>("""
+    insert into {access.firings_for(engineer)} (
+      thruster_id, started_at, ended_at, duration_ms, calibration_id,
+      low_mg, best_mg, high_mg, entered_by)
+    values (
+      {new.thruster_id}, {new.started_at}, {ended_at}, {new.duration_ms}, {calibration.id},
+      {used.low_mg}, {used.best_mg}, {used.high_mg}, {access.account_id(engineer.caller)})
+    on conflict do nothing returning *
+    """)
+    else fail error.conflict(
+      "The firing at {new.started_at} overlaps another of thruster {new.thruster_id}.",
+      code: "overlap",
+    )
+}
+
+// For a firing that was entered by mistake. Its row is kept, with who voided it.
+fn void(engineer: Engineer, edit tx: Tx, id: Int) {
+  tx.must_change("""
+    update {access.firings_for(engineer)} set voided_by = {access.account_id(engineer.caller)}
+    where id = {id}
+    """)
+}
