@@ -9,13 +9,18 @@ import server/owned
 import server/row
 import server/verbs { Verbs }
 import ./access { Engineer }
+import ./firings
 import ./flow
 import ./thrusters
 import ./units { Amount, BurnTime, ExhaustSpeed, Flow, Time }
 
 pub fn add_routes(edit router: http.Router<Text>) {
   router.read("GET /calibrations", list)
-  router.change("POST /calibrations", add)
+
+  // One that's dated far back reprices all of its thruster's firings since.
+  router.with(http.Options { time_limit: 10m, cpu: 30s }, slow => {
+    slow.change("POST /calibrations", add)
+  })
 }
 
 data NewCalibration is Json {
@@ -91,7 +96,7 @@ fn add(engineer: Engineer, edit tx: Tx, new: NewCalibration) -> Created<Calibrat
   )
   thrusters.check_exists(edit tx, new.thruster_id)
 
-  Created(row.required(tx.execute_one<Calibration>("""
+  added = row.required(tx.execute_one<Calibration>("""
     insert into {access.calibrations_for(engineer)} (
       thruster_id, effective_from, flow_ug_per_s, flow_uncertainty_ug_per_s,
       exhaust_m_per_s, exhaust_uncertainty_m_per_s, entered_by)
@@ -99,5 +104,16 @@ fn add(engineer: Engineer, edit tx: Tx, new: NewCalibration) -> Created<Calibrat
       {new.thruster_id}, {new.effective_from}, {new.flow_ug_per_s}, {new.flow_uncertainty_ug_per_s},
       {new.exhaust_m_per_s}, {new.exhaust_uncertainty_m_per_s}, {access.account_id(engineer.caller)})
     returning *
-    """)))
+    """))
+  firings.reprice(engineer, edit tx, added, superseded_at(edit tx, added))
+  Created(added)
+}
+
+// When the thruster's next calibration takes over, if it has one.
+fn superseded_at(edit tx: Tx, calibration: Calibration) -> Moment? {
+  tx.one<Moment>("""
+    select effective_from from {access.calibrations()}
+    where thruster_id = {calibration.thruster_id} and effective_from > {calibration.effective_from}
+    order by effective_from limit 1
+    """)
 }

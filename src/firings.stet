@@ -80,3 +80,37 @@ fn void(engineer: Engineer, edit tx: Tx, id: Int) {
     where id = {id}
     """)
 }
+
+data Timed is Row { id: Int, started_at: Moment, duration_ms: BurnTime }
+
+// Prices the firings that a new calibration covers by it, a few thousand at a time.
+pub fn reprice(engineer: Engineer, edit tx: Tx, calibration: Calibration, until: Moment?) {
+  var from = calibration.effective_from
+  loop {
+    covered = tx.all<Timed>("""
+      select id, started_at, duration_ms from {access.firings()}
+      where thruster_id = {calibration.thruster_id}
+        and started_at >= {from} and started_at < coalesce({until}::timestamptz, 'infinity')
+      order by started_at limit 2000
+      """)
+    last = covered.last() else return
+
+    // A thruster's firings never overlap, so no two begin at the same time.
+    from = last.started_at + 1us
+    save_prices(engineer, edit tx, calibration, covered.sorted_by(firing => firing.id))
+  }
+}
+
+// `width_bucket` finds each row's place among the ids, by a binary search.
+fn save_prices(engineer: Engineer, edit tx: Tx, calibration: Calibration, sorted_by_id: [Timed]) {
+  ids = sorted_by_id.map(firing => firing.id)
+  used = sorted_by_id.map(firing => calibration.used_in(firing.duration_ms))
+  tx.execute("""
+    update {access.firings_for(engineer)} set
+      calibration_id = {calibration.id},
+      low_mg = ({used.map(each => each.low_mg)}::bigint[])[width_bucket(id, {ids}::bigint[])],
+      best_mg = ({used.map(each => each.best_mg)}::bigint[])[width_bucket(id, {ids}::bigint[])],
+      high_mg = ({used.map(each => each.high_mg)}::bigint[])[width_bucket(id, {ids}::bigint[])]
+    where id = any({ids})
+    """)
+}

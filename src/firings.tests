@@ -97,3 +97,41 @@ test "a retry doesn't record a firing twice, even if a reply is lost" {
     expect count_firings() == 1
   })
 }
+
+fn recorded_use() -> List<Int> {
+  reply = manager().get("/firings")
+  List.filled_by(reply.int_at("items.size"), n => reply.int_at("items.{n}.used.best_mg"))
+}
+
+test "a calibration that's dated in the past reprices just the firings that it covers" {
+  with_server(() => {
+    (a, b) = (set_up(), add_thruster("B"))
+    _ = calibrate(b)
+    _ = calibrate(a, from: second(30), flow: 3_000_000)
+    _ = fire_all([30, 20, 10, 0].map(at => firing_json(a, second(at), 1000 + at)))
+    _ = fire(b, second(40), 1000)
+    _ = calibrate(b, from: second(41), flow: 7_000_000)
+    expect recorded_use() == [1000, 1010, 1020, 3090, 1000]
+
+    id = calibrate(a, from: second(10), flow: 2_000_000, flow_uncertainty: 1_000_000).int_at("id")
+    expect recorded_use() == [1000, 2020, 2040, 3090, 1000]
+    reply = manager().get("/firings")
+    expect reply.int_at("items.1.calibration_id") == id
+    expect reply.json_at("items.1.used") == `{"low_mg":1010,"best_mg":2020,"high_mg":3030}`
+
+    _ = calibrate(a, from: second(10), flow: 4_000_000)
+    expect recorded_use() == [1000, 4040, 4080, 3090, 1000]
+  })
+}
+
+test "a firing that's entered at the same time as its calibration is priced by it" {
+  with_server(() => {
+    thruster = set_up()
+    statuses = tasks.map_index(2, i => {
+      if i == 0 { return fire(thruster, second(0), 1000).status() }
+      calibrate(thruster, flow: 2_000_000).status()
+    })
+
+    expect statuses == [201, 201] and recorded_use() == [2000]
+  })
+}
