@@ -6,7 +6,7 @@ import server/db { Tx }
 import server/http { SignedIn }
 import server/verbs { Verbs }
 import ./access { Manager }
-import ./units { Mass }
+import ./units { Amount, Mass }
 
 pub fn add_routes(edit router: http.Router<Text>) {
   router.query("GET /craft", show)
@@ -19,6 +19,14 @@ pub data Craft is Json, Row {
   loaded_mg: Mass,
   loaded_uncertainty_mg: Mass,
   reserve_mg: Mass,
+}
+
+pub fn Craft.loaded(self) -> Amount {
+  Amount {
+    low_mg: @loaded_mg - @loaded_uncertainty_mg,
+    best_mg: @loaded_mg,
+    high_mg: @loaded_mg + @loaded_uncertainty_mg,
+  }
 }
 
 pub fn load(edit tx: Tx) -> Craft {

@@ -14,6 +14,7 @@ import ./calibrations
 import ./craft
 import ./database
 import ./firings
+import ./propellant
 import ./thrusters
 
 fn add_routes(edit router: http.Router<Text>) {
@@ -22,6 +23,7 @@ fn add_routes(edit router: http.Router<Text>) {
   thrusters.add_routes(edit router)
   calibrations.add_routes(edit router)
   firings.add_routes(edit router)
+  propellant.add_routes(edit router)
   router.health("/healthz", () => true)
 }
 

@@ -1,0 +1,84 @@
+// Works out what's left in the tank from what was loaded, used and measured. Every uncertainty is a
+// hard bound, so what's left is a range, and its low end is the pessimistic estimate.
+import ./units { Amount }
+
+// What an independent estimate says that the tank held.
+pub data Reading { id: Int, low_mg: Int, high_mg: Int } where low_mg <= high_mg
+
+pub type Event = used(Amount) | measured(Reading)
+
+// `disagreeing` has the ids of the readings that the events before them can't explain.
+pub data Ledger { left: Amount, disagreeing: List<Int> }
+
+// Whether the tank could really have held `levels[i]` before event i, and the last level after them
+// all, with every figure inside its uncertainty.
+pub spec fn is_possible(loaded: Amount, events: [Event], levels: [Int]) -> Bool {
+  levels.size == events.size + 1
+    and loaded.low_mg <= levels[0] <= loaded.high_mg
+    and every i in 0..events.size { explains(events[i], levels[i], levels[i + 1]) }
+}
+
+spec fn explains(event: Event, before: Int, after: Int) -> Bool {
+  match event {
+    :used(used) => used.low_mg <= before - after <= used.high_mg
+    :measured(reading) => before == after and reading.low_mg <= after <= reading.high_mg
+  }
+}
+
+// The events are in order of time.
+pub fn reconstruct(loaded: Amount, events: [Event]) -> Ledger {
+  // If the figures are honest, the truth is in the range, and no reading is said to disagree.
+  claim every levels: [Int] {
+    if is_possible(loaded, events, levels) {
+      result.left.low_mg <= levels[events.size] <= result.left.high_mg
+        and result.disagreeing.is_empty()
+    }
+  }
+
+  var left = loaded, disagreeing = List<Int>()
+  for at, event in events {
+    invariant every levels: [Int] {
+      if is_possible(loaded, events, levels) {
+        left.low_mg <= levels[at] <= left.high_mg and disagreeing.is_empty()
+      }
+    }
+
+    match event {
+      :used(used) => left = after_use(left, used)
+      :measured(reading) => {
+        if not agrees(left, reading) { disagreeing.push(reading.id) }
+        left = after_reading(left, reading)
+      }
+    }
+  }
+
+  Ledger { left, disagreeing }
+}
+
+fn after_use(left: Amount, used: Amount) -> Amount {
+  Amount {
+    low_mg: left.low_mg - used.high_mg,
+    best_mg: left.best_mg - used.best_mg,
+    high_mg: left.high_mg - used.low_mg,
+  }
+}
+
+fn agrees(left: Amount, reading: Reading) -> Bool {
+  reading.low_mg <= left.high_mg and left.low_mg <= reading.high_mg
+}
+
+// If the two agree, the truth is in both. If not, one is wrong, and it could be either.
+fn after_reading(left: Amount, reading: Reading) -> Amount {
+  // A reading far above the records never raises the pessimistic estimate, and one far below them
+  // is never ignored.
+  claim if reading.low_mg > left.high_mg { result.low_mg == left.low_mg }
+  claim if reading.high_mg < left.low_mg { result.low_mg == reading.low_mg }
+
+  (low_mg, high_mg) = if agrees(left, reading) {
+    (max(left.low_mg, reading.low_mg), min(left.high_mg, reading.high_mg))
+  } else {
+    (min(left.low_mg, reading.low_mg), max(left.high_mg, reading.high_mg))
+  }
+
+  Amount { low_mg, best_mg: low_mg + (high_mg - low_mg) / 2, high_mg }
+}
