@@ -89,3 +89,16 @@ Firings is tables.Shared { name = "firing" }
 fn live_firings() -> Writable<Firings, Everyone> { Firings.rows().where("voided_by is null") }
 pub fn firings() -> Rows<Firings> { live_firings().read_only() }
 pub fn firings_for(_: Engineer) -> Writable<Firings, Everyone> { live_firings() }
+
+// Nor does any reach a tank estimate that has been voided.
+pub type Estimates {}
+Estimates is tables.Shared { name = "estimate" }
+
+pub Estimates is row_ids.Table {
+  Key = Int
+  fn column() -> row_ids.Column { Estimates.whole().ids_in("id") }
+}
+
+fn live_estimates() -> Writable<Estimates, Everyone> { Estimates.rows().where("voided_by is null") }
+pub fn estimates() -> Rows<Estimates> { live_estimates().read_only() }
+pub fn estimates_for(_: Engineer) -> Writable<Estimates, Everyone> { live_estimates() }

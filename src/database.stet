@@ -77,5 +77,20 @@ pub Migrations is db.Schema {
         create index firing_by_thruster on firing (thruster_id, started_at, id)
         """,
     ),
+    db.step(
+      "create_estimate",
+      """
+        create table estimate (
+          id bigserial primary key,
+          measured_at timestamptz not null,
+          amount_mg bigint not null check (amount_mg >= 0),
+          uncertainty_mg bigint not null check (uncertainty_mg >= 0),
+          method text not null,
+          entered_by bigint not null references account,
+          voided_by bigint references account);
+        create index estimate_by_time on estimate (measured_at, id);
+        create index firing_by_end on firing (ended_at)
+        """,
+    ),
   ]
 }

@@ -87,3 +87,12 @@ pub fn fire_all(firings: [Text], client: TestClient = manager()) -> Reply {
 pub fn fire(thruster: Int, at: Str, ms: Int, client: TestClient = manager()) -> Reply {
   fire_all([firing_json(thruster, at, ms)], client)
 }
+
+pub fn estimate(at: Str, amount: Int, uncertainty: Int, client: TestClient = manager()) -> Reply {
+  body = json.object()
+    .text("measured_at", at)
+    .int("amount_mg", amount)
+    .int("uncertainty_mg", uncertainty)
+    .text("method", "pressure and temperature")
+  client.post("/estimates", body.finish())
+}

@@ -13,6 +13,7 @@ import ./accounts
 import ./calibrations
 import ./craft
 import ./database
+import ./estimates
 import ./firings
 import ./propellant
 import ./thrusters
@@ -24,6 +25,7 @@ fn add_routes(edit router: http.Router<Text>) {
   calibrations.add_routes(edit router)
   firings.add_routes(edit router)
   propellant.add_routes(edit router)
+  estimates.add_routes(edit router)
   router.health("/healthz", () => true)
 }
 

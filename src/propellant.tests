@@ -1,5 +1,7 @@
 import server/scenarios
-import ./helpers { add_thruster, calibrate, fire, manager, second, set_craft, with_server }
+import ./helpers {
+  add_thruster, calibrate, estimate, fire, join, manager, second, set_craft, with_server,
+}
 
 with scenarios
 
@@ -26,5 +28,57 @@ test "what's left is the load less every thruster's use, to the milligram" {
     expect [0, 1, 2].map(n => reply.int_at("thrusters.{n}.firings")) == [3, 1, 0]
     expect reply.int_at("used_mg") == 1006 and reply.int_at("uncertainty_mg") == 153
     expect left() == [8844, 8994, 9147]
+  })
+}
+
+// The tank begins with 10,000 mg, give or take 1,000, and a second's firing uses exactly 1,000.
+fn set_up() -> Int {
+  _ = set_craft(loaded: 10_000, uncertainty: 1000)
+  thruster = add_thruster()
+  _ = calibrate(thruster)
+  thruster
+}
+
+test "a tank estimate includes the firings before it, whenever they're entered" {
+  with_server(() => {
+    thruster = set_up()
+    expect estimate(second(5), 8500, 100, join("eve", "engineer")).status() == 201
+    _ = fire(thruster, second(5), 500)
+    _ = fire(thruster, second(4), 1000)
+    expect left() == [7900, 8000, 8100]
+
+    _ = estimate(second(1), 9450, 0)
+    expect left() == [7950, 7950, 7950]
+    expect manager().get("/propellant").json_at("disagreeing_estimates") == "[]"
+    expect manager().get("/estimates").int_at("items.0.amount_mg") == 9450
+  })
+}
+
+test "an estimate that's taken during a firing allows for any part of it" {
+  with_server(() => {
+    _ = fire(set_up(), second(0), 4000)
+    _ = estimate(second(1), 9500, 0)
+    _ = estimate(second(3), 7500, 0)
+    expect left() == [5500, 6250, 7000]
+    expect manager().get("/propellant").json_at("disagreeing_estimates") == "[]"
+  })
+}
+
+test "an estimate that disagrees is reported until an engineer deletes it" {
+  with_server(() => {
+    (_, sam) = (set_up(), join("sam", "scientist"))
+    id = estimate(second(0), 50_000, 0).int_at("id")
+    expect left() == [9000, 29_500, 50_000]
+    expect sam.get("/propellant").json_at("disagreeing_estimates") == "[{id}]"
+    expect sam.delete("/estimates/{id}").status() == 403
+    expect manager().delete("/estimates/{id}").status() == 204
+    expect left() == [9000, 10_000, 11_000]
+  })
+}
+
+test "an estimate from the future or from a scientist is refused" {
+  with_server(() => {
+    expect estimate("2027-03-02T00:00:00Z", 1, 1).text_at("code") == "in_future"
+    expect estimate(second(0), 1, 1, join("sam", "scientist")).status() == 403
   })
 }
