@@ -11,6 +11,9 @@ pub type Flow = Int where 0 <= it <= 1_000_000_000
 // Meters a second.
 pub type ExhaustSpeed = Int where 0 <= it <= 1_000_000
 
+// Millimeters a second, up to 100 km/s.
+pub type DeltaV = Int where 1 <= it <= 100_000_000
+
 // A time from 1950 on.
 pub type Time = Moment where it >= Moment.from_seconds(-631_152_000)
 

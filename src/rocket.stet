@@ -1,0 +1,28 @@
+// The rocket equation. A maneuver burns the same share of the craft's mass, whatever that mass is.
+// So floats are only used to find the share, and the rest is exact.
+import ./units { DeltaV, ExhaustSpeed }
+
+// A Share counts parts of this. One part of the heaviest craft is under a microgram.
+pub const whole = 1 << 50
+pub type Share = Int where 0 <= it <= whole
+
+// Floats are off by less than one part, so adding this many keeps a share from being too small.
+const margin = 2
+
+// Returns 1 - e^(-delta_v / exhaust), rounded up.
+pub fn share_burned(delta_v: DeltaV, exhaust: ExhaustSpeed) -> Share {
+  require exhaust > 0
+
+  fraction = -(-F64(delta_v) / F64(exhaust * 1000)).expm1()
+  parts = (fraction * F64(whole)).ceil().to_int(0, whole) else panic("a fraction is from 0 to 1")
+  min(parts + margin, whole)
+}
+
+// That share of the mass, rounded up to a whole milligram.
+pub fn cost(mass_mg: Int, share: Share) -> Int {
+  require mass_mg >= 0
+  claim 0 <= result * whole - mass_mg * share < whole
+  claim 0 <= result <= mass_mg
+
+  mass_mg.mul_div(share, whole, :ceiling) else panic("a share of a mass is no more than the mass")
+}
