@@ -1,0 +1,159 @@
+// The maneuvers that are still to be flown: what each costs, and which can be afforded. Each burn
+// leaves the craft lighter, so a cost depends on which of the burns before it are flown.
+import json { Json }
+import ./rocket { Share, whole }
+import ./units { Amount, Mass }
+
+pub type Standing = required | approved | proposed
+
+// `worst` is the share of the mass that it burns at the lowest exhaust speed.
+pub data Burn { standing: Standing, expected: Share, worst: Share }
+
+pub fn Burn.is_committed(self) -> Bool { @standing != :proposed }
+
+// The burns are in order of time. A list of Bools named `flown` says which of them are flown.
+pub data Plan { dry_mg: Mass, reserve_mg: Mass, left: Amount, burns: List<Burn> }
+
+pub type Outlook = expected | pessimistic
+
+// ## Prices
+
+// What's left after the first `count` burns.
+pub spec fn Plan.left_after(self, outlook: Outlook, flown: [Bool], count: Int) -> Int {
+  if count <= 0 or count > @burns.size or count > flown.size {
+    return if outlook is :expected { @left.best_mg } else { @left.low_mg }
+  }
+
+  (before, burn) = (@left_after(outlook, flown, count - 1), @burns[count - 1])
+  share = if outlook is :expected { burn.expected } else { burn.worst }
+  if flown[count - 1] {
+    before - ((@dry_mg + max(before, 0)) * share).ceil_div(whole)
+  } else {
+    before
+  }
+}
+
+fn Plan.start(self, outlook: Outlook) -> Int {
+  match outlook {
+    :expected => @left.best_mg
+    :pessimistic => @left.low_mg
+  }
+}
+
+fn Burn.share(self, outlook: Outlook) -> Share {
+  match outlook {
+    :expected => @expected
+    :pessimistic => @worst
+  }
+}
+
+// `mass_mg` is the craft's mass as the burn begins.
+pub data Price is Json { mass_mg: Int, cost_mg: Int }
+
+// A plan may overdraw the tank, but the craft is never lighter than when it's empty.
+fn Plan.price(self, left_mg: Int, share: Share) -> Price {
+  mass_mg = @dry_mg + max(left_mg, 0)
+  Price { mass_mg, cost_mg: rocket.cost(mass_mg, share) }
+}
+
+// Prices every burn, whether or not it's flown, at the mass that the flown ones before it leave.
+pub fn Plan.prices(self, outlook: Outlook, flown: [Bool]) -> List<Price> {
+  require flown.size == @burns.size
+  claim result.size == @burns.size
+  claim every i in 0..@burns.size { @is_priced(outlook, flown, i, result[i]) }
+
+  var left_mg = @start(outlook), prices = List<Price>()
+  for at, burn in @burns {
+    invariant left_mg == @left_after(outlook, flown, at) and prices.size == at
+    invariant every i in 0..at { @is_priced(outlook, flown, i, prices[i]) }
+
+    price = @price(left_mg, burn.share(outlook))
+    if flown[at] { left_mg -= price.cost_mg }
+    prices.push(price)
+  }
+
+  prices
+}
+
+spec fn Plan.is_priced(self, outlook: Outlook, flown: [Bool], at: Int, price: Price) -> Bool {
+  0 <= at < @burns.size
+    and price.mass_mg == @dry_mg + max(@left_after(outlook, flown, at), 0)
+    and price.cost_mg
+      == (
+        price.mass_mg * if outlook is :expected { @burns[at].expected } else { @burns[at].worst }
+      ).ceil_div(whole)
+}
+
+// What's left above the reserve once the burns have been flown. It's negative if they dip into it.
+pub fn Plan.margin(self, outlook: Outlook, flown: [Bool]) -> Int {
+  require flown.size == @burns.size
+  claim result == @left_after(outlook, flown, @burns.size) - @reserve_mg
+
+  var left_mg = @start(outlook)
+  for at, burn in @burns {
+    invariant left_mg == @left_after(outlook, flown, at)
+
+    if flown[at] { left_mg -= @price(left_mg, burn.share(outlook)).cost_mg }
+  }
+
+  left_mg - @reserve_mg
+}
+
+pub fn Plan.committed(self) -> List<Bool> { @burns.map(burn => burn.is_committed()) }
+
+// ## Approval
+
+pub spec fn Plan.is_covered(self, flown: [Bool]) -> Bool {
+  @left_after(:pessimistic, flown, @burns.size) >= @reserve_mg
+}
+
+fn Plan.covers(self, flown: [Bool]) -> Bool {
+  require flown.size == @burns.size
+  claim result == @is_covered(flown)
+
+  @margin(:pessimistic, flown) >= 0
+}
+
+// Every burn that's required or approved, and one more.
+pub spec fn Plan.committed_and(self, extra: Int) -> [Bool] {
+  range_list(0, @burns.size).map(i => i == extra or @burns[i].standing is :required | :approved)
+}
+
+pub fn Plan.can_approve(self, at: Size) -> Bool {
+  require at < @burns.size
+  claim result == @is_covered(@committed_and(at))
+
+  var flown = @committed()
+  flown[at] = true
+  prove flown == @committed_and(at)
+  @covers(flown)
+}
+
+// Whether the tank could really hold `levels[i]` before burn i, and the last level after them all.
+// It begins with at least the pessimistic estimate, and a burn may be cheaper than its worst case,
+// cut short or skipped.
+pub spec fn Plan.is_possible(self, flown: [Bool], levels: [Int]) -> Bool {
+  flown.size == @burns.size
+    and levels.size == @burns.size + 1
+    and levels[0] >= @left.low_mg
+    and every i in 0..@burns.size {
+      0
+        <= (levels[i] - levels[i + 1]) * whole
+        <= if flown[i] { (@dry_mg + levels[i]) * @burns[i].worst } else { 0 }
+    }
+}
+
+// The harm that approval guards against: the craft never dips into its reserve, at any point.
+pub proof fn reserve_is_never_touched(plan: Plan, flown: [Bool], levels: [Int]) {
+  require plan.is_covered(flown), plan.is_possible(flown, levels)
+  claim every level in levels { level >= plan.reserve_mg }
+
+  pessimism_holds(plan, flown, levels, plan.burns.size)
+}
+
+proof fn pessimism_holds(plan: Plan, flown: [Bool], levels: [Int], count: Int) {
+  require plan.is_possible(flown, levels), 0 <= count <= plan.burns.size
+  claim every i in 0..=count { levels[i] >= plan.left_after(:pessimistic, flown, count) }
+
+  if count > 0 { pessimism_holds(plan, flown, levels, count - 1) }
+}
