@@ -157,3 +157,61 @@ proof fn pessimism_holds(plan: Plan, flown: [Bool], levels: [Int], count: Int) {
 
   if count > 0 { pessimism_holds(plan, flown, levels, count - 1) }
 }
+
+// ## Ranking
+
+// Says which burns fit. The required ones are served first, then the approved and then the
+// proposed, in the order that `by_priority` gives their positions.
+pub fn Plan.fitting(self, by_priority: [Size]) -> List<Bool> {
+  require every at in by_priority { at < @burns.size }
+  claim result.size == @burns.size
+
+  // What fits can all be flown together, and with every required burn.
+  claim if result.has(true) {
+    @is_covered(result) and every i, burn in @burns {
+      if burn.standing is :required { result[i] }
+    }
+  }
+
+  // While the commitments are covered, they all fit. Once they aren't, no proposal does.
+  claim every i, burn in @burns {
+    if @is_covered(@committed()) {
+      if burn.standing is :required | :approved { result[i] }
+    } else {
+      if burn.standing is :proposed { not result[i] }
+    }
+  }
+
+  committed = @committed()
+  if @covers(committed) { return @fill(committed, :proposed, by_priority) }
+
+  required = @burns.map(burn => burn.standing is :required)
+  if @covers(required) { return @fill(required, :approved, by_priority) }
+  List.filled(@burns.size, false)
+}
+
+// Adds each burn of this standing to `base` in turn, if it's still covered.
+fn Plan.fill(self, base: [Bool], standing: Standing, by_priority: [Size]) -> List<Bool> {
+  require base.size == @burns.size, every at in by_priority { at < @burns.size }
+  proved require @is_covered(base)
+  claim @extends(result, base, standing)
+
+  var flown = copy base
+  for at in by_priority {
+    invariant @extends(flown, base, standing)
+
+    if @burns[at].standing != standing { continue }
+
+    var tried = copy flown
+    tried[at] = true
+    if @covers(tried) { flown = tried }
+  }
+
+  flown
+}
+
+spec fn Plan.extends(self, flown: [Bool], base: [Bool], standing: Standing) -> Bool {
+  flown.size == base.size == @burns.size and @is_covered(flown) and every i, burn in @burns {
+    flown[i] == base[i] or (flown[i] and burn.standing == standing)
+  }
+}

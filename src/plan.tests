@@ -29,3 +29,55 @@ test "an overdrawn craft is priced at its dry mass" {
   plan = plan_of(0, [Standing.required; 7])
   expect plan.prices(:pessimistic, plan.committed()).last() == Price { mass_mg: 400, cost_mg: 100 }
 }
+
+test "requests fit in priority order, and one that's too costly is skipped" {
+  var plan = plan_of(400, [:proposed, :proposed, :required, :proposed])
+  plan.burns[3].worst = whole / 16
+  expect plan.fitting([0, 1, 3]) == [true, false, true, true]
+  expect plan.fitting([1, 0, 3]) == [false, true, true, true]
+}
+
+test "when approvals aren't all covered, the last of them is at risk and no proposal fits" {
+  var plan = plan_of(400, [:approved, :approved, :required, :proposed])
+  plan.burns[3].worst = 1
+  expect plan.fitting([3, 1, 0]) == [false, true, true, false]
+  expect plan_of(801, [:required, :approved]).fitting([1]) == [false, false]
+}
+
+type Sixteenths = Int where 1 <= it <= 6
+type Reserve = Int where 0 <= it <= 1300
+data Request { standing: Standing, sixteenths: Sixteenths, priority: u8 }
+type Requests = List<Request> where it.size <= 8
+
+fn leaves_enough(requests: [Request], flown: [Bool], reserve: Int) -> Bool {
+  var left = 1200
+  for at, request in requests {
+    if flown[at] {
+      left -= ((400 + max(left, 0)) * request.sixteenths + 15) / 16
+    }
+  }
+
+  left >= reserve
+}
+
+// Of all the sets that could be flown, the best is the one that the first request to be in only one
+// of them prefers.
+test "no other choice serves a higher priority" (requests: Requests, reserve: Reserve) {
+  positions = List.filled_by(requests.size, at => Size(at))
+  by_priority = positions.sorted_by(at => requests[at].priority)
+  in_turn = by_priority.sorted_by(at => Int(requests[at].standing))
+
+  var best = List.filled(requests.size, false)
+  for bits in 0..(1 << requests.size) {
+    flown = positions.map(at => ((bits >> at) & 1) == 1)
+    left_out = positions.filter(at => not flown[at]).map(at => requests[at].standing)
+    has_proposal = positions.any(at => flown[at] and requests[at].standing == :proposed)
+    if left_out.has(:required) or (left_out.has(:approved) and has_proposal) { continue }
+    if not leaves_enough(requests, flown, reserve) { continue }
+    if in_turn.map(at => flown[at]) > in_turn.map(at => best[at]) { best = flown }
+  }
+
+  var plan = plan_of(reserve, requests.map(request => request.standing))
+  for at, request in requests { plan.burns[at].worst = whole / 16 * request.sixteenths }
+  expect plan.fitting(by_priority) == best
+}
