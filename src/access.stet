@@ -5,7 +5,7 @@ import json { Json }
 import keys
 import sql { Everyone, Row, Rows, Writable }
 import server/auth
-import server/http { SignedIn, Staff }
+import server/http { MaybeStaff, SignedIn, Staff }
 import server/row_ids
 import server/tables
 import server/verbs
@@ -102,3 +102,28 @@ pub Estimates is row_ids.Table {
 fn live_estimates() -> Writable<Estimates, Everyone> { Estimates.rows().where("voided_by is null") }
 pub fn estimates() -> Rows<Estimates> { live_estimates().read_only() }
 pub fn estimates_for(_: Engineer) -> Writable<Estimates, Everyone> { live_estimates() }
+
+pub type Maneuvers {}
+
+Maneuvers is tables.Shared {
+  name = "maneuver"
+  fixed = ["kind", "thruster_id", "planned_at", "delta_v_mm_per_s", "proposed_by"]
+}
+
+pub Maneuvers is row_ids.Table {
+  Key = Int
+  fn column() -> row_ids.Column { Maneuvers.whole().ids_in("id") }
+}
+
+pub fn maneuvers() -> Rows<Maneuvers> { Maneuvers.rows().read_only() }
+
+// The manager may write any maneuver. Others may write only their own optional ones, and can't
+// approve them.
+pub fn maneuvers_for(user: MaybeStaff<Text>) -> Writable<Maneuvers, Everyone> {
+  if user.staff is some(manager) { return all_maneuvers_for(manager) }
+  Maneuvers.rows().restrict_to(
+    "proposed_by = {account_id(user.caller)} and kind = 'optional' and decision <> 'approved'"
+  )
+}
+
+pub fn all_maneuvers_for(_: Manager) -> Writable<Maneuvers, Everyone> { Maneuvers.rows() }

@@ -92,5 +92,24 @@ pub Migrations is db.Schema {
         create index firing_by_end on firing (ended_at)
         """,
     ),
+    db.step(
+      "create_maneuver",
+      """
+        create table maneuver (
+          id bigserial primary key,
+          name text not null,
+          kind text not null check (kind in ('required', 'optional')),
+          decision text not null check (decision in ('proposed', 'approved', 'canceled')),
+          priority bigint check (priority >= 1),
+          thruster_id bigint not null references thruster,
+          planned_at timestamptz not null,
+          delta_v_mm_per_s bigint not null check (delta_v_mm_per_s > 0),
+          proposed_by bigint not null references account,
+          check (kind = 'optional' or decision <> 'proposed'));
+        create index maneuver_by_time on maneuver (planned_at, id);
+        alter table firing add maneuver_id bigint references maneuver;
+        create index firing_by_maneuver on firing (maneuver_id) where maneuver_id is not null
+        """,
+    ),
   ]
 }

@@ -8,6 +8,7 @@ import server/owned
 import server/verbs { Verbs }
 import ./access { Engineer }
 import ./calibrations { Calibration }
+import ./maneuvers
 import ./units { Amount, BurnTime, Time }
 
 pub fn add_routes(edit router: http.Router<Text>) {
@@ -18,25 +19,36 @@ pub fn add_routes(edit router: http.Router<Text>) {
   })
 }
 
-data Firing is Json, Row {
+data Firing is Row {
   id: Int,
   thruster_id: Int,
   started_at: Moment,
   duration_ms: Int,
+  maneuver_id: Int?,
   calibration_id: Int,
   used: Amount,
   entered_by: Int,
 }
 
-data Filter is http.Query { thruster_id: Int? = none }
+Firing is Json { writes_null = true }
+
+data Filter is http.Query { thruster_id: Int? = none, maneuver_id: Int? = none }
 
 fn list(_: SignedIn<Text>, filter: Filter, paging: owned.Wanted<1000>) -> Page<Firing> {
   var rows = access.firings()
   if filter.thruster_id is some(id) { rows = rows.where("thruster_id = {id}") }
+  if filter.maneuver_id is some(id) { rows = rows.where("maneuver_id = {id}") }
   db.page<Firing>(rows, "started_at, id", paging.page())
 }
 
-data NewFiring is Json { thruster_id: Int, started_at: Time, duration_ms: BurnTime }
+// `maneuver_id` names the maneuver that the firing carried out, whose planned cost it replaces.
+data NewFiring is Json {
+  thruster_id: Int,
+  started_at: Time,
+  duration_ms: BurnTime,
+  maneuver_id: Int? = none,
+}
+
 type Batch = List<NewFiring> where 1 <= it.size <= 1000
 data NewFirings is Json { firings: Batch }
 data Recorded is Json { firings: List<Firing> }
@@ -57,14 +69,19 @@ fn add(engineer: Engineer, edit tx: Tx, new: NewFiring, calibration: Calibration
     fail error.bad_request("The firing at {new.started_at} hasn't ended yet.", code: "in_future")
   }
 
+  if new.maneuver_id is some(id) and maneuvers.find(edit tx, id) is none {
+    fail error.bad_request("There is no maneuver {id}.", code: "unknown_maneuver")
+  }
+
   used = calibration.used_in(new.duration_ms)
   tx.execute_one<Firing>("""
     insert into {access.firings_for(engineer)} (
-      thruster_id, started_at, ended_at, duration_ms, calibration_id,
-      low_mg, best_mg, high_mg, entered_by)
+      thruster_id, started_at, ended_at, duration_ms, maneuver_id,
+      calibration_id, low_mg, best_mg, high_mg, entered_by)
     values (
-      {new.thruster_id}, {new.started_at}, {ended_at}, {new.duration_ms}, {calibration.id},
-      {used.low_mg}, {used.best_mg}, {used.high_mg}, {access.account_id(engineer.caller)})
+      {new.thruster_id}, {new.started_at}, {ended_at}, {new.duration_ms}, {new.maneuver_id},
+      {calibration.id}, {used.low_mg}, {used.best_mg}, {used.high_mg},
+      {access.account_id(engineer.caller)})
     on conflict do nothing returning *
     """)
     else fail error.conflict(

@@ -96,3 +96,35 @@ pub fn estimate(at: Str, amount: Int, uncertainty: Int, client: TestClient = man
     .text("method", "pressure and temperature")
   client.post("/estimates", body.finish())
 }
+
+// The maneuver is planned for that day of June 2027.
+pub fn propose(
+  thruster: Int,
+  delta_v: Int,
+  day: Int = 1,
+  kind: Str = "optional",
+  client: TestClient = manager(),
+) -> Reply {
+  body = json.object()
+    .text("name", "flyby")
+    .text("kind", kind)
+    .int("thruster_id", thruster)
+    .text("planned_at", "2027-06-{day.zero_pad(2)}T00:00:00Z")
+    .int("delta_v_mm_per_s", delta_v)
+  client.post("/maneuvers", body.finish())
+}
+
+pub fn prioritize(maneuver: Int, priority: Int, client: TestClient = manager()) -> Reply {
+  client.put("/maneuvers/{maneuver}/priority", json.object().int("priority", priority).finish())
+}
+
+pub fn fly(maneuver: Int, thruster: Int, at: Str, ms: Int) -> Reply {
+  firing = json.object()
+    .int("thruster_id", thruster)
+    .text("started_at", at)
+    .int("duration_ms", ms)
+    .int("maneuver_id", maneuver)
+  fire_all([firing.finish()])
+}
+
+pub fn status_of(maneuver: Int) -> Text { manager().get("/maneuvers/{maneuver}").text_at("status") }

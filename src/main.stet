@@ -15,6 +15,7 @@ import ./craft
 import ./database
 import ./estimates
 import ./firings
+import ./maneuvers
 import ./propellant
 import ./thrusters
 
@@ -26,6 +27,7 @@ fn add_routes(edit router: http.Router<Text>) {
   firings.add_routes(edit router)
   propellant.add_routes(edit router)
   estimates.add_routes(edit router)
+  maneuvers.add_routes(edit router)
   router.health("/healthz", () => true)
 }
 
