@@ -52,7 +52,8 @@
 - Figures go below zero if the records or the plan use more than there is.
 - A maneuver is priced at the mass that's left after the required and approved maneuvers before it,
   with the calibration in force at its planned time. Costs are rounded up.
-- A maneuver whose time has passed is charged until it's flown or canceled.
+- A maneuver whose time has passed is charged until it's flown or canceled, with the calibration
+  that's in force now.
 - A required maneuver is always accepted, affordable or not.
 - Priority 1 is the highest. Requests without one come last, and ties go to the earlier request.
 - Approved requests are served before proposed ones, whatever their priority. A request that

@@ -10,6 +10,7 @@ import server/db { Db, Tx }
 import server/http
 import ./access { Role }
 import ./accounts
+import ./budget
 import ./calibrations
 import ./craft
 import ./database
@@ -28,6 +29,7 @@ fn add_routes(edit router: http.Router<Text>) {
   propellant.add_routes(edit router)
   estimates.add_routes(edit router)
   maneuvers.add_routes(edit router)
+  budget.add_routes(edit router)
   router.health("/healthz", () => true)
 }
 

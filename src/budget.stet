@@ -1,0 +1,102 @@
+// Sets the open maneuvers against the propellant that's left.
+import format { Flat }
+import json { Json }
+import server/db { Tx }
+import server/http { SignedIn }
+import server/verbs { Verbs }
+import ./calibrations { Calibration }
+import ./craft
+import ./maneuvers { Maneuver }
+import ./plan { Burn, Plan, Price, Standing }
+import ./propellant
+import ./rocket
+import ./units { Amount, Time }
+
+pub fn add_routes(edit router: http.Router<Text>) { router.query("GET /budget", show) }
+
+// The plan has a burn for each maneuver, at the same position.
+pub data Budget { maneuvers: List<Maneuver>, plan: Plan } where maneuvers.size == plan.burns.size
+
+pub fn load(edit tx: Tx) -> Budget {
+  figures = craft.load(edit tx)
+  open = tx.all<Maneuver>("select * from {maneuvers.open()} order by planned_at, id")
+
+  // One that's overdue can't be flown before now, so an older calibration would be the wrong one.
+  now = Clock.now()
+  times = open.map(maneuver => (maneuver.thruster_id, Time(max(maneuver.planned_at, now))))
+  in_force = calibrations.in_force(edit tx, times)
+  plan = Plan {
+    dry_mg: figures.dry_mass_mg,
+    reserve_mg: figures.reserve_mg,
+    left: propellant.reconstruct(edit tx, figures).left,
+    burns: List.filled_by(open.size, at => burn_for(open[at], in_force[at])),
+  }
+
+  Budget { maneuvers: open, plan }
+}
+
+fn burn_for(maneuver: Maneuver, calibration: Calibration) -> Burn {
+  (delta_v, exhaust) = (maneuver.delta_v_mm_per_s, calibration.exhaust_m_per_s)
+  Burn {
+    standing: standing_of(maneuver),
+    expected: rocket.share_burned(delta_v, exhaust),
+    worst: rocket.share_burned(delta_v, exhaust - calibration.exhaust_uncertainty_m_per_s),
+  }
+}
+
+fn standing_of(maneuver: Maneuver) -> Standing {
+  if maneuver.kind is :required { return :required }
+  if maneuver.status is :approved { :approved } else { :proposed }
+}
+
+// The positions of the optional maneuvers, with the highest priority first.
+fn Budget.by_priority(self) -> List<Size> {
+  positions = List.filled_by(@maneuvers.size, at => Size(at))
+  positions.filter(at => @maneuvers[at].kind is :optional).sorted_by(at => {
+    maneuver = @maneuvers[at]
+    (maneuver.priority is none, maneuver.priority else 0, maneuver.id.value)
+  })
+}
+
+// What the required and approved maneuvers leave above the reserve.
+pub data Margin is Json { expected_mg: Int, pessimistic_mg: Int }
+
+pub fn Budget.margin(self) -> Margin {
+  committed = @plan.committed()
+  Margin {
+    expected_mg: @plan.margin(:expected, committed),
+    pessimistic_mg: @plan.margin(:pessimistic, committed),
+  }
+}
+
+data Line is Json { maneuver: Flat<Maneuver>, expected: Price, pessimistic: Price, fits: Bool }
+
+data Report is Json {
+  left: Amount,
+  reserve_mg: Int,
+  margin: Margin,
+  required: List<Line>,  // in order of time
+  requests: List<Line>,  // in order of priority
+}
+
+fn show(_: SignedIn<Text>, edit tx: Tx) -> Report {
+  budget = load(edit tx)
+  (committed, by_priority) = (budget.plan.committed(), budget.by_priority())
+  expected = budget.plan.prices(:expected, committed)
+  pessimistic = budget.plan.prices(:pessimistic, committed)
+  fits = budget.plan.fitting(by_priority)
+  lines = List.filled_by(budget.maneuvers.size, at => Line {
+    maneuver: Flat(budget.maneuvers[at]),
+    expected: expected[at],
+    pessimistic: pessimistic[at],
+    fits: fits[at],
+  })
+
+  Report {
+    left: budget.plan.left,
+    reserve_mg: budget.plan.reserve_mg,
+    margin: budget.margin(),
+    required: lines.filter(line => line.maneuver.value.kind is :required),
+    requests: by_priority.map(at => lines[at]),
+  }
+}
