@@ -49,6 +49,17 @@ fn standing_of(maneuver: Maneuver) -> Standing {
   if maneuver.status is :approved { :approved } else { :proposed }
 }
 
+pub fn Budget.can_afford(self, id: Int) -> Bool {
+  claim if result {
+    any at, maneuver in @maneuvers {
+      maneuver.id.value == id and @plan.is_covered(@plan.committed_and(at))
+    }
+  }
+
+  at = @maneuvers.find_where(maneuver => maneuver.id.value == id) else panic("it isn't open")
+  @plan.can_approve(at)
+}
+
 // The positions of the optional maneuvers, with the highest priority first.
 fn Budget.by_priority(self) -> List<Size> {
   positions = List.filled_by(@maneuvers.size, at => Size(at))

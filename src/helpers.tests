@@ -128,3 +128,7 @@ pub fn fly(maneuver: Int, thruster: Int, at: Str, ms: Int) -> Reply {
 }
 
 pub fn status_of(maneuver: Int) -> Text { manager().get("/maneuvers/{maneuver}").text_at("status") }
+
+pub fn approve(maneuver: Int, client: TestClient = manager()) -> Reply {
+  client.put("/maneuvers/{maneuver}/approval", "")
+}

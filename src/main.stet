@@ -10,6 +10,7 @@ import server/db { Db, Tx }
 import server/http
 import ./access { Role }
 import ./accounts
+import ./approvals
 import ./budget
 import ./calibrations
 import ./craft
@@ -19,6 +20,11 @@ import ./firings
 import ./maneuvers
 import ./propellant
 import ./thrusters
+
+// A maneuver is approved only if it was found affordable in the same transaction.
+claim before approvals.save_approval(_, _, id) inside db.change {
+  last budget.Budget.can_afford(_, id) returned true
+}
 
 fn add_routes(edit router: http.Router<Text>) {
   accounts.add_routes(edit router)
@@ -30,6 +36,7 @@ fn add_routes(edit router: http.Router<Text>) {
   estimates.add_routes(edit router)
   maneuvers.add_routes(edit router)
   budget.add_routes(edit router)
+  approvals.add_routes(edit router)
   router.health("/healthz", () => true)
 }
 

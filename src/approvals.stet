@@ -1,0 +1,39 @@
+// The manager approves an optional maneuver, or withdraws its approval.
+import error
+import server/db { Tx }
+import server/http
+import server/verbs { Verbs }
+import ./access { Manager }
+import ./budget
+import ./maneuvers
+
+pub fn add_routes(edit router: http.Router<Text>) {
+  router.change("PUT /maneuvers/:id/approval", approve)
+  router.change("DELETE /maneuvers/:id/approval", withdraw)
+}
+
+fn approve(manager: Manager, edit tx: Tx, id: Int) {
+  _ = maneuvers.open_request(edit tx, id)
+  if not budget.load(edit tx).can_afford(id) {
+    fail error.conflict(
+      "The pessimistic estimate wouldn't cover this, the other commitments and the reserve.",
+      code: "unaffordable",
+    )
+  }
+
+  save_approval(manager, edit tx, id)
+}
+
+// A claim in main.stet says when this may be called, so approve by no other statement.
+pub fn save_approval(manager: Manager, edit tx: Tx, id: Int) {
+  tx.must_change(
+    "update {access.all_maneuvers_for(manager)} set decision = 'approved' where id = {id}"
+  )
+}
+
+fn withdraw(manager: Manager, edit tx: Tx, id: Int) {
+  _ = maneuvers.open_request(edit tx, id)
+  tx.must_change(
+    "update {access.all_maneuvers_for(manager)} set decision = 'proposed' where id = {id}"
+  )
+}
