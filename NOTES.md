@@ -37,6 +37,8 @@
 - A calibration is in force from its `effective_from` until the thruster's next one. Of two with the
   same time, the one entered last wins, which is how a wrong one is corrected.
 - A calibration that's dated in the past reprices the firings that it covers.
+- A calibration puts a maneuver at risk if it fitted just before and doesn't just after. That's saved
+  with the calibration, so the craft's figures have to be set before the first one.
 - A firing or a maneuver is refused if its thruster has no calibration in force at its time.
 - A firing's recorded use is rounded to the nearest milligram, with a half going up. Its bounds are
   rounded outward.

@@ -127,3 +127,9 @@ pub fn maneuvers_for(user: MaybeStaff<Text>) -> Writable<Maneuvers, Everyone> {
 }
 
 pub fn all_maneuvers_for(_: Manager) -> Writable<Maneuvers, Everyone> { Maneuvers.rows() }
+
+pub type Impacts {}
+Impacts is tables.Shared { name = "impact" }
+
+pub fn impacts() -> Rows<Impacts> { Impacts.rows().read_only() }
+pub fn impacts_for(_: Engineer) -> Writable<Impacts, Everyone> { Impacts.rows() }

@@ -1,6 +1,7 @@
 // Sets the open maneuvers against the propellant that's left.
 import format { Flat }
 import json { Json }
+import sql { Row }
 import server/db { Tx }
 import server/http { SignedIn }
 import server/verbs { Verbs }
@@ -78,6 +79,31 @@ pub fn Budget.margin(self) -> Margin {
     expected_mg: @plan.margin(:expected, committed),
     pessimistic_mg: @plan.margin(:pessimistic, committed),
   }
+}
+
+// What a change did to the budget. The margins are the pessimistic ones.
+pub data Impact is Json, Row {
+  put_at_risk: List<Int>,  // the maneuvers that fitted before it, and didn't after it
+  margin_before_mg: Int,
+  margin_after_mg: Int,
+}
+
+pub fn impact(before: Budget, after: Budget) -> Impact {
+  still_fitting = Set.of(after.fitting_ids())
+  Impact {
+    put_at_risk: before.fitting_ids().filter(id => not still_fitting.has(id)),
+    margin_before_mg: before.margin().pessimistic_mg,
+    margin_after_mg: after.margin().pessimistic_mg,
+  }
+}
+
+fn Budget.fitting_ids(self) -> List<Int> {
+  var ids = List<Int>()
+  for at, fits in @plan.fitting(@by_priority()) {
+    if fits { ids.push(@maneuvers[at].id.value) }
+  }
+
+  ids
 }
 
 data Line is Json { maneuver: Flat<Maneuver>, expected: Price, pessimistic: Price, fits: Bool }

@@ -1,14 +1,16 @@
 // A calibration says how a thruster performs, from a given time on. None is ever changed or
 // deleted. A later one takes its place.
 import error
+import format { Flat }
 import json { Json }
-import sql { Row }
+import sql { Row, Rows }
 import server/db { Page, Tx }
 import server/http { Created, SignedIn }
 import server/owned
 import server/row
 import server/verbs { Verbs }
 import ./access { Engineer }
+import ./budget { Impact }
 import ./firings
 import ./flow
 import ./thrusters
@@ -76,15 +78,21 @@ pub fn in_force(edit tx: Tx, wanted: [(Int, Time)]) -> List<Calibration> {
   matches.map(each => each.calibration)
 }
 
+// A calibration, with what it did to the budget when it was entered.
+data Assessed is Json, Row { calibration: Flat<Calibration>, impact: Impact }
+
 data Filter is http.Query { thruster_id: Int? = none }
 
-fn list(_: SignedIn<Text>, filter: Filter, paging: owned.Wanted<100>) -> Page<Calibration> {
-  var rows = access.calibrations()
+fn list(_: SignedIn<Text>, filter: Filter, paging: owned.Wanted<100>) -> Page<Assessed> {
+  var rows: Rows<Assessed> = """
+    select calibration.*, put_at_risk, margin_before_mg, margin_after_mg
+    from {access.calibrations()} join {access.impacts()} on calibration_id = calibration.id
+    """
   if filter.thruster_id is some(id) { rows = rows.where("thruster_id = {id}") }
-  db.page<Calibration>(rows, "id desc", paging.page())
+  db.page<Assessed>(rows, "id desc", paging.page())
 }
 
-fn add(engineer: Engineer, edit tx: Tx, new: NewCalibration) -> Created<Calibration> {
+fn add(engineer: Engineer, edit tx: Tx, new: NewCalibration) -> Created<Assessed> {
   error.check(new.flow_ug_per_s > 0, "flow_ug_per_s has to be more than 0.")
   error.check(
     new.flow_uncertainty_ug_per_s <= new.flow_ug_per_s,
@@ -96,7 +104,19 @@ fn add(engineer: Engineer, edit tx: Tx, new: NewCalibration) -> Created<Calibrat
   )
   thrusters.check_exists(edit tx, new.thruster_id)
 
-  added = row.required(tx.execute_one<Calibration>("""
+  before = budget.load(edit tx)
+  added = save(engineer, edit tx, new)
+  firings.reprice(engineer, edit tx, added, superseded_at(edit tx, added))
+  impact = budget.impact(before, budget.load(edit tx))
+
+  tx.insert(access.impacts_for(engineer), SavedImpact { calibration_id: added.id, impact })
+  Created(Assessed { calibration: Flat(added), impact })
+}
+
+data SavedImpact is Row { calibration_id: Int, impact: Impact }
+
+fn save(engineer: Engineer, edit tx: Tx, new: NewCalibration) -> Calibration {
+  row.required(tx.execute_one<Calibration>("""
     insert into {access.calibrations_for(engineer)} (
       thruster_id, effective_from, flow_ug_per_s, flow_uncertainty_ug_per_s,
       exhaust_m_per_s, exhaust_uncertainty_m_per_s, entered_by)
@@ -105,8 +125,6 @@ fn add(engineer: Engineer, edit tx: Tx, new: NewCalibration) -> Created<Calibrat
       {new.exhaust_m_per_s}, {new.exhaust_uncertainty_m_per_s}, {access.account_id(engineer.caller)})
     returning *
     """))
-  firings.reprice(engineer, edit tx, added, superseded_at(edit tx, added))
-  Created(added)
 }
 
 // When the thruster's next calibration takes over, if it has one.

@@ -1,5 +1,9 @@
+import arrays
 import server/scenarios
-import ./helpers { add_thruster, calibrate, join, manager, set_craft, with_server }
+import ./helpers {
+  add_thruster, approve, calibrate, fire, join, kg, manager, propose, second, set_craft, status_of,
+  with_server,
+}
 
 with scenarios
 
@@ -26,5 +30,38 @@ test "a calibration that no thruster could have is refused" {
     expect calibrate(thruster, from: "0207-01-01T00:00:00Z").status() == 400
     expect calibrate(thruster + 1).text_at("code") == "unknown_thruster"
     expect manager().get("/calibrations").int_at("items.size") == 0
+  })
+}
+
+test "the manager sees which maneuvers a new calibration puts at risk" {
+  with_server(() => {
+    thruster = add_thruster()
+    expect calibrate(thruster).text_at("code") == "no_craft"
+    _ = set_craft()
+    _ = calibrate(thruster)
+    _ = fire(thruster, second(0), 20 * kg)
+
+    // 70 kg may be used, and each of these takes about 15.
+    required = propose(thruster, 30_000, kind: "required").int_at("id")
+    [first, next, proposal] = arrays.map([1, 2, 3], _ => propose(thruster, 30_000).int_at("id"))
+    expect approve(first).status() == 204 and approve(next).status() == 204
+    expect calibrate(thruster, flow: 1_100_000).json_at("impact.put_at_risk") == "[]"
+
+    // The past firing used 34 kg, and not 22.
+    reply = calibrate(thruster, flow: 1_700_000)
+    expect reply.json_at("impact.put_at_risk") == "[{proposal}]"
+    expect reply.int_at("impact.margin_after_mg")
+      == manager().get("/budget").int_at("margin.pessimistic_mg")
+
+    // And the thruster is weaker than was thought.
+    weaker = calibrate(thruster, flow: 1_700_000, exhaust: 1200)
+    expect weaker.json_at("impact.put_at_risk") == "[{next}]"
+    expect weaker.int_at("impact.margin_before_mg") == reply.int_at("impact.margin_after_mg")
+    expect manager().get("/calibrations").json_at("items.0") == weaker.body
+    expect status_of(next) == "approved" and approve(proposal).text_at("code") == "unaffordable"
+
+    expect calibrate(thruster, flow: 4_000_000).json_at("impact.put_at_risk")
+      == "[{required},{first}]"
+    expect calibrate(thruster).json_at("impact.put_at_risk") == "[]"
   })
 }

@@ -111,5 +111,15 @@ pub Migrations is db.Schema {
         create index firing_by_maneuver on firing (maneuver_id) where maneuver_id is not null
         """,
     ),
+    db.step(
+      "create_impact",
+      """
+        create table impact (
+          calibration_id bigint primary key references calibration,
+          put_at_risk bigint[] not null,
+          margin_before_mg bigint not null,
+          margin_after_mg bigint not null)
+        """,
+    ),
   ]
 }
