@@ -14,7 +14,7 @@ import ./units { Amount, BurnTime, Time }
 pub fn add_routes(edit router: http.Router<Text>) {
   router.read("GET /firings", list)
   router.change("DELETE /firings/:id", void)
-  router.with(http.Options { max_body: 1_000_000, cpu: 2s }, large => {
+  router.with(http.Options { max_body: 1_000_000 }, large => {
     large.change("POST /firings", add_all)
   })
 }

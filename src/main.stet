@@ -50,7 +50,8 @@ fn main() {
     fail config.invalid("ADMIN_TOKEN", "it's under 16 bytes, so it could be guessed")
   }
 
-  http_config = http.Config { max_body: 65_536, staff_role: Int(Role.manager) }
+  // Ranking goes through the whole plan once for each maneuver, so it's given extra CPU time.
+  http_config = http.Config { max_body: 65_536, cpu: 2s, staff_role: Int(Role.manager) }
 
   // Check the settings first, since a migration can't be undone.
   http_config.validate(host)

@@ -1,0 +1,155 @@
+#!/usr/bin/env python3
+"""Runs two copies of the built program on one database. It races their approvals, and then fills
+the quotas and sends the largest requests. FIRINGS and ESTIMATES set how many of each it enters."""
+import http.client
+import json
+import os
+import subprocess
+import time
+from concurrent.futures import ThreadPoolExecutor
+from datetime import datetime, timedelta, timezone
+
+FIRINGS = int(os.environ.get("FIRINGS", 10_000))
+ESTIMATES = int(os.environ.get("ESTIMATES", 200))
+PORTS = [int(os.environ["PORT"]), int(os.environ["PORT"]) + 1]
+TOKEN = os.urandom(16).hex()
+KG = 1_000_000
+
+
+def send(method, path, body=None, port=PORTS[0]):
+    connection = http.client.HTTPConnection("127.0.0.1", port, timeout=600)
+    headers = {"Authorization": f"Bearer {TOKEN}", "Content-Type": "application/json"}
+    connection.request(method, path, None if body is None else json.dumps(body), headers)
+    reply = connection.getresponse()
+    text = reply.read()
+    connection.close()
+    return reply.status, text
+
+
+def call(method, path, body=None):
+    status, text = send(method, path, body)
+    assert status < 300, (method, path, status, text)
+    return json.loads(text) if text else None
+
+
+def timed(method, path, body=None):
+    start = time.monotonic()
+    result = call(method, path, body)
+    print(f"{method} {path}: {time.monotonic() - start:.2f} s", flush=True)
+    return result
+
+
+def wait_until_up(port):
+    for _ in range(600):
+        try:
+            if send("GET", "/healthz", port=port)[0] == 200:
+                return
+        except OSError:
+            pass
+        time.sleep(0.1)
+    raise SystemExit("the server didn't start")
+
+
+def second(n):
+    return (datetime(2020, 1, 1, tzinfo=timezone.utc) + timedelta(seconds=n)).isoformat()
+
+
+def craft(loaded):
+    return dict(dry_mass_mg=900 * KG, loaded_mg=loaded, loaded_uncertainty_mg=0, reserve_mg=10 * KG)
+
+
+def calibration(thruster, flow, exhaust=2000):
+    return dict(thruster_id=thruster, effective_from=second(0), flow_ug_per_s=flow,
+                flow_uncertainty_ug_per_s=0, exhaust_m_per_s=exhaust, exhaust_uncertainty_m_per_s=0)
+
+
+def maneuver(delta_v, kind="optional", thruster=1):
+    return dict(name="x" * 100, kind=kind, thruster_id=thruster, planned_at="2090-01-01T00:00:00Z",
+                delta_v_mm_per_s=delta_v)
+
+
+def set_up():
+    call("PUT", "/craft", craft(100 * KG))
+    for thruster in range(1, 101):
+        call("POST", "/thrusters", dict(name=f"A{thruster}"))
+        call("POST", "/calibrations", calibration(thruster, 1_000_000))
+
+
+def race_approvals():
+    """Each of the maneuvers takes 49 of the 90 kg that may be used."""
+    for _ in range(10):
+        ids = [call("POST", "/maneuvers", maneuver(100_000))["id"] for _ in range(4)]
+        with ThreadPoolExecutor(4) as pool:
+            statuses = pool.map(
+                lambda id: send("PUT", f"/maneuvers/{id}/approval", port=PORTS[id % 2])[0], ids)
+        assert sorted(statuses) == [204, 409, 409, 409]
+        for id in ids:
+            call("DELETE", f"/maneuvers/{id}")
+
+
+def fill_records():
+    """Returns the firings' total duration, which is also their use in milligrams."""
+    firings = [dict(thruster_id=1, started_at=second(n), duration_ms=1 + n % 50)
+               for n in range(FIRINGS)]
+    firings.reverse()
+    for at in range(0, FIRINGS, 1000):
+        (call if at else timed)("POST", "/firings", dict(firings=firings[at:at + 1000]))
+    assert send("POST", "/firings", dict(firings=firings[:1001]))[0] == 400
+
+    vague = dict(amount_mg=50 * KG, uncertainty_mg=50 * KG, method="heat")
+    for n in range(ESTIMATES):
+        call("POST", "/estimates", vague | {"measured_at": second(n * FIRINGS // ESTIMATES)})
+    status, _ = send("POST", "/estimates", vague | {"measured_at": second(0)})
+    assert status == (409 if ESTIMATES == 20_000 else 201)
+
+    for kind in ["required", "optional"]:
+        for n in range(1000):
+            call("POST", "/maneuvers", maneuver(50, kind, thruster=1 + n % 100))
+        assert send("POST", "/maneuvers", maneuver(50, kind))[0] == 409
+    return sum(firing["duration_ms"] for firing in firings)
+
+
+def use_full_records(total_ms):
+    assert timed("GET", "/propellant")["left"]["low_mg"] == 100 * KG - total_ms
+    requests = timed("GET", "/budget")["requests"]
+    assert len(requests) == 1000 and all(request["fits"] for request in requests)
+    timed("PUT", f"/maneuvers/{requests[0]['id']}/approval")
+
+    # This reprices every firing, and makes one thruster's maneuvers cost 50 times as much.
+    impact = timed("POST", "/calibrations", calibration(1, 2_000_000, exhaust=40))["impact"]
+    assert timed("GET", "/propellant")["used_mg"] == 2 * total_ms
+    assert impact["margin_after_mg"] < impact["margin_before_mg"]
+    requests = timed("GET", "/budget")["requests"]
+    assert set(impact["put_at_risk"]) == {each["id"] for each in requests if not each["fits"]}
+
+    for path in ["/firings?limit=1000", "/estimates", "/calibrations", "/maneuvers?status=flown"]:
+        timed("GET", path)
+
+
+def use_largest_figures():
+    most = 100_000 * KG
+    call("PUT", "/craft", dict(dry_mass_mg=most, loaded_mg=most, loaded_uncertainty_mg=most,
+                               reserve_mg=most))
+    call("POST", "/calibrations", calibration(2, 10**9, exhaust=1) | {"flow_uncertainty_ug_per_s": 10**9})
+    longest = dict(thruster_id=2, started_at=second(0), duration_ms=30 * 86_400_000)
+    used = call("POST", "/firings", dict(firings=[longest]))["firings"][0]["used"]
+    assert used == dict(low_mg=0, best_mg=2_592 * 10**9, high_mg=5_184 * 10**9)
+    assert not any(line["fits"] for line in timed("GET", "/budget")["required"])
+
+
+servers = []
+try:
+    for port in PORTS:
+        settings = os.environ | {"PORT": str(port), "ADMIN_TOKEN": TOKEN}
+        with open(f"{port}.log", "w") as log:
+            servers.append(subprocess.Popen([os.environ["PROGRAM"]], env=settings, stdout=log, stderr=log))
+        wait_until_up(port)
+    set_up()
+    race_approvals()
+    use_full_records(fill_records())
+    use_largest_figures()
+finally:
+    for server in servers:
+        server.terminate()
+    for server in servers:
+        server.wait()
