@@ -27,8 +27,8 @@
    and the thrusters' use adds up exactly to the total.
 4. If every figure that was entered is within its uncertainty, the tank holds no less than the
    pessimistic estimate.
-5. The requests that are shown to fit can all be flown together, and none of them takes the place of
-   a request of higher priority.
+5. The requests that are shown to fit can all be flown together, and none takes the place of a
+   request of higher priority, unless the manager has approved it.
 6. Only engineers and the manager enter measurements, and only the manager approves.
 
 ## Other rules

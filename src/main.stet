@@ -1,5 +1,16 @@
 // An HTTP service that works out how much propellant a probe has left, and which maneuvers it can
 // still afford. Any number of copies can share the database.
+//
+// flow, ledger, rocket and plan do the arithmetic, and use no database. propellant and budget feed
+// them from the tables in database.stet, and access.stet says who may change those.
+//
+// What must never happen, and what stops it (NOTES.md has the rules in full):
+// - A maneuver is approved that isn't covered. The claim below puts plan's proved check before each
+//   approval, and transactions are serializable, so what it read is still true at the commit.
+// - A firing is charged twice. The database refuses one that overlaps another, and a maneuver's
+//   planned cost is dropped by the very row that records its firing.
+// - A figure goes stale. Only each firing's own use is stored, and a calibration reprices those in
+//   its own transaction. Totals and prices are worked out for each request.
 
 import cores
 import keys
