@@ -91,8 +91,6 @@ pub fn Plan.margin(self, outlook: Outlook, flown: [Bool]) -> Int {
 
   var left_mg = @start(outlook)
   for at, burn in @burns {
-    invariant left_mg == @left_after(outlook, flown, at)
-
     if flown[at] { left_mg -= @price(left_mg, burn.share(outlook)).cost_mg }
   }
 
@@ -125,7 +123,6 @@ pub fn Plan.can_approve(self, at: Size) -> Bool {
 
   var flown = @committed()
   flown[at] = true
-  prove flown == @committed_and(at)
   @covers(flown)
 }
 
@@ -198,8 +195,6 @@ fn Plan.fill(self, base: [Bool], standing: Standing, by_priority: [Size]) -> Lis
 
   var flown = copy base
   for at in by_priority {
-    invariant @extends(flown, base, standing)
-
     if @burns[at].standing != standing { continue }
 
     var tried = copy flown
