@@ -1,4 +1,3 @@
-import arrays
 import server/scenarios
 import ./helpers {
   add_thruster, approve, calibrate, fire, join, kg, manager, propose, second, set_craft, status_of,
@@ -43,7 +42,8 @@ test "the manager sees which maneuvers a new calibration puts at risk" {
 
     // 70 kg may be used, and each of these takes about 15.
     required = propose(thruster, 30_000, kind: "required").int_at("id")
-    [first, next, proposal] = arrays.map([1, 2, 3], _ => propose(thruster, 30_000).int_at("id"))
+    ids = [1, 2, 3].map(day => propose(thruster, 30_000, day).int_at("id"))
+    (first, next, proposal) = (ids[0], ids[1], ids[2])
     expect approve(first).status() == 204 and approve(next).status() == 204
     expect calibrate(thruster, flow: 1_100_000).json_at("impact.put_at_risk") == "[]"
 
