@@ -117,8 +117,8 @@ pub Maneuvers is row_ids.Table {
 
 pub fn maneuvers() -> Rows<Maneuvers> { Maneuvers.rows().read_only() }
 
-// The manager may write any maneuver. Others may write only their own optional ones, and can't
-// approve them.
+// The manager may write any maneuver, and others only their own proposals. Nobody can approve an
+// optional one through these rows, though one that's approved already may stay so.
 pub fn maneuvers_for(user: MaybeStaff<Text>) -> Writable<Maneuvers, Everyone> {
   if user.staff is some(manager) { return all_maneuvers_for(manager) }
   Maneuvers.rows().restrict_to(
@@ -126,7 +126,19 @@ pub fn maneuvers_for(user: MaybeStaff<Text>) -> Writable<Maneuvers, Everyone> {
   )
 }
 
-pub fn all_maneuvers_for(_: Manager) -> Writable<Maneuvers, Everyone> { Maneuvers.rows() }
+// The subquery sees the table as it was before the write.
+pub fn all_maneuvers_for(_: Manager) -> Writable<Maneuvers, Everyone> {
+  Maneuvers.rows().restrict_to("true", after_write: """
+    kind = 'required' or decision <> 'approved' or exists (
+      select 1 from {maneuvers()} as earlier
+      where earlier.id = maneuver.id and earlier.decision = 'approved')
+    """)
+}
+
+// The only way to approve an optional maneuver. A claim in main.stet says when it may be called.
+pub fn maneuver_to_approve(_: Manager, id: Int) -> Writable<Maneuvers, Everyone> {
+  Maneuvers.rows().restrict_to("id = {id}")
+}
 
 pub type Impacts {}
 Impacts is tables.Shared { name = "impact" }

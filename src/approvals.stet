@@ -21,14 +21,7 @@ fn approve(manager: Manager, edit tx: Tx, id: Int) {
     )
   }
 
-  save_approval(manager, edit tx, id)
-}
-
-// A claim in main.stet says when this may be called, so approve by no other statement.
-pub fn save_approval(manager: Manager, edit tx: Tx, id: Int) {
-  tx.must_change(
-    "update {access.all_maneuvers_for(manager)} set decision = 'approved' where id = {id}"
-  )
+  tx.must_change("update {access.maneuver_to_approve(manager, id)} set decision = 'approved'")
 }
 
 fn withdraw(manager: Manager, edit tx: Tx, id: Int) {

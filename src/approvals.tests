@@ -64,6 +64,14 @@ test "withdrawing an approval frees its propellant" {
   })
 }
 
+test "an approved maneuver can be ranked, or approved again" {
+  with_server(() => {
+    id = propose(set_up(), 100_000).int_at("id")
+    expect helpers.approve(id).status() == 204 and helpers.approve(id).status() == 204
+    expect helpers.prioritize(id, 1).status() == 204 and status_of(id) == "approved"
+  })
+}
+
 test "when three are approved at once and only one is affordable, only one is approved" {
   with_server(() => {
     thruster = set_up()

@@ -11,11 +11,12 @@ import ./main
 const admin_token: Str = "the admin's token for tests"
 
 // The test database accepts any client, so its password is empty.
+pub fn server_keys() -> FakeKeys {
+  FakeKeys.with_keys([("DATABASE_URL", "".bytes), ("ADMIN_TOKEN", admin_token.bytes)])
+}
+
 pub fn with_server(scene: fn()) {
-  with Keys, KeyChecks =
-      FakeKeys.with_keys([("DATABASE_URL", "".bytes), ("ADMIN_TOKEN", admin_token.bytes)]) {
-    test_db.run(main.main, database.Migrations.steps, scene)
-  }
+  with Keys, KeyChecks = server_keys() { test_db.run(main.main, database.Migrations.steps, scene) }
 }
 
 fn with_token(name: Str, token: Str) -> TestClient {

@@ -5,7 +5,7 @@
 // them from the tables in database.stet, and access.stet says who may change those.
 //
 // What must never happen, and what stops it (NOTES.md has the rules in full):
-// - A maneuver is approved that isn't covered. The claim below puts plan's proved check before each
+// - A maneuver is approved that isn't covered. The claims below put plan's proved check before each
 //   approval, and transactions are serializable, so what it read is still true at the commit.
 // - A firing is charged twice. The database refuses one that overlaps another, and a maneuver's
 //   planned cost is dropped by the very row that records its firing.
@@ -32,9 +32,15 @@ import ./maneuvers
 import ./propellant
 import ./thrusters
 
-// A maneuver is approved only if it was found affordable in the same transaction.
-claim before approvals.save_approval(_, _, id) inside db.change {
-  last budget.Budget.can_afford(_, id) returned true
+// A maneuver is approved only if it was found affordable, by the last budget that was loaded in the
+// same transaction.
+claim before access.maneuver_to_approve(_, id) inside db.change {
+  last budget.load returned loaded and last budget.Budget.can_afford(loaded, id) returned true
+}
+
+// Each approval needs a new budget, since two that are each affordable may not be so together.
+claim before access.maneuver_to_approve inside db.change {
+  after access.maneuver_to_approve returned _ { budget.load returned _ }
 }
 
 fn add_routes(edit router: http.Router<Text>) {
