@@ -13,6 +13,10 @@ pub fn add_routes(edit router: http.Router<Text>) {
 }
 
 fn approve(manager: Manager, edit tx: Tx, id: Int) {
+  // One that's found affordable is never turned down, and no other is said to be approved.
+  claim after budget.Budget.can_afford returned true { access.maneuver_to_approve(_, id) called }
+  claim if succeeds { last budget.Budget.can_afford(_, id) returned true }
+
   _ = maneuvers.open_request(edit tx, id)
   if not budget.load(edit tx).can_afford(id) {
     fail error.conflict(

@@ -51,10 +51,8 @@ fn standing_of(maneuver: Maneuver) -> Standing {
 }
 
 pub fn Budget.can_afford(self, id: Int) -> Bool {
-  claim if result {
-    any at, maneuver in @maneuvers {
-      maneuver.id.value == id and @plan.is_covered(@plan.committed_and(at))
-    }
+  claim any at, maneuver in @maneuvers {
+    maneuver.id.value == id and result == @plan.is_covered(@plan.committed_and(at))
   }
 
   at = @maneuvers.find_where(maneuver => maneuver.id.value == id) else panic("it isn't open")
