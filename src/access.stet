@@ -86,7 +86,12 @@ pub fn calibrations_for(_: Engineer) -> Writable<Calibrations, Everyone> { Calib
 pub type Firings {}
 Firings is tables.Shared { name = "firing" }
 
-fn live_firings() -> Writable<Firings, Everyone> { Firings.rows().where("voided_by is null") }
+// `voided_by is null` would match the index that stops overlaps. Until it has analyzed the table,
+// Postgres would then read all of that index for each tank estimate.
+fn live_firings() -> Writable<Firings, Everyone> {
+  Firings.rows().where("num_nulls(voided_by) <> 0")
+}
+
 pub fn firings() -> Rows<Firings> { live_firings().read_only() }
 pub fn firings_for(_: Engineer) -> Writable<Firings, Everyone> { live_firings() }
 
