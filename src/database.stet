@@ -1,5 +1,6 @@
 // The tables, and the rules that the database itself keeps.
 import server/db
+import server/db_rules
 import server/idempotency_sql
 
 pub type Migrations {}
@@ -119,6 +120,33 @@ pub Migrations is db.Schema {
           put_at_risk bigint[] not null,
           margin_before_mg bigint not null,
           margin_after_mg bigint not null)
+        """,
+    ),
+    // A firing is charged by its duration, but its end decides what it overlaps.
+    db.step(
+      "check_firing_duration",
+      """
+        alter table firing add constraint ends_after_its_duration
+          check (ended_at - started_at = duration_ms * interval '1 millisecond')
+        """,
+    ),
+    // The use is the nearest milligram, and its bounds the closest that hold, at the calibration in
+    // force when the firing began. The differences are in nanograms.
+    db_rules.always(
+      "firing_matches_its_calibration",
+      "firing",
+      """
+        voided_by is not null or (
+          select calibration.id = firing.calibration_id
+            and firing.best_mg * 1000000 - flow_ug_per_s * firing.duration_ms
+              between -499999 and 500000
+            and (flow_ug_per_s - flow_uncertainty_ug_per_s) * firing.duration_ms
+              - firing.low_mg * 1000000 between 0 and 999999
+            and (flow_ug_per_s + flow_uncertainty_ug_per_s) * firing.duration_ms
+              - firing.high_mg * 1000000 between -999999 and 0
+          from calibration
+          where calibration.thruster_id = firing.thruster_id and effective_from <= firing.started_at
+          order by effective_from desc, calibration.id desc limit 1)
         """,
     ),
   ]

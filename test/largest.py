@@ -115,6 +115,12 @@ def use_full_records(total_ms):
     assert len(requests) == 1000 and all(request["fits"] for request in requests)
     timed("PUT", f"/maneuvers/{requests[0]['id']}/approval")
 
+    # These change few firings, so the database's check of them shouldn't take long.
+    extra = dict(thruster_id=1, started_at=second(FIRINGS), duration_ms=1)
+    added = timed("POST", "/firings", dict(firings=[extra]))["firings"][0]
+    timed("POST", "/calibrations", calibration(1, 1) | {"effective_from": "2099-01-01T00:00:00Z"})
+    timed("DELETE", f"/firings/{added['id']}")
+
     # This reprices every firing, and makes one thruster's maneuvers cost 50 times as much.
     impact = timed("POST", "/calibrations", calibration(1, 2_000_000, exhaust=40))["impact"]
     assert timed("GET", "/propellant")["used_mg"] == 2 * total_ms

@@ -1,0 +1,78 @@
+// No route should be able to break these rules, so the tests send statements of their own.
+import keys
+import sql
+import server/scenarios
+import server/test_db
+import ./main
+import ./helpers { add_thruster, calibrate, fire, manager, second, server_keys, set_craft }
+
+with scenarios, Keys, keys.KeyChecks = server_keys()
+
+// The firing uses 1.5 mg, give or take 0.5, at calibration 2. Calibration 1 has the same figures.
+fn with_one_firing(scene: fn()) {
+  test_db.run(main.main, Migrations.steps, () => {
+    _ = set_craft()
+    thruster = add_thruster()
+    for at in [0, 5] {
+      _ = calibrate(thruster, second(at), flow: 1500, flow_uncertainty: 500)
+    }
+
+    expect fire(thruster, second(10), 1000).json_at("firings.0.used")
+      == `{"low_mg":1,"best_mg":2,"high_mg":2}`
+    scene()
+  })
+}
+
+fn refusal(statement: sql.Statement) -> Text {
+  with db.Pool = db.new_pool(), db.Db = test_db.of_scene() {
+    db.transaction(tx => tx.execute(statement)) catch e { return "{e.detail()}" }
+  }
+
+  "it was accepted"
+}
+
+test "the database refuses a firing whose use isn't that of the calibration in force" {
+  with_one_firing(() => {
+    saved = manager().get("/firings").body
+    slips: List<sql.Statement> = [
+      "update firing set best_mg = 1",
+      "update firing set low_mg = 0",
+      "update firing set low_mg = 2",
+      "update firing set high_mg = 3",
+      "update firing set calibration_id = 1",
+      "update calibration set flow_uncertainty_ug_per_s = 501, flow_ug_per_s = 1501",
+      "update calibration set flow_uncertainty_ug_per_s = 499, flow_ug_per_s = 1499",
+      "update calibration set effective_from = now()",
+      """
+        insert into calibration
+        select 9, 1, (select started_at from firing), 3000, 0, 2000, 0, 1
+        """,
+      """
+        insert into firing
+        select 9, 1, ended_at, ended_at + interval '1 second', 1000, 2, 0, 0, 0, 1 from firing
+        """,
+    ]
+    for slip in slips {
+      expect refusal(slip).contains("firing_matches_its_calibration")
+    }
+
+    expect manager().get("/firings").body == saved
+  })
+}
+
+test "the database refuses a firing that's saved twice, or ends at the wrong time" {
+  with_one_firing(() => {
+    twice: sql.Statement =
+      "insert into firing select 9, 1, started_at, ended_at, 1000, 2, 1, 2, 2, 1 from firing"
+    expect refusal(twice).contains("fires_once_at_a_time")
+    expect refusal("update firing set ended_at = ended_at - interval '1 microsecond'")
+      .contains("ends_after_its_duration")
+  })
+}
+
+test "a deleted firing doesn't stop a calibration that would have repriced it" {
+  with_one_firing(() => {
+    expect manager().delete("/firings/1").status() == 204
+    expect calibrate(1, second(6), flow: 9000).status() == 201
+  })
+}
