@@ -61,11 +61,27 @@ pub fn Budget.can_afford(self, id: Int) -> Bool {
 
 // The positions of the optional maneuvers, with the highest priority first.
 fn Budget.by_priority(self) -> List<Size> {
+  claim result.all_distinct(at => at) and every at in result { at < @maneuvers.size }
+  claim every at, maneuver in @maneuvers { result.has(at) == (maneuver.kind is :optional) }
+  claim every lower in 0..result.size {
+    every higher in 0..lower {
+      not outranks(@maneuvers[result[lower]], @maneuvers[result[higher]])
+    }
+  }
+
   positions = List.filled_by(@maneuvers.size, at => Size(at))
   positions.filter(at => @maneuvers[at].kind is :optional).sorted_by(at => {
     maneuver = @maneuvers[at]
     (maneuver.priority is none, maneuver.priority else 0, maneuver.id.value)
   })
+}
+
+// Priority 1 is the highest, a request without one comes last, and a tie goes to the earlier one.
+spec fn outranks(a: Maneuver, b: Maneuver) -> Bool {
+  if a.priority == b.priority { return a.id.value < b.id.value }
+  priority = a.priority else return false
+  other = b.priority else return true
+  priority < other
 }
 
 // What the required and approved maneuvers leave above the reserve.

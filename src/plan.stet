@@ -161,6 +161,7 @@ proof fn pessimism_holds(plan: Plan, flown: [Bool], levels: [Int], count: Int) {
 // proposed, in the order that `by_priority` gives their positions.
 pub fn Plan.fitting(self, by_priority: [Size]) -> List<Bool> {
   require every at in by_priority { at < @burns.size }
+  proved require by_priority.all_distinct(at => at)
   claim result.size == @burns.size
 
   // What fits can all be flown together, and with every required burn.
@@ -179,27 +180,96 @@ pub fn Plan.fitting(self, by_priority: [Size]) -> List<Bool> {
     }
   }
 
+  // No request takes a required burn's place.
+  claim every i, burn in @burns {
+    if burn.standing is :required and @is_covered(@required()) { result[i] }
+  }
+
+  // Nor does it take that of a request of higher priority.
+  claim if @is_covered(@committed()) {
+    @serves_in_order(result, :proposed, by_priority, by_priority.size)
+  } else if @is_covered(@required()) {
+    @serves_in_order(result, :approved, by_priority, by_priority.size)
+  }
+
   committed = @committed()
   if @covers(committed) { return @fill(committed, :proposed, by_priority) }
 
-  required = @burns.map(burn => burn.standing is :required)
+  required = @required()
   if @covers(required) { return @fill(required, :approved, by_priority) }
   List.filled(@burns.size, false)
+}
+
+pub fn Plan.required(self) -> List<Bool> { @burns.map(burn => burn.standing is :required) }
+
+// Whether each burn of this standing, among the first `count`, fits exactly when it would be
+// covered if all that rank below it were dropped.
+pub spec fn Plan.serves_in_order(
+  self,
+  fits: [Bool],
+  standing: Standing,
+  by_priority: [Size],
+  count: Int,
+) -> Bool {
+  every rank, at in by_priority {
+    if rank < count and @burns.get(at)?.standing == standing {
+      fits.get(at) == @is_covered(@down_to(rank, fits, standing, by_priority))
+    }
+  }
+}
+
+// The burn that has this rank, with those that fit and are served before it.
+pub spec fn Plan.down_to(
+  self,
+  rank: Int,
+  fits: [Bool],
+  standing: Standing,
+  by_priority: [Size],
+) -> [Bool] {
+  range_list(0, @burns.size).map(i => {
+    is_ahead = @burns[i].standing != standing
+      or any higher, at in by_priority { higher < rank and at == i }
+    by_priority.get(rank) == i or (is_ahead and fits.get(i) == true)
+  })
 }
 
 // Adds each burn of this standing to `base` in turn, if it's still covered.
 fn Plan.fill(self, base: [Bool], standing: Standing, by_priority: [Size]) -> List<Bool> {
   require base.size == @burns.size, every at in by_priority { at < @burns.size }
-  proved require @is_covered(base)
+  proved require @is_covered(base), by_priority.all_distinct(at => at)
+  proved require every i, burn in @burns {
+    if burn.standing == standing { not base[i] }
+  }
+
   claim @extends(result, base, standing)
+  claim @serves_in_order(result, standing, by_priority, by_priority.size)
 
   var flown = copy base
-  for at in by_priority {
+  for rank, at in by_priority {
+    invariant @extends(flown, base, standing)
+    invariant every i, burn in @burns {
+      if flown[i] and burn.standing == standing {
+        any higher in 0..rank { by_priority[higher] == i }
+      }
+    }
+
+    invariant @serves_in_order(flown, standing, by_priority, rank)
+
     if @burns[at].standing != standing { continue }
 
+    spec before = flown
     var tried = copy flown
     tried[at] = true
+    spec asked = tried
     if @covers(tried) { flown = tried }
+
+    // This burn was tried with just those ahead of it, and doesn't change what they were tried
+    // with.
+    prove identical(@down_to(rank, flown, standing, by_priority), asked)
+    prove every higher in 0..rank {
+      @down_to(higher, flown, standing, by_priority)
+        == @down_to(higher, before, standing, by_priority)
+    }
   }
 
   flown
