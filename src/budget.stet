@@ -6,7 +6,7 @@ import server/db { Tx }
 import server/http { SignedIn }
 import server/verbs { Verbs }
 import ./calibrations { Calibration }
-import ./craft
+import ./craft { Craft }
 import ./maneuvers { Maneuver }
 import ./plan { Burn, Plan, Price, Standing }
 import ./propellant
@@ -16,7 +16,18 @@ import ./units { Amount, Time }
 pub fn add_routes(edit router: http.Router<Text>) { router.query("GET /budget", show) }
 
 // The plan has a burn for each maneuver, at the same position.
-pub data Budget { maneuvers: List<Maneuver>, plan: Plan } where maneuvers.size == plan.burns.size
+pub type Budget { maneuvers: List<Maneuver>, plan: Plan } where maneuvers.size == plan.burns.size
+  // Nothing is set aside for a maneuver that's been flown or canceled.
+  claim every maneuver in @maneuvers { maneuver.status is not :flown | :canceled }
+
+  // Every required or approved one is a commitment, and no proposal is.
+  claim every at, maneuver in @maneuvers {
+    match @plan.burns[at].standing {
+      :required => maneuver.kind is :required
+      :approved => maneuver.kind is :optional and maneuver.status is :approved
+      :proposed => maneuver.kind is :optional and maneuver.status is :proposed
+    }
+  }
 
 pub fn load(edit tx: Tx) -> Budget {
   figures = craft.load(edit tx)
@@ -26,14 +37,30 @@ pub fn load(edit tx: Tx) -> Budget {
   now = Clock.now()
   times = open.map(maneuver => (maneuver.thruster_id, Time(max(maneuver.planned_at, now))))
   in_force = calibrations.in_force(edit tx, times)
-  plan = Plan {
-    dry_mg: figures.dry_mass_mg,
-    reserve_mg: figures.reserve_mg,
-    left: propellant.reconstruct(edit tx, figures).left,
-    burns: List.filled_by(open.size, at => burn_for(open[at], in_force[at])),
-  }
+  calibrated = List.filled_by(open.size, at => (open[at], in_force[at]))
+  Budget(figures, propellant.reconstruct(edit tx, figures).left, calibrated)
+}
 
-  Budget { maneuvers: open, plan }
+fn Budget.new(figures: Craft, left: Amount, calibrated: [(Maneuver, Calibration)]) -> Budget {
+  claim result.plan.dry_mg == figures.dry_mass_mg and result.plan.reserve_mg == figures.reserve_mg
+  claim result.plan.left == left
+
+  // Each maneuver that's still to be flown is planned once.
+  claim result.maneuvers
+    == calibrated.filter(each => each.0.status is not :flown | :canceled).map(each => each.0)
+
+  // A flown maneuver's firings have already been taken from `left`. `load` leaves those maneuvers
+  // out too, but only to save reading them.
+  open = calibrated.filter(each => each.0.status is :proposed | :approved)
+  Budget {
+    maneuvers: open.map(each => each.0),
+    plan: Plan {
+      dry_mg: figures.dry_mass_mg,
+      reserve_mg: figures.reserve_mg,
+      left,
+      burns: open.map(((maneuver, calibration)) => burn_for(maneuver, calibration)),
+    },
+  }
 }
 
 fn burn_for(maneuver: Maneuver, calibration: Calibration) -> Burn {

@@ -155,6 +155,65 @@ proof fn pessimism_holds(plan: Plan, flown: [Bool], levels: [Int], count: Int) {
   if count > 0 { pessimism_holds(plan, flown, levels, count - 1) }
 }
 
+// ## Firings
+
+// The next burn to be flown leaves the plan, and its firing takes `used_mg` from the tank. If
+// that's just its price, the plan leaves what it did before, so the burn is charged once. If it's
+// less, the plan leaves at least as much, and if it's more, at most.
+pub proof fn firing_replaces_planned_cost(
+  before: Plan,
+  after: Plan,
+  outlook: Outlook,
+  flown: [Bool],
+  at: Size,
+  used_mg: Int,
+) {
+  require flown.size == before.burns.size, flown.find(true) == at
+  require after.dry_mg == before.dry_mg, after.burns == before.burns.without(at)
+  require after.start(outlook) == before.start(outlook) - used_mg
+
+  spec price_mg = before.prices(outlook, flown)[at].cost_mg
+  spec was_left = before.left_after(outlook, flown, before.burns.size)
+  spec is_left = after.left_after(outlook, flown.without(at), after.burns.size)
+  claim if used_mg <= price_mg { is_left >= was_left }
+  claim if used_mg >= price_mg { is_left <= was_left }
+
+  nothing_is_used_before(before, outlook, flown, at)
+  nothing_is_used_before(after, outlook, flown.without(at), at)
+  later_burns_keep_order(before, after, outlook, flown, at, after.burns.size)
+}
+
+proof fn nothing_is_used_before(plan: Plan, outlook: Outlook, flown: [Bool], count: Int) {
+  require 0 <= count <= flown.size, every i in 0..count { not flown[i] }
+  claim plan.left_after(outlook, flown, count) == plan.start(outlook)
+
+  if count > 0 { nothing_is_used_before(plan, outlook, flown, count - 1) }
+}
+
+// Whichever plan has more left once burn `at` is past has no less after each of the later burns.
+proof fn later_burns_keep_order(
+  before: Plan,
+  after: Plan,
+  outlook: Outlook,
+  flown: [Bool],
+  at: Size,
+  count: Int,
+) {
+  require flown.size == before.burns.size, at <= count < flown.size
+  require after.dry_mg == before.dry_mg, after.burns == before.burns.without(at)
+
+  spec first_gain =
+    after.left_after(outlook, flown.without(at), at) - before.left_after(outlook, flown, at + 1)
+  spec gain = after.left_after(outlook, flown.without(at), count)
+    - before.left_after(outlook, flown, count + 1)
+  claim if first_gain >= 0 { gain >= 0 }
+  claim if first_gain <= 0 { gain <= 0 }
+
+  if count > at {
+    later_burns_keep_order(before, after, outlook, flown, at, count - 1)
+  }
+}
+
 // ## Ranking
 
 // Says which burns fit. The required ones are served first, then the approved and then the
