@@ -7,6 +7,13 @@ pub data Reading { id: Int, low_mg: Int, high_mg: Int } where low_mg <= high_mg
 
 pub type Event = used(Amount) | measured(Reading)
 
+pub fn Event.use(self) -> Amount {
+  match self {
+    :used(used) => used
+    :measured(_) => Amount { low_mg: 0, best_mg: 0, high_mg: 0 }
+  }
+}
+
 // `disagreeing` has the ids of the readings that the events before them can't explain.
 pub data Ledger { left: Amount, disagreeing: List<Int> }
 
@@ -25,6 +32,13 @@ spec fn explains(event: Event, before: Int, after: Int) -> Bool {
   }
 }
 
+// Whether `left` is exactly the load less all of the use.
+pub spec fn is_remainder(left: Amount, loaded: Amount, events: [Event]) -> Bool {
+  left.low_mg == loaded.low_mg - events.sum(event => event.use().high_mg)
+    and left.best_mg == loaded.best_mg - events.sum(event => event.use().best_mg)
+    and left.high_mg == loaded.high_mg - events.sum(event => event.use().low_mg)
+}
+
 // The events are in order of time.
 pub fn reconstruct(loaded: Amount, events: [Event]) -> Ledger {
   // If the figures are honest, the truth is in the range, and no reading is said to disagree.
@@ -35,6 +49,9 @@ pub fn reconstruct(loaded: Amount, events: [Event]) -> Ledger {
     }
   }
 
+  // Until there's a reading, every milligram is accounted for.
+  claim if events.all(event => event is :used(_)) { is_remainder(result.left, loaded, events) }
+
   var left = loaded, disagreeing = List<Int>()
   for at, event in events {
     invariant every levels: [Int] {
@@ -42,6 +59,8 @@ pub fn reconstruct(loaded: Amount, events: [Event]) -> Ledger {
         left.low_mg <= levels[at] <= left.high_mg and disagreeing.is_empty()
       }
     }
+
+    invariant if events.all(each => each is :used(_)) { is_remainder(left, loaded, events[..at]) }
 
     match event {
       :used(used) => left = after_use(left, used)

@@ -23,13 +23,33 @@ data Report is Json {
 }
 
 fn show(_: SignedIn<Text>, edit tx: Tx) -> Report {
-  Ledger { left, disagreeing } = reconstruct(edit tx, craft.load(edit tx))
+  figures = craft.load(edit tx)
   thrusters = tx.all<ThrusterUse>("""
     select thruster.id as thruster_id, name, count(firing.id) as firings, {total_use}
     from {access.thrusters()} left join {access.firings()} on firing.thruster_id = thruster.id
     group by thruster.id, name order by thruster.id
     """)
 
+  report(figures, load_events(edit tx), thrusters)
+}
+
+fn report(figures: Craft, events: [Event], take thrusters: List<ThrusterUse>) -> Report {
+  // One statement adds up the firings by thruster, and others by when they ended. So this fails if
+  // either has left a firing out, or counted it twice.
+  require thrusters.sum(thruster => thruster.used.best_mg)
+    == events.sum(event => event.use().best_mg)
+  require thrusters.sum(thruster => thruster.used.high_mg)
+    == events.sum(event => event.use().high_mg)
+
+  // Use sums exactly across thrusters, and with what's left makes the load until there's an
+  // estimate.
+  claim result.thrusters == thrusters
+  claim result.used_mg == result.thrusters.sum(thruster => thruster.used.best_mg)
+  claim if events.all(event => event is :used(_)) {
+    result.left.best_mg + result.used_mg == figures.loaded_mg
+  }
+
+  Ledger { left, disagreeing } = ledger.reconstruct(figures.loaded(), events)
   Report {
     left,
     uncertainty_mg: max(left.best_mg - left.low_mg, left.high_mg - left.best_mg),
@@ -84,6 +104,10 @@ fn Checkpoint.reading(self) -> Reading {
 }
 
 pub fn reconstruct(edit tx: Tx, figures: Craft) -> Ledger {
+  ledger.reconstruct(figures.loaded(), load_events(edit tx))
+}
+
+fn load_events(edit tx: Tx) -> List<Event> {
   checkpoints = load_checkpoints(edit tx)
   used_since = row.required(tx.one<Amount>("""
     select {total_use} from {access.firings()}
@@ -97,5 +121,5 @@ pub fn reconstruct(edit tx: Tx, figures: Craft) -> Ledger {
   }
 
   events.push(:used(used_since))
-  ledger.reconstruct(figures.loaded(), events)
+  events
 }
