@@ -34,10 +34,20 @@ spec fn explains(event: Event, before: Int, after: Int) -> Bool {
 
 // Whether `left` is exactly the load less all of the use.
 pub spec fn is_remainder(left: Amount, loaded: Amount, events: [Event]) -> Bool {
-  left.low_mg == loaded.low_mg - events.sum(event => event.use().high_mg)
+  left.low_mg == least_left(loaded, events)
     and left.best_mg == loaded.best_mg - events.sum(event => event.use().best_mg)
-    and left.high_mg == loaded.high_mg - events.sum(event => event.use().low_mg)
+    and left.high_mg == most_left(loaded, events)
 }
+
+pub spec fn least_left(loaded: Amount, events: [Event]) -> Int {
+  loaded.low_mg - events.sum(event => event.use().high_mg)
+}
+
+pub spec fn most_left(loaded: Amount, events: [Event]) -> Int {
+  loaded.high_mg - events.sum(event => event.use().low_mg)
+}
+
+pub spec fn count_readings(events: [Event]) -> Int { events.count(event => event is :measured(_)) }
 
 // The events are in order of time.
 pub fn reconstruct(loaded: Amount, events: [Event]) -> Ledger {
@@ -52,6 +62,18 @@ pub fn reconstruct(loaded: Amount, events: [Event]) -> Ledger {
   // Until there's a reading, every milligram is accounted for.
   claim if events.all(event => event is :used(_)) { is_remainder(result.left, loaded, events) }
 
+  // While no reading disagrees, the range is inside the one that the load and the use give alone.
+  claim if result.disagreeing.is_empty() {
+    result.left.low_mg >= least_left(loaded, events)
+      and result.left.high_mg <= most_left(loaded, events)
+  }
+
+  // If they all disagree, they don't raise the pessimistic estimate. Nothing limits it when only
+  // some do, since a reading can agree with a range that an earlier one widened.
+  claim if result.disagreeing.size == count_readings(events) {
+    result.left.low_mg <= least_left(loaded, events)
+  }
+
   var left = loaded, disagreeing = List<Int>()
   for at, event in events {
     invariant every levels: [Int] {
@@ -61,6 +83,15 @@ pub fn reconstruct(loaded: Amount, events: [Event]) -> Ledger {
     }
 
     invariant if events.all(each => each is :used(_)) { is_remainder(left, loaded, events[..at]) }
+    invariant if disagreeing.is_empty() {
+      left.low_mg >= least_left(loaded, events[..at])
+        and left.high_mg <= most_left(loaded, events[..at])
+    }
+
+    invariant disagreeing.size <= count_readings(events[..at])
+    invariant if disagreeing.size == count_readings(events[..at]) {
+      left.low_mg <= least_left(loaded, events[..at])
+    }
 
     match event {
       :used(used) => left = after_use(left, used)
@@ -88,8 +119,8 @@ fn agrees(left: Amount, reading: Reading) -> Bool {
 
 // If the two agree, the truth is in both. If not, one is wrong, and it could be either.
 fn after_reading(left: Amount, reading: Reading) -> Amount {
-  // A reading far above the records never raises the pessimistic estimate, and one far below them
-  // is never ignored.
+  // A reading that's wholly above the range doesn't itself raise the pessimistic estimate, and one
+  // that's wholly below it is never ignored.
   claim if reading.low_mg > left.high_mg { result.low_mg == left.low_mg }
   claim if reading.high_mg < left.low_mg { result.low_mg == reading.low_mg }
 

@@ -24,3 +24,14 @@ test "a reading that disagrees widens the range, and is reported" {
   expect reconstruct(loaded, [measured(500, 600)])
     == Ledger { left: amount(500, 755, 1010), disagreeing: [7] }
 }
+
+// This is more than was ever loaded. NOTES.md asks the owner about it, in open question 3.
+test "a second reading that agrees with a disagreeing one is believed" {
+  too_high = measured(89_000_000, 91_000_000)
+  events: List<Event> = [:used(amount(25_200_000, 28_000_000, 30_800_000)), too_high]
+  load = amount(77_000_000, 77_000_000, 77_000_000)
+  expect reconstruct(load, events).left.low_mg == 46_200_000
+
+  twice = reconstruct(load, events + [too_high])
+  expect twice.left.low_mg == 89_000_000 and twice.disagreeing == [7]
+}

@@ -82,3 +82,46 @@ test "an estimate from the future or from a scientist is refused" {
     expect estimate(second(0), 1, 1, join("sam", "scientist")).status() == 403
   })
 }
+
+// How far a true figure is from the one that's entered, in halves of its uncertainty.
+type Error = Int where -2 <= it <= 2
+type Seconds = Int where 1 <= it <= 3
+type Second = Int where 0 <= it <= 12
+type Pause = Int where 0 <= it <= 2
+
+// Each begins `pause` seconds after its thruster's last one ended.
+data TrueFiring { is_second_thruster: Bool, pause: Pause, seconds: Seconds, error: Error }
+type TrueFirings = List<TrueFiring> where 1 <= it.size <= 6
+type TrueReadings = List<(Second, Error)> where 1 <= it.size <= 4
+
+// This follows a real tank, and knows nothing of how the range is worked out.
+test "honest figures never put the truth outside the range" (
+  load_error: Error,
+  firings: TrueFirings,
+  readings: TrueReadings,
+) {
+  with_server(() => {
+    _ = set_craft(loaded: 50_000, uncertainty: 1000)
+    thrusters = [add_thruster("A"), add_thruster("B")]
+    for thruster in thrusters { _ = calibrate(thruster, flow_uncertainty: 100_000) }
+
+    var level_at = List.filled(40, 50_000 + 500 * load_error), ended_at = [0, 0]
+    for firing in firings {
+      which = if firing.is_second_thruster { 1 } else { 0 }
+      start = ended_at[which] + firing.pause
+      ended_at[which] = start + firing.seconds
+      expect fire(thrusters[which], second(start), firing.seconds * 1000).status() == 201
+      for now in start..40 {
+        level_at[now] -= min(now - start, firing.seconds) * (1000 + 50 * firing.error)
+      }
+    }
+
+    for (at, error) in readings {
+      expect estimate(second(at), level_at[at] + 10 * error, 20).status() == 201
+    }
+
+    range = left()
+    expect range[0] <= level_at[39] <= range[2]
+    expect manager().get("/propellant").json_at("disagreeing_estimates") == "[]"
+  })
+}
