@@ -1,28 +1,43 @@
 // Runs generated actions on the server and on plain lists, and compares the two after each one. The
 // model is written from SPEC.md and NOTES.md, and calls nothing of the server's.
-import server/scenarios { kill, start }
+import server/scenarios { Reply, kill, move_clock, start }
 import ./helpers {
-  add_thruster, approve, calibrate, estimate, fire, fly, manager, propose, second, set_craft,
-  with_server,
+  add_thruster, approve, calibrate, estimate, fire, fly, manager, prioritize, propose, second,
+  set_craft, with_server,
 }
 
 with scenarios
-
-const dry = 900_000
-const loaded = 100_000
-const loaded_uncertainty = 3000
-const reserve = 20_000
 
 // These ranges are small, so that ties, overlaps and refusals are common.
 type Thruster = Int where 1 <= it <= 2
 type Second = Int where 0 <= it <= 9
 type Small = Int where 1 <= it <= 4
 
-data Calibration { thruster: Thruster, from: Second, flow: Small, exhaust: Small }
+// Firings are in the first seconds of February, the test begins in March, and maneuvers are in
+// June.
+type Time = february(Second) | june(Small)
+
+// In seconds since February began.
+fn june(day: Int) -> Int { (119 + day) * 86_400 }
+const march = 28 * 86_400
+
+fn Time.seconds(self) -> Int {
+  match self {
+    :february(at) => at
+    :june(day) => june(day)
+  }
+}
+
+data Craft { dry: Small, loaded: Small, uncertainty: Small, reserve: Second }
+data Calibration { thruster: Thruster, from: Time, flow: Small, exhaust: Small }
 data Firing { thruster: Thruster, at: Second, seconds: Small, maneuver: Small? }
 data Estimate { at: Second, amount: Second, uncertainty: Small }
 data Maneuver { thruster: Thruster, day: Small, delta_v: Small, is_required: Bool }
 
+fn Craft.dry_mg(self) -> Int { @dry * 300_000 }
+fn Craft.loaded_mg(self) -> Int { 40_000 + @loaded * 30_000 }
+fn Craft.uncertainty_mg(self) -> Int { @uncertainty * 1000 }
+fn Craft.reserve_mg(self) -> Int { @reserve * 5000 }
 fn Calibration.flow_ug(self) -> Int { @flow * 1_234_567 }
 fn Calibration.exhaust_m(self) -> Int { 1500 + @exhaust * 200 }
 fn Estimate.amount_mg(self) -> Int { 75_000 + @amount * 3000 }
@@ -33,30 +48,38 @@ const flow_uncertainty = 98_765
 const exhaust_uncertainty = 50
 
 type Action =
+  | set_craft(Craft)
   | calibrate(Calibration)
   | fire(Firing)
   | delete_firing(Small)
   | estimate(Estimate)
+  | delete_estimate(Small)
   | propose(Maneuver)
+  | prioritize(id: Small, priority: Small)
   | approve(Small)
   | withdraw(Small)
   | cancel(Small)
+  | wait_until_june(Small)
   | crash
 
 type Actions = List<Action> where it.size <= 24
 type Decision = proposed | approved | canceled
 
-// A maneuver's id is its position, counting from 1.
+// A maneuver's id is its position, counting from 1. Each firing and estimate is kept with its id.
 data Model {
+  now: Int = march,
+  craft: Craft = Craft { dry: 3, loaded: 2, uncertainty: 3, reserve: 4 },
   calibrations: List<Calibration> = [],
   firings: List<(Int, Firing)> = [],
-  estimates: List<Estimate> = [],
+  estimates: List<(Int, Estimate)> = [],
   maneuvers: List<(Maneuver, Decision)> = [],
+  priorities: Map<Int, Int> = Map(),
 }
 
 fn Model.in_force(self, thruster: Int, at: Int) -> Calibration {
-  candidates = @calibrations.filter(each => each.thruster == thruster and each.from <= at)
-  candidates.sorted_by(each => each.from).last() else panic("both are calibrated from the start")
+  candidates = @calibrations.filter(each => each.thruster == thruster and each.from.seconds() <= at)
+  candidates.sorted_by(each => each.from.seconds()).last()
+    else panic("both are calibrated from the start")
 }
 
 // The least, the recorded and the most that it used.
@@ -69,9 +92,12 @@ fn Model.used(self, firing: Firing) -> (Int, Int, Int) {
   )
 }
 
+data Tank { low: Int, best: Int, high: Int, disagreeing: List<Int> }
+
 // Goes through the mission a second at a time.
-fn Model.left(self) -> (Int, Int, Int) {
-  var low = loaded - loaded_uncertainty, best = loaded, high = loaded + loaded_uncertainty
+fn Model.tank(self) -> Tank {
+  var best = @craft.loaded_mg(), disagreeing = List<Int>()
+  var low = best - @craft.uncertainty_mg(), high = best + @craft.uncertainty_mg()
   for now in 0..20 {
     var under_way = 0
     for (_, firing) in @firings {
@@ -83,44 +109,103 @@ fn Model.left(self) -> (Int, Int, Int) {
       high -= least
     }
 
-    for reading in @estimates.filter(each => each.at == now) {
+    for (id, reading) in @estimates.filter(each => each.1.at == now) {
       from = reading.amount_mg() - reading.uncertainty_mg()
       to = reading.amount_mg() + reading.uncertainty_mg() + under_way
       ends = [low, high, from, to].sorted()
       is_apart = to < low or high < from
+      if is_apart { disagreeing.push(id) }
       low = if is_apart { ends[0] } else { ends[1] }
       high = if is_apart { ends[3] } else { ends[2] }
       best = (low + high).floor_div(2)
     }
   }
 
-  (low, best, high)
+  Tank { low, best, high, disagreeing }
 }
 
 fn Model.is_flown(self, id: Int) -> Bool { @firings.any(((_, firing)) => firing.maneuver == id) }
 
-// What the pessimistic estimate leaves above the reserve, if `also` is flown too.
-fn Model.margin(self, also: Int? = none) -> Int {
-  var left = @left().0
-  for day in 1..=4 {
-    for at, (maneuver, decision) in @maneuvers {
-      is_charged = (decision == :approved or also == at + 1) and not @is_flown(at + 1)
-      if maneuver.day != day or not is_charged { continue }
+fn Model.maneuver(self, id: Int) -> Maneuver { @maneuvers[id - 1].0 }
 
-      exhaust = @in_force(maneuver.thruster, 99).exhaust_m() - exhaust_uncertainty
-      mass = F64(dry + max(left, 0))
-      mass_after = mass / (F64(maneuver.delta_v_mm()) / 1000.0 / F64(exhaust)).exp()
-      left -= (mass - mass_after).ceil().to_int() else panic("it's a number")
-    }
+// The maneuvers that have this decision, and haven't been flown.
+fn Model.open(self, decision: Decision) -> List<Int> {
+  ids = List.filled_by(@maneuvers.size, at => at + 1)
+  ids.filter(id => @maneuvers[id - 1].1 == decision and not @is_flown(id))
+}
+
+fn Model.by_time(self, ids: [Int]) -> List<Int> { ids.sorted().sorted_by(id => @maneuver(id).day) }
+
+fn Model.required(self) -> List<Int> {
+  @by_time(@open(:approved).filter(id => @maneuver(id).is_required))
+}
+
+// The optional ones among them, with the highest priority first.
+fn Model.ranked(self, ids: [Int]) -> List<Int> {
+  requests = ids.filter(id => not @maneuver(id).is_required)
+  requests.sorted().sorted_by(id => @priorities.get(id) else 99)
+}
+
+type Outlook = expected | pessimistic
+
+// `prices` has each maneuver's mass and cost, and `margin` is what's left above the reserve.
+data Flight { prices: Map<Int, (Int, Int)>, margin: Int }
+
+fn Model.flight(self, outlook: Outlook, flown: [Int]) -> Flight {
+  is_worst = outlook == :pessimistic
+  var left = if is_worst { @tank().low } else { @tank().best }, prices = Map<Int, (Int, Int)>()
+  for id in @by_time(@open(:approved) + @open(:proposed)) {
+    maneuver = @maneuver(id)
+    calibration = @in_force(maneuver.thruster, max(june(maneuver.day), @now))
+    exhaust = calibration.exhaust_m() - if is_worst { exhaust_uncertainty } else { 0 }
+    mass = @craft.dry_mg() + max(left, 0)
+    mass_after = F64(mass) / (F64(maneuver.delta_v_mm()) / 1000.0 / F64(exhaust)).exp()
+    cost = (F64(mass) - mass_after).ceil().to_int() else panic("it's a number")
+    prices[id] = (mass, cost)
+    if flown.has(id) { left -= cost }
   }
 
-  left - reserve
+  Flight { prices, margin: left - @craft.reserve_mg() }
+}
+
+// What the pessimistic estimate leaves above the reserve, if `also` are flown too.
+fn Model.margin(self, also: [Int] = []) -> Int {
+  @flight(:pessimistic, @open(:approved) + also).margin
+}
+
+fn Model.fitting(self) -> List<Int> {
+  var fits = @required()
+  if @flight(:pessimistic, fits).margin < 0 { return [] }
+
+  var queue = @ranked(@open(:approved))
+  if @margin() >= 0 { queue += @ranked(@open(:proposed)) }
+  for id in queue {
+    if @flight(:pessimistic, fits + [id]).margin >= 0 { fits.push(id) }
+  }
+
+  @by_time(fits)
 }
 
 // The status of a request to decide on an optional maneuver, if it's refused whatever the budget.
 fn Model.refusal(self, id: Small) -> Int? {
   (maneuver, decision) = @maneuvers.get(id - 1) else return 404
   if maneuver.is_required or decision == :canceled or @is_flown(id) { 409 } else { none }
+}
+
+fn Model.add_calibration(edit self, new: Calibration) {
+  reply = calibrate(
+    new.thruster,
+    second(new.from.seconds()),
+    new.flow_ug(),
+    flow_uncertainty,
+    new.exhaust_m(),
+    exhaust_uncertainty,
+  )
+  expect reply.int_at("impact.margin_before_mg") == @margin()
+  fitted = @fitting()
+  @calibrations.push(new)
+  expect reply.int_at("impact.margin_after_mg") == @margin()
+  expect ints_at(reply, "impact.put_at_risk") == fitted.filter(id => not @fitting().has(id))
 }
 
 fn Model.record(edit self, new: Firing) {
@@ -148,34 +233,38 @@ fn Model.decide(edit self, id: Small, decision: Decision, status: Int, expected:
 
 fn Model.act(edit self, action: Action) {
   match action {
-    :calibrate(new) => {
-      reply = calibrate(
-        new.thruster,
-        second(new.from),
-        new.flow_ug(),
-        flow_uncertainty,
-        new.exhaust_m(),
-        exhaust_uncertainty,
-      )
-      expect reply.int_at("impact.margin_before_mg") == @margin()
-      @calibrations.push(new)
-      expect reply.int_at("impact.margin_after_mg") == @margin()
+    :set_craft(new) => {
+      expect set_craft(new.dry_mg(), new.loaded_mg(), new.uncertainty_mg(), new.reserve_mg())
+          .status()
+        == 200
+      @craft = new
     }
+    :calibrate(new) => @add_calibration(new)
     :fire(new) => @record(new)
     :delete_firing(n) => if n <= @firings.size {
       expect manager().delete("/firings/{@firings.remove(n - 1).0}").status() == 204
     }
     :estimate(new) => {
-      expect estimate(second(new.at), new.amount_mg(), new.uncertainty_mg()).status() == 201
-      @estimates.push(new)
+      reply = estimate(second(new.at), new.amount_mg(), new.uncertainty_mg())
+      expect reply.status() == 201
+      @estimates.push((reply.int_at("id"), new))
+    }
+    :delete_estimate(n) => if not @estimates.is_empty() {
+      (id, _) = @estimates.remove((n - 1) % @estimates.size)
+      expect manager().delete("/estimates/{id}").status() == 204
     }
     :propose(new) => {
       kind = if new.is_required { "required" } else { "optional" }
       @maneuvers.push((new, if new.is_required { :approved } else { :proposed }))
       expect propose(new.thruster, new.delta_v_mm(), new.day, kind).int_at("id") == @maneuvers.size
     }
+    :prioritize(id, priority) => {
+      status = prioritize(id, priority).status()
+      expect status == (@refusal(id) else 204)
+      if status == 204 { @priorities[id] = priority }
+    }
     :approve(id) => {
-      expected = @refusal(id) else if @margin(also: id) >= 0 { 204 } else { 409 }
+      expected = @refusal(id) else if @margin(also: [id]) >= 0 { 204 } else { 409 }
       @decide(id, :approved, approve(id).status(), expected)
     }
     :withdraw(id) => {
@@ -186,6 +275,10 @@ fn Model.act(edit self, action: Action) {
       expected = if id > @maneuvers.size { 404 } else if @is_flown(id) { 409 } else { 204 }
       @decide(id, :canceled, manager().delete("/maneuvers/{id}").status(), expected)
     }
+    :wait_until_june(day) => if june(day) > @now {
+      move_clock(Duration.from_seconds(june(day) - @now))
+      @now = june(day)
+    }
     :crash => {
       kill()
       start([])
@@ -193,34 +286,97 @@ fn Model.act(edit self, action: Action) {
   }
 }
 
-fn Model.compare(self) {
+// Each item of the list, or that field of each.
+fn ints_at(reply: Reply, list: Str, field: Str = "") -> List<Int> {
+  List.filled_by(reply.int_at("{list}.size"), n => reply.int_at("{list}.{n}{field}"))
+}
+
+fn amount_at(reply: Reply, path: Str) -> (Int, Int, Int) {
+  (reply.int_at("{path}.low_mg"), reply.int_at("{path}.best_mg"), reply.int_at("{path}.high_mg"))
+}
+
+fn Model.compare_propellant(self) {
   reply = manager().get("/propellant")
-  left = (reply.int_at("left.low_mg"), reply.int_at("left.best_mg"), reply.int_at("left.high_mg"))
-  expect left == @left()
+  tank = @tank()
+  expect amount_at(reply, "left") == (tank.low, tank.best, tank.high)
+  expect reply.int_at("uncertainty_mg") == max(tank.high - tank.best, tank.best - tank.low)
+  expect ints_at(reply, "disagreeing_estimates") == tank.disagreeing
   expect reply.int_at("used_mg") == @firings.sum(((_, firing)) => @used(firing).1)
   for thruster in 1..=2 {
-    own = @firings.filter(((_, firing)) => firing.thruster == thruster)
-    expect reply.int_at("thrusters.{thruster - 1}.used.best_mg")
-      == own.sum(((_, firing)) => @used(firing).1)
+    own = @firings.filter(each => each.1.thruster == thruster).map(each => @used(each.1))
+    expect amount_at(reply, "thrusters.{thruster - 1}.used")
+      == (own.sum(used => used.0), own.sum(used => used.1), own.sum(used => used.2))
+  }
+}
+
+fn Model.compare_budget(self) {
+  reply = manager().get("/budget")
+  (tank, fitting) = (@tank(), @fitting())
+  expect amount_at(reply, "left") == (tank.low, tank.best, tank.high)
+  expect reply.int_at("reserve_mg") == @craft.reserve_mg()
+
+  requests = @ranked(@open(:approved) + @open(:proposed))
+  for (list, ids) in [("required", @required()), ("requests", requests)] {
+    expect ints_at(reply, list, ".id") == ids
+    for n, id in ids {
+      expect reply.json_at("{list}.{n}.fits") == "{fitting.has(id)}"
+    }
+
+    for outlook in Outlook.all {
+      flight = @flight(outlook, @open(:approved))
+      expect reply.int_at("margin.{outlook.name}_mg") == flight.margin
+      expect ints_at(reply, list, ".{outlook.name}.mass_mg") == ids.map(id => flight.prices[id].0)
+      expect ints_at(reply, list, ".{outlook.name}.cost_mg") == ids.map(id => flight.prices[id].1)
+    }
+  }
+}
+
+// It begins with three requests. The first and the last fit, so narrowly that a weaker calibration
+// puts the last at risk.
+fn compare_after_each(actions: [Action]) {
+  var model = Model {}
+  model.act(:set_craft(model.craft))
+  for thruster in 1..=2 {
+    _ = add_thruster("A{thruster}")
+    model.act(:calibrate(Calibration { thruster, from: :february(0), flow: 1, exhaust: 2 }))
+    model.act(:propose(Maneuver { thruster, day: 2, delta_v: 3, is_required: false }))
   }
 
-  expect manager().get("/budget").int_at("margin.pessimistic_mg") == @margin()
+  model.act(:calibrate(Calibration { thruster: 1, from: :june(3), flow: 1, exhaust: 3 }))
+  model.act(:propose(Maneuver { thruster: 1, day: 3, delta_v: 2, is_required: false }))
+  expect model.fitting() == [1, 3]
+
+  for action in actions {
+    model.act(action)
+    model.compare_propellant()
+    model.compare_budget()
+  }
 }
 
 test "the server agrees with plain lists" (actions: Actions) {
   set_time_limit(5m)
-  with_server(() => {
-    _ = set_craft(dry, loaded, loaded_uncertainty, reserve)
-    var model = Model {}
-    for thruster in 1..=2 {
-      _ = add_thruster("A{thruster}")
-      model.act(:calibrate(Calibration { thruster, from: 0, flow: 1, exhaust: 2 }))
-      model.act(:propose(Maneuver { thruster, day: 2, delta_v: 3, is_required: false }))
-    }
+  with_server(() => compare_after_each(actions))
+}
 
-    for action in actions {
-      model.act(action)
-      model.compare()
-    }
-  })
+// Each of these changes the budget, which generated actions often don't.
+test "the server agrees with plain lists through an eventful mission" {
+  with_server(() => compare_after_each([
+    :prioritize(id: 2, priority: 2),
+    :prioritize(id: 3, priority: 2),
+    :prioritize(id: 1, priority: 1),
+    :approve(1),
+    :approve(3),
+    :calibrate(Calibration { thruster: 1, from: :june(3), flow: 2, exhaust: 1 }),
+    :prioritize(id: 1, priority: 3),
+    :set_craft(Craft { dry: 2, loaded: 3, uncertainty: 1, reserve: 2 }),
+    :estimate(Estimate { at: 4, amount: 0, uncertainty: 1 }),
+    :propose(Maneuver { thruster: 2, day: 1, delta_v: 2, is_required: true }),
+    :fire(Firing { thruster: 2, at: 3, seconds: 2, maneuver: 4 }),
+    :calibrate(Calibration { thruster: 2, from: :february(3), flow: 4, exhaust: 2 }),
+    :delete_estimate(1),
+    :wait_until_june(3),
+    :delete_firing(1),
+    :withdraw(1),
+    :cancel(4),
+  ]))
 }
