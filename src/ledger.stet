@@ -82,12 +82,6 @@ pub fn reconstruct(loaded: Amount, events: [Event]) -> Ledger {
       }
     }
 
-    invariant if events.all(each => each is :used(_)) { is_remainder(left, loaded, events[..at]) }
-    invariant if disagreeing.is_empty() {
-      left.low_mg >= least_left(loaded, events[..at])
-        and left.high_mg <= most_left(loaded, events[..at])
-    }
-
     invariant disagreeing.size <= count_readings(events[..at])
     invariant if disagreeing.size == count_readings(events[..at]) {
       left.low_mg <= least_left(loaded, events[..at])

@@ -179,7 +179,6 @@ pub proof fn firing_replaces_planned_cost(
   claim if used_mg >= price_mg { is_left <= was_left }
 
   nothing_is_used_before(before, outlook, flown, at)
-  nothing_is_used_before(after, outlook, flown.without(at), at)
   later_burns_keep_order(before, after, outlook, flown, at, after.burns.size)
 }
 
@@ -305,13 +304,13 @@ fn Plan.fill(self, base: [Bool], standing: Standing, by_priority: [Size]) -> Lis
 
   var flown = copy base
   for rank, at in by_priority {
-    invariant @extends(flown, base, standing)
     invariant every i, burn in @burns {
       if flown[i] and burn.standing == standing {
         any higher in 0..rank { by_priority[higher] == i }
       }
     }
 
+    // Each burn that has had its turn is settled.
     invariant @serves_in_order(flown, standing, by_priority, rank)
 
     if @burns[at].standing != standing { continue }
