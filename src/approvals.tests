@@ -76,7 +76,8 @@ test "when three are approved at once and only one is affordable, only one is ap
   with_server(() => {
     thruster = set_up()
     ids = [1, 2, 3].map(day => propose(thruster, 100_000, day).int_at("id"))
-    expect tasks.map_index(3, i => helpers.approve(ids[i]).status()).sorted() == [204, 409, 409]
+    statuses = simulate(only: [], () => tasks.map_index(3, i => helpers.approve(ids[i]).status()))
+    expect statuses.sorted() == [204, 409, 409]
     expect manager().get("/maneuvers?status=approved").int_at("items.size") == 1
   })
 }

@@ -83,7 +83,10 @@ test "a firing that was a mistake is deleted, and can be entered again" {
 test "when two engineers enter the same firing at once, it's charged once" {
   with_server(() => {
     (thruster, engineers) = (set_up(), [join("eve", "engineer"), join("ed", "engineer")])
-    statuses = tasks.map_index(2, i => fire(thruster, second(0), 1000, engineers[i]).status())
+    statuses = simulate(only: [], () => {
+      tasks.map_index(2, i => fire(thruster, second(0), 1000, engineers[i]).status())
+    })
+
     expect statuses.sorted() == [201, 409]
     expect count_firings() == 1
   })
@@ -127,10 +130,10 @@ test "a calibration that's dated in the past reprices just the firings that it c
 test "a firing that's entered at the same time as its calibration is priced by it" {
   with_server(() => {
     thruster = set_up()
-    statuses = tasks.map_index(2, i => {
+    statuses = simulate(only: [], () => tasks.map_index(2, i => {
       if i == 0 { return fire(thruster, second(0), 1000).status() }
       calibrate(thruster, flow: 2_000_000).status()
-    })
+    }))
 
     expect statuses == [201, 201] and recorded_use() == [2000]
   })

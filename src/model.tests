@@ -378,5 +378,10 @@ test "the server agrees with plain lists through an eventful mission" {
     :delete_firing(1),
     :withdraw(1),
     :cancel(4),
+    :propose(Maneuver { thruster: 2, day: 4, delta_v: 4, is_required: true }),
+    :propose(Maneuver { thruster: 2, day: 1, delta_v: 4, is_required: true }),
+    :set_craft(Craft { dry: 2, loaded: 3, uncertainty: 1, reserve: 7 }),
+    // This puts both required maneuvers at risk.
+    :calibrate(Calibration { thruster: 2, from: :june(2), flow: 1, exhaust: 1 }),
   ]))
 }
