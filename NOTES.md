@@ -11,8 +11,12 @@
    uncertainty is read as a hard bound, and all of them go against the craft at once. A team that
    wants three sigma enters three sigma as each uncertainty.
 3. **Which is believed when a tank estimate and the firings disagree?** Neither. The range grows to
-   cover both, and the estimate is reported. So one estimate that disagrees never raises the
-   pessimistic figure, though a later one that agrees with it can.
+   cover both, and the estimate is reported. So one estimate that disagrees doesn't itself raise the
+   pessimistic figure. But a later one that agrees with it does, **even above what was loaded**, and
+   even if it's the same estimate entered twice. With 77 kg loaded and a pessimistic figure of
+   46.2 kg, entering 90 ± 1 kg twice raises it to 89 kg, and maneuvers are approved against that.
+   Should it be capped at the most that the load and the firings allow, or should approvals wait
+   until no estimate disagrees?
 4. **When is a maneuver that takes several firings complete?** As soon as one recorded firing names
    it. So enter all of its firings in one request. If a burn is cut short, plan the rest as a new
    maneuver, or nothing is set aside for it.

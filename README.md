@@ -60,11 +60,30 @@ Calibrations and firings can be filtered by `?thruster_id=`, firings by `?maneuv
 
 ## What's proved
 
-- Given its calibration, a firing's use is the nearest milligram, and its bounds are the closest that hold. Choosing the calibration, and repricing, are only tested.
-- If the load, the use and the tank estimates are within their uncertainties, the true amount is in the range that's worked out, and no estimate is said to disagree. One that's wholly above the range never raises the pessimistic figure. Adding up the firings between estimates, and how narrow the range is, are only tested.
-- Each maneuver is priced at the mass that the ones flown before it leave, rounded up. The share of that mass that it burns comes from the rocket equation in floats, and is only tested.
-- The check for approval passes exactly when the pessimistic estimate covers that maneuver, every required and approved one, and the reserve. The function that saves an approval is only called after it has passed in the same transaction. Reading the plan from the database is only tested.
-- A plan that's covered never dips into the reserve, at any point, if the tank holds at least the pessimistic estimate and no burn is worse than its worst case.
-- The maneuvers that fit are covered all together, with every required one. While the commitments are covered they all fit, and once they aren't, no proposal does. That requests are served in priority order is only tested.
+A proof can't see what a SQL statement does. So each of these is about the rows that were read, and says where it stops.
 
-Also only tested: that a firing replaces its planned cost, that use sums exactly across thrusters, which maneuvers a calibration puts at risk, who may do what, and callers who act at the same time or retry. The database checks on every write that a thruster's firings don't overlap.
+- **A firing's use.** Given its calibration, it's the nearest milligram, and its bounds are the closest that hold. That it's the right calibration is checked by the database.
+- **The total.** The use that's reported is exactly the sum of the thrusters' own. Until there's a tank estimate, it and the expected propellant add up to the load. Adding up the firings themselves is done in SQL, and is checked and tested.
+- **What's left.** If the load, the use and the tank estimates are within their uncertainties, the true amount is in the range, and no estimate is said to disagree. While none disagrees, the range is inside the one that the load and the firings give alone. Which firings come before each estimate, and how much an estimate narrows the range, are only tested.
+- **Estimates that disagree.** One that's wholly above the range doesn't itself raise the pessimistic figure, and nor do several if every estimate disagrees. **The proof stops there.** Such an estimate widens the range, and a later one that agrees with the wider range is believed. With 77 kg loaded and a pessimistic figure of 46.2 kg, an estimate of 90 ± 1 kg that's entered twice raises it to 89 kg, and approvals go by that. So look at `disagreeing_estimates` before you approve (NOTES.md, question 3).
+- **Prices.** Each maneuver is priced at the mass that the ones flown before it leave, rounded up. The share of that mass that it burns comes from the rocket equation in floats. That, the choice of its calibration and the maneuvers' order in time are only tested.
+- **A firing replaces its planned cost.** The budget plans each open maneuver that was read once, and none that's flown or canceled. If the next burn is flown and takes just its price from the tank, the plan leaves what it did before, and if it takes less, at least as much. That a maneuver reads as flown exactly when a firing names it, and burns that are flown out of order, are only tested.
+- **The check for approval,** which the route calls, passes exactly when the pessimistic estimate covers that maneuver, every required and approved one, and the reserve. If it passes, the route goes on to approve the maneuver, and if not, the request fails.
+- **No route skips that check.** One function gives a statement the right to approve a maneuver. It's only called once the check has passed for that maneuver, on a budget that was loaded in the same transaction and since any other approval. That other statements can't approve is checked on every write. The proof wouldn't notice a new route that changed the plan in some other way between loading it and approving.
+- **The reserve.** A plan that's covered never dips into it, at any point, if the tank holds at least the pessimistic estimate and no burn is worse than its worst case.
+- **Which requests fit.** Those that fit are covered all together, with every required maneuver. While the commitments are covered they all fit, and a proposal fits exactly when it's covered along with them and the proposals of higher priority that fit. Once they aren't, no proposal fits, and the approved requests are served in the same way after the required ones. Every request is ranked once, by priority and then by age. Putting these answers in the reply is only tested.
+
+## What's checked as it runs
+
+These aren't proved, but a request that would break one fails and changes nothing.
+
+- At every commit, the database checks that each firing's use and bounds are those of the calibration in force when it began, unless it's been deleted. So a calibration can't be saved without repricing the firings that it covers.
+- It also checks that a firing's end matches its duration, and that a thruster's firings don't overlap.
+- Each of the service's writes to a maneuver, other than the approval above, is refused if it would approve an optional one. That doesn't bind someone who writes to the database directly.
+- `GET /propellant` adds up the recorded and the worst-case use twice, by thruster and between estimates, and fails if the totals differ. The budget uses the second sum without comparing them.
+
+## What's only tested
+
+Besides what's named above: which maneuvers a calibration puts at risk, who may do what, and callers who act at the same time or retry.
+
+src/model.tests runs generated missions on the server and on plain lists, and compares the propellant and the whole budget after each step. src/propellant.tests follows a real tank, to see that the truth stays in the range. test/largest.py races two copies of the built program and fills its quotas, and slow/long_mission.sh does so with 200,000 firings.

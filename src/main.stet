@@ -10,7 +10,8 @@
 // - A firing is charged twice. The database refuses one that overlaps another, and a maneuver's
 //   planned cost is dropped by the very row that records its firing.
 // - A figure goes stale. Only each firing's own use is stored, and a calibration reprices those in
-//   its own transaction. Totals and prices are worked out for each request.
+//   its own transaction, or the database refuses it. Totals and prices are worked out for each
+//   request.
 
 import cores
 import keys
