@@ -1,7 +1,7 @@
 import tasks
 import server/scenarios
 import ./helpers {
-  add_thruster, calibrate, fly, join, kg, manager, propose, second, set_craft, status_of,
+  add_thruster, calibrate, estimate, fly, join, kg, manager, propose, second, set_craft, status_of,
   with_server,
 }
 
@@ -50,6 +50,25 @@ test "a required maneuver that comes later is provided for first" {
 
     // It turns out to be cheap, and is then charged only for what it used.
     _ = fly(required, thruster, second(0), 30 * kg)
+    expect helpers.approve(id).status() == 204
+  })
+}
+
+test "a mistyped estimate that's entered twice doesn't pay for a maneuver" {
+  with_server(() => {
+    id = propose(set_up(), 400_000).int_at("id")
+    for _ in 0..2 { _ = estimate(second(0), 1000 * kg, kg) }
+    expect helpers.approve(id).status() == 409
+  })
+}
+
+test "an estimate that shows a leak holds up approval until it's deleted" {
+  with_server(() => {
+    id = propose(set_up(), 100_000).int_at("id")
+    leak = estimate(second(0), 20 * kg, kg).int_at("id")
+    _ = estimate(second(1), 100 * kg, 30 * kg)
+    expect helpers.approve(id).status() == 409
+    _ = manager().delete("/estimates/{leak}")
     expect helpers.approve(id).status() == 204
   })
 }

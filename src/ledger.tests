@@ -25,13 +25,18 @@ test "a reading that disagrees widens the range, and is reported" {
     == Ledger { left: amount(500, 755, 1010), disagreeing: [7] }
 }
 
-// This is more than was ever loaded. NOTES.md asks the owner about it, in open question 3.
-test "a second reading that agrees with a disagreeing one is believed" {
-  too_high = measured(89_000_000, 91_000_000)
-  events: List<Event> = [:used(amount(25_200_000, 28_000_000, 30_800_000)), too_high]
-  load = amount(77_000_000, 77_000_000, 77_000_000)
-  expect reconstruct(load, events).left.low_mg == 46_200_000
+test "once a reading has disagreed, later ones don't raise the pessimistic estimate" {
+  (too_high, too_low) = (measured(1200, 1220), measured(500, 520))
+  expect reconstruct(loaded, [too_high, too_high]).left.low_mg == 990
+  expect reconstruct(loaded, [too_low, too_low]).left == amount(500, 510, 520)
 
-  twice = reconstruct(load, events + [too_high])
-  expect twice.left.low_mg == 89_000_000 and twice.disagreeing == [7]
+  // These agree with neither the load nor the first reading.
+  expect reconstruct(loaded, [too_high, measured(1100, 1120)]).left.low_mg == 990
+  expect reconstruct(loaded, [too_low, measured(700, 720)]).left.low_mg == 500
+}
+
+test "a reading that's too low counts whether it comes before or after one that agrees" {
+  (agreeing, too_low) = (measured(1000, 1005), measured(500, 520))
+  expect reconstruct(loaded, [agreeing, too_low]).left == amount(500, 752, 1005)
+  expect reconstruct(loaded, [too_low, agreeing]).left == amount(500, 752, 1005)
 }
