@@ -47,6 +47,14 @@ pub spec fn most_left(loaded: Amount, events: [Event]) -> Int {
   loaded.high_mg - events.sum(event => event.use().low_mg)
 }
 
+// Whether any reading, less the use since it was taken, says that there's less than this left.
+pub spec fn is_above_a_reading(level: Int, events: [Event]) -> Bool {
+  any at, event in events {
+    event is :measured(reading)
+      and level > reading.high_mg - events[at..].sum(later => later.use().low_mg)
+  }
+}
+
 pub spec fn count_readings(events: [Event]) -> Int { events.count(event => event is :measured(_)) }
 
 // The events are in order of time.
@@ -58,6 +66,10 @@ pub fn reconstruct(loaded: Amount, events: [Event]) -> Ledger {
         and result.disagreeing.is_empty()
     }
   }
+
+  // Honest or not, no record says that there's less than the pessimistic estimate.
+  claim result.left.low_mg <= most_left(loaded, events)
+  claim not is_above_a_reading(result.left.low_mg, events)
 
   // Until there's a reading, every milligram is accounted for.
   claim if events.all(event => event is :used(_)) { is_remainder(result.left, loaded, events) }
