@@ -11,12 +11,11 @@
    uncertainty is read as a hard bound, and all of them go against the craft at once. A team that
    wants three sigma enters three sigma as each uncertainty.
 3. **Which is believed when a tank estimate and the firings disagree?** Neither. The range grows to
-   cover both, and the estimate is reported. So one estimate that disagrees doesn't itself raise the
-   pessimistic figure. But a later one that agrees with it does, **even above what was loaded**, and
-   even if it's the same estimate entered twice. With 77 kg loaded and a pessimistic figure of
-   46.2 kg, entering 90 ± 1 kg twice raises it to 89 kg, and maneuvers are approved against that.
-   Should it be capped at the most that the load and the firings allow, or should approvals wait
-   until no estimate disagrees?
+   cover both, and the estimate is reported. Until it's deleted, or the other records are corrected to
+   agree with it, no later estimate raises the pessimistic figure. So one stray low estimate holds up
+   approvals, however many good ones follow. Should enough of those outvote it? And the expected figure
+   is the middle of the range, so a stray high one can put that above what was loaded. Should it be
+   capped? No approval goes by it.
 4. **When is a maneuver that takes several firings complete?** As soon as one recorded firing names
    it. So enter all of its firings in one request. If a burn is cut short, plan the rest as a new
    maneuver, or nothing is set aside for it.
@@ -30,7 +29,8 @@
 3. Every firing is accounted for, in whole milligrams, at the calibration in force when it began,
    and the thrusters' use adds up exactly to the total.
 4. If every figure that was entered is within its uncertainty, the tank holds no less than the
-   pessimistic estimate.
+   pessimistic estimate. Even if some are wrong, that's never more than the load and the firings
+   allow, or than any tank estimate does.
 5. The requests that are shown to fit can all be flown together, and none takes the place of a
    request of higher priority, unless the manager has approved it.
 6. Only engineers and the manager enter measurements, and only the manager approves.
@@ -53,6 +53,8 @@
   names its maneuver, that maneuver is planned again.
 - A tank estimate already includes the firings that had ended when it was taken. A firing that was
   under way is charged after it in full, which errs on the safe side.
+- An estimate disagrees if it's outside the range that the records before it give, which an earlier
+  one may have widened. So deleting one that's reported can bring another to light.
 - The expected propellant is the load less the recorded use, until there's a tank estimate. Each
   estimate moves it to the middle of the range.
 - Figures go below zero if the records or the plan use more than there is.

@@ -65,7 +65,7 @@ A proof can't see what a SQL statement does. So each of these is about the rows 
 - **A firing's use.** Given its calibration, it's the nearest milligram, and its bounds are the closest that hold. That it's the right calibration is checked by the database.
 - **The total.** The use that's reported is exactly the sum of the thrusters' own. Until there's a tank estimate, it and the expected propellant add up to the load. Adding up the firings themselves is done in SQL, and is checked and tested.
 - **What's left.** If the load, the use and the tank estimates are within their uncertainties, the true amount is in the range, and no estimate is said to disagree. While none disagrees, the range is inside the one that the load and the firings give alone. Which firings come before each estimate, and how much an estimate narrows the range, are only tested.
-- **Estimates that disagree.** One that's wholly above the range doesn't itself raise the pessimistic figure, and nor do several if every estimate disagrees. **The proof stops there.** Such an estimate widens the range, and a later one that agrees with the wider range is believed. With 77 kg loaded and a pessimistic figure of 46.2 kg, an estimate of 90 ± 1 kg that's entered twice raises it to 89 kg, and approvals go by that. So look at `disagreeing_estimates` before you approve (NOTES.md, question 3).
+- **Estimates that disagree.** Whatever estimates are entered, the pessimistic figure is never more than the most that the load allows, or that any one estimate allows, less the use since. An estimate that's wholly above the range doesn't raise it, and one that's wholly below lowers it to its own low end. That it then stays down through later estimates, beyond those two limits, is only tested (NOTES.md, question 3).
 - **Prices.** Each maneuver is priced at the mass that the ones flown before it leave, rounded up. The share of that mass that it burns comes from the rocket equation in floats. That, the choice of its calibration and the maneuvers' order in time are only tested.
 - **A firing replaces its planned cost.** The budget plans each open maneuver that was read once, and none that's flown or canceled. If the next burn is flown and takes just its price from the tank, the plan leaves what it did before, and if it takes less, at least as much. That a maneuver reads as flown exactly when a firing names it, and burns that are flown out of order, are only tested.
 - **The check for approval,** which the route calls, passes exactly when the pessimistic estimate covers that maneuver, every required and approved one, and the reserve. If it passes, the route goes on to approve the maneuver, and if not, the request fails.

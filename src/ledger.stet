@@ -80,8 +80,7 @@ pub fn reconstruct(loaded: Amount, events: [Event]) -> Ledger {
       and result.left.high_mg <= most_left(loaded, events)
   }
 
-  // If they all disagree, they don't raise the pessimistic estimate. Nothing limits it when only
-  // some do, since a reading can agree with a range that an earlier one widened.
+  // If they all disagree, they don't raise the pessimistic estimate.
   claim if result.disagreeing.size == count_readings(events) {
     result.left.low_mg <= least_left(loaded, events)
   }
@@ -94,6 +93,11 @@ pub fn reconstruct(loaded: Amount, events: [Event]) -> Ledger {
       }
     }
 
+    invariant not is_above_a_reading(
+      if disagreeing.is_empty() { left.high_mg } else { left.low_mg },
+      events[..at],
+    )
+
     invariant disagreeing.size <= count_readings(events[..at])
     invariant if disagreeing.size == count_readings(events[..at]) {
       left.low_mg <= least_left(loaded, events[..at])
@@ -103,7 +107,7 @@ pub fn reconstruct(loaded: Amount, events: [Event]) -> Ledger {
       :used(used) => left = after_use(left, used)
       :measured(reading) => {
         if not agrees(left, reading) { disagreeing.push(reading.id) }
-        left = after_reading(left, reading)
+        left = after_reading(left, reading, is_in_dispute: not disagreeing.is_empty())
       }
     }
   }
@@ -123,17 +127,21 @@ fn agrees(left: Amount, reading: Reading) -> Bool {
   reading.low_mg <= left.high_mg and left.low_mg <= reading.high_mg
 }
 
-// If the two agree, the truth is in both. If not, one is wrong, and it could be either.
-fn after_reading(left: Amount, reading: Reading) -> Amount {
+// If the two agree, the truth is in both. If not, one is wrong, and it could be either. From then
+// on the range is in dispute, and to agree with it doesn't show that its low end was the wrong one.
+fn after_reading(left: Amount, reading: Reading, is_in_dispute: Bool) -> Amount {
   // A reading that's wholly above the range doesn't itself raise the pessimistic estimate, and one
   // that's wholly below it is never ignored.
   claim if reading.low_mg > left.high_mg { result.low_mg == left.low_mg }
   claim if reading.high_mg < left.low_mg { result.low_mg == reading.low_mg }
+  claim if is_in_dispute { result.low_mg <= left.low_mg }
 
-  (low_mg, high_mg) = if agrees(left, reading) {
-    (max(left.low_mg, reading.low_mg), min(left.high_mg, reading.high_mg))
-  } else {
+  (low_mg, high_mg) = if not agrees(left, reading) {
     (min(left.low_mg, reading.low_mg), max(left.high_mg, reading.high_mg))
+  } else if is_in_dispute {
+    (left.low_mg, min(left.high_mg, reading.high_mg))
+  } else {
+    (max(left.low_mg, reading.low_mg), min(left.high_mg, reading.high_mg))
   }
 
   Amount { low_mg, best_mg: low_mg + (high_mg - low_mg) / 2, high_mg }

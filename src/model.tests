@@ -115,7 +115,7 @@ fn Model.tank(self) -> Tank {
       ends = [low, high, from, to].sorted()
       is_apart = to < low or high < from
       if is_apart { disagreeing.push(id) }
-      low = if is_apart { ends[0] } else { ends[1] }
+      low = if is_apart { ends[0] } else if disagreeing.is_empty() { ends[1] } else { low }
       high = if is_apart { ends[3] } else { ends[2] }
       best = (low + high).floor_div(2)
     }
