@@ -21,6 +21,13 @@ test "only the manager hands out tokens, and a new token ends the last one" {
   })
 }
 
+test "the first manager's token is a setting, so no route replaces it" {
+  with_server(() => {
+    reply = join("max", "manager").post("/accounts/1/token", "")
+    expect reply.status() == 409 and reply.text_at("code") == "admin_token"
+  })
+}
+
 // A team that has used every route.
 fn set_up_team(name: Str) -> Customer {
   boss = join("{name} manager", "manager")
