@@ -149,5 +149,15 @@ pub Migrations is db.Schema {
           order by effective_from desc, calibration.id desc limit 1)
         """,
     ),
+    // Only ADMIN_TOKEN signs in the first manager, so changing that setting shuts everyone else
+    // out.
+    db.step(
+      "admin_has_no_stored_token",
+      """
+        update account set token_hash = null where id = 1;
+        alter table account add constraint admin_has_no_stored_token
+          check (id <> 1 or token_hash is null)
+        """,
+    ),
   ]
 }

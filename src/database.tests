@@ -76,3 +76,12 @@ test "a deleted firing doesn't stop a calibration that would have repriced it" {
     expect calibrate(1, second(6), flow: 9000).status() == 201
   })
 }
+
+test "the first manager loses a token that an older build stored, and can't be given another" {
+  give_token: Sql = "update account set token_hash = 'stored' where id = 1"
+  test_db.run(main.main, Migrations.steps[..12], inserts: [give_token], () => {
+    expect test_db.rows("select id from account where token_hash is not null").is_empty()
+    expect refusal("update account set token_hash = 'another'")
+      .contains("admin_has_no_stored_token")
+  })
+}
