@@ -54,7 +54,7 @@ Anyone who's signed in may read everything. An engineer may do all that a scient
 | `PUT /craft` | manager | Sets the dry mass, the load and the reserve |
 | `PUT /maneuvers/:id/priority` | manager | Takes `{"priority": 1}` |
 | `PUT`, `DELETE /maneuvers/:id/approval` | manager | Approves, or withdraws that. A refusal is 409, with the `code` "unaffordable" |
-| `POST /accounts`, `/accounts/:id/token` | manager | Adds `{"name": "ann", "role": "scientist"}`, and gives them a token in place of their last |
+| `POST /accounts`, `/accounts/:id/token` | manager | Adds `{"name": "ann", "role": "scientist"}`, and gives them a token in place of their last. The first manager's is only replaced by changing ADMIN_TOKEN |
 
 Calibrations and firings can be filtered by `?thruster_id=`, firings by `?maneuver_id=`, and maneuvers by `?status=`. A change that's sent again with the same Idempotency-Key header is made once. The quotas are 100 thrusters, 20,000 tank estimates, and 1,000 open maneuvers of each kind, and src/units.stet has each figure's range. With those full and 200,000 firings, the budget takes about a second, and repricing every firing half a minute.
 
