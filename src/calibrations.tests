@@ -27,6 +27,7 @@ test "a calibration that no thruster could have is refused" {
     expect calibrate(thruster, flow: 5, flow_uncertainty: 6).status() == 400
     expect calibrate(thruster, exhaust: 5, exhaust_uncertainty: 5).status() == 400
     expect calibrate(thruster, from: "0207-01-01T00:00:00Z").status() == 400
+    expect calibrate(thruster, from: "9999-12-31T23:59:59-05:00").status() == 400
     expect calibrate(thruster + 1).text_at("code") == "unknown_thruster"
     expect manager().get("/calibrations").int_at("items.size") == 0
   })
