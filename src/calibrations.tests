@@ -30,6 +30,7 @@ test "a calibration that no thruster could have is refused" {
     expect calibrate(thruster, from: "9999-12-31T23:59:59-05:00").status() == 400
     expect calibrate(thruster + 1).text_at("code") == "unknown_thruster"
     expect manager().get("/calibrations").int_at("items.size") == 0
+    expect calibrate(thruster, from: "9999-12-31T23:59:59Z").status() == 201
   })
 }
 

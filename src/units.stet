@@ -14,8 +14,9 @@ pub type ExhaustSpeed = Int where 0 <= it <= 1_000_000
 // Millimeters a second, up to 100 km/s.
 pub type DeltaV = Int where 1 <= it <= 100_000_000
 
-// A time from 1950 on.
-pub type Time = Moment where it >= Moment.from_seconds(-631_152_000)
+// A time from 1950 to 9999, which is the last year that RFC 3339 can write.
+pub type Time = Moment
+  where Moment.from_seconds(-631_152_000) <= it < Moment.from_seconds(253_402_300_800)
 
 pub type Name = Text where 1 <= it.char_count() <= 100
 
