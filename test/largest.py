@@ -9,7 +9,7 @@ import time
 from concurrent.futures import ThreadPoolExecutor
 from datetime import datetime, timedelta, timezone
 
-FIRINGS = int(os.environ.get("FIRINGS", 10_000))
+FIRINGS = int(os.environ.get("FIRINGS", 40_000))
 ESTIMATES = int(os.environ.get("ESTIMATES", 200))
 PORTS = [int(os.environ["PORT"]), int(os.environ["PORT"]) + 1]
 TOKEN = os.urandom(16).hex()
@@ -87,7 +87,7 @@ def race_approvals():
             call("DELETE", f"/maneuvers/{id}")
 
 
-def fill_records():
+def fill_firings():
     """Returns the firings' total duration, which is also their use in milligrams."""
     firings = [dict(thruster_id=1, started_at=second(n), duration_ms=1 + n % 50)
                for n in range(FIRINGS)]
@@ -95,7 +95,24 @@ def fill_records():
     for at in range(0, FIRINGS, 1000):
         (call if at else timed)("POST", "/firings", dict(firings=firings[at:at + 1000]))
     assert send("POST", "/firings", dict(firings=firings[:1001]))[0] == 400
+    return sum(firing["duration_ms"] for firing in firings)
 
+
+def propose_and_cancel():
+    call("DELETE", f"/maneuvers/{call('POST', '/maneuvers', maneuver(50))['id']}")
+
+
+def reprice_during(work):
+    """Repricing every firing takes seconds, and the others keep working until it's done."""
+    with ThreadPoolExecutor(1) as pool:
+        repricing = pool.submit(timed, "POST", "/calibrations", calibration(1, 1_000_000))
+        while not repricing.done():
+            time.sleep(2.5)
+            work()
+        repricing.result()
+
+
+def fill_quotas():
     vague = dict(amount_mg=50 * KG, uncertainty_mg=50 * KG, method="heat")
     for n in range(ESTIMATES):
         call("POST", "/estimates", vague | {"measured_at": second(n * FIRINGS // ESTIMATES)})
@@ -106,7 +123,6 @@ def fill_records():
         for n in range(1000):
             call("POST", "/maneuvers", maneuver(50, kind, thruster=1 + n % 100))
         assert send("POST", "/maneuvers", maneuver(50, kind))[0] == 409
-    return sum(firing["duration_ms"] for firing in firings)
 
 
 def use_full_records(total_ms):
@@ -152,7 +168,10 @@ try:
         wait_until_up(port)
     set_up()
     race_approvals()
-    use_full_records(fill_records())
+    total_ms = fill_firings()
+    reprice_during(propose_and_cancel)
+    fill_quotas()
+    use_full_records(total_ms)
     use_largest_figures()
 finally:
     for server in servers:
