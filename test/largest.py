@@ -14,6 +14,7 @@ ESTIMATES = int(os.environ.get("ESTIMATES", 200))
 PORTS = [int(os.environ["PORT"]), int(os.environ["PORT"]) + 1]
 TOKEN = os.urandom(16).hex()
 KG = 1_000_000
+VAGUE_ESTIMATE = dict(amount_mg=50 * KG, uncertainty_mg=50 * KG, method="heat")
 
 
 def send(method, path, body=None, port=PORTS[0]):
@@ -98,25 +99,48 @@ def fill_firings():
     return sum(firing["duration_ms"] for firing in firings)
 
 
-def propose_and_cancel():
-    call("DELETE", f"/maneuvers/{call('POST', '/maneuvers', maneuver(50))['id']}")
+def reprice_while_the_team_works():
+    """Repricing every firing takes seconds. Each kind of write is sent again and again until that's
+    done, by a caller of its own. None may keep the calibration out, or fail because of it."""
+    ranked, approved = [call("POST", "/maneuvers", maneuver(50))["id"] for _ in range(2)]
+    firing = dict(thruster_id=1, started_at=second(FIRINGS), duration_ms=1)
+    estimate = VAGUE_ESTIMATE | {"measured_at": second(0)}
+    account = dict(name="sam", role="scientist")
 
+    def add(path, body):
+        return f"{path}/{call('POST', path, body)['id']}"
 
-def reprice_during(work):
-    """Repricing every firing takes seconds, and the others keep working until it's done."""
-    with ThreadPoolExecutor(1) as pool:
-        repricing = pool.submit(timed, "POST", "/calibrations", calibration(1, 1_000_000))
+    def fire():
+        return f"/firings/{call('POST', '/firings', dict(firings=[firing]))['firings'][0]['id']}"
+
+    jobs = [
+        lambda: call("DELETE", add("/maneuvers", maneuver(50))),
+        lambda: call("DELETE", add("/estimates", estimate)),
+        lambda: call("DELETE", fire()),
+        lambda: call("PUT", f"/maneuvers/{ranked}/priority", dict(priority=1)),
+        lambda: [call(method, f"/maneuvers/{approved}/approval") for method in ["PUT", "DELETE"]],
+        lambda: call("PUT", "/craft", craft(100 * KG)),
+        lambda: add("/calibrations", calibration(2, 1_000_000)),
+        lambda: call("POST", add("/accounts", account) + "/token"),
+    ]
+
+    def repeat(job):
         while not repricing.done():
-            time.sleep(2.5)
-            work()
+            job()
+            time.sleep(0.2)
+
+    with ThreadPoolExecutor(1 + len(jobs)) as pool:
+        repricing = pool.submit(timed, "POST", "/calibrations", calibration(1, 1_000_000))
+        list(pool.map(repeat, jobs))
         repricing.result()
+    for id in [ranked, approved]:
+        call("DELETE", f"/maneuvers/{id}")
 
 
 def fill_quotas():
-    vague = dict(amount_mg=50 * KG, uncertainty_mg=50 * KG, method="heat")
     for n in range(ESTIMATES):
-        call("POST", "/estimates", vague | {"measured_at": second(n * FIRINGS // ESTIMATES)})
-    status, _ = send("POST", "/estimates", vague | {"measured_at": second(0)})
+        call("POST", "/estimates", VAGUE_ESTIMATE | {"measured_at": second(n * FIRINGS // ESTIMATES)})
+    status, _ = send("POST", "/estimates", VAGUE_ESTIMATE | {"measured_at": second(0)})
     assert status == (409 if ESTIMATES == 20_000 else 201)
 
     for kind in ["required", "optional"]:
@@ -169,7 +193,7 @@ try:
     set_up()
     race_approvals()
     total_ms = fill_firings()
-    reprice_during(propose_and_cancel)
+    reprice_while_the_team_works()
     fill_quotas()
     use_full_records(total_ms)
     use_largest_figures()
