@@ -56,7 +56,7 @@ Anyone who's signed in may read everything. An engineer may do all that a scient
 | `PUT`, `DELETE /maneuvers/:id/approval` | manager | Approves, or withdraws that. A refusal is 409, with the `code` "unaffordable" |
 | `POST /accounts`, `/accounts/:id/token` | manager | Adds `{"name": "ann", "role": "scientist"}`, and gives them a token in place of their last. The first manager's is only replaced by changing ADMIN_TOKEN |
 
-Calibrations and firings can be filtered by `?thruster_id=`, firings by `?maneuver_id=`, and maneuvers by `?status=`. A change that's sent again with the same Idempotency-Key header is made once. The quotas are 100 thrusters, 20,000 tank estimates, and 1,000 open maneuvers of each kind, and src/units.stet has each figure's range. With those full and 200,000 firings, the budget takes about a second, and repricing every firing half a minute.
+Calibrations and firings can be filtered by `?thruster_id=`, firings by `?maneuver_id=`, and maneuvers by `?status=`. A change that's sent again with the same Idempotency-Key header is made once. The quotas are 100 thrusters, 20,000 tank estimates, and 1,000 open maneuvers of each kind, and src/units.stet has each figure's range. With those full and 200,000 firings, the budget takes about a second, and repricing every firing half a minute. Changes to the records take turns, so others wait for that, for up to two minutes. Each holds a database connection meanwhile, so if a dozen or more pile up, reading the budget waits too.
 
 ## What's proved
 
@@ -70,6 +70,7 @@ A proof can't see what a SQL statement does. So each of these is about the rows 
 - **A firing replaces its planned cost.** The budget plans each open maneuver that was read once, and none that's flown or canceled. If the next burn is flown and takes just its price from the tank, the plan leaves what it did before, and if it takes less, at least as much. That a maneuver reads as flown exactly when a firing names it, and burns that are flown out of order, are only tested.
 - **The check for approval,** which the route calls, passes exactly when the pessimistic estimate covers that maneuver, every required and approved one, and the reserve. If it passes, the route goes on to approve the maneuver, and if not, the request fails.
 - **No route skips that check.** One function gives a statement the right to approve a maneuver. It's only called once the check has passed for that maneuver, on a budget that was loaded in the same transaction and since any other approval. That other statements can't approve is checked on every write. The proof wouldn't notice a new route that changed the plan in some other way between loading it and approving.
+- **Changes take turns.** A change asks for its turn before it writes any of the mission's records, and reads none before that. That the database's lock then keeps the others out is only tested.
 - **The reserve.** A plan that's covered never dips into it, at any point, if the tank holds at least the pessimistic estimate and no burn is worse than its worst case.
 - **Which requests fit.** Those that fit are covered all together, with every required maneuver. While the commitments are covered they all fit, and a proposal fits exactly when it's covered along with them and the proposals of higher priority that fit. Once they aren't, no proposal fits, and the approved requests are served in the same way after the required ones. Every request is ranked once, by priority and then by age. Putting these answers in the reply is only tested.
 
@@ -86,4 +87,4 @@ These aren't proved, but a request that would break one fails and changes nothin
 
 Besides what's named above: which maneuvers a calibration puts at risk, who may do what, and callers who act at the same time or retry.
 
-src/model.tests runs generated missions on the server and on plain lists, and compares the propellant and the whole budget after each step. src/propellant.tests follows a real tank, to see that the truth stays in the range. test/largest.py races two copies of the built program and fills its quotas, and slow/long_mission.sh does so with 200,000 firings.
+src/model.tests runs generated missions on the server and on plain lists, and compares the propellant and the whole budget after each step. src/propellant.tests follows a real tank, to see that the truth stays in the range. test/largest.py races two copies of the built program, reprices while every kind of write goes on, and fills its quotas, and slow/long_mission.sh does so with 200,000 firings.

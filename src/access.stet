@@ -5,6 +5,7 @@ import json { Json }
 import keys
 import sql { Everyone, Row, Rows, Writable }
 import server/auth
+import server/db { Tx }
 import server/http { MaybeStaff, SignedIn, Staff }
 import server/row_ids
 import server/tables
@@ -44,6 +45,14 @@ pub fn sign_in(request: http.SignInRequest, admin_token: keys.Key) -> auth.SignI
     owner = Accounts.whole().find_by_token<TokenOwner>("token_hash", hash) else return :unknown
     :found("{owner.id}", Int(owner.role))
   })
+}
+
+// ## Turns
+
+// Waits for the changes ahead of this one, on any copy of the server, and makes later ones wait
+// until it ends. So what it reads from here on is still true when it commits.
+pub fn take_turn(edit tx: Tx) {
+  tx.execute("select pg_advisory_xact_lock(hashtextextended(current_schema() || ' turn', 0))")
 }
 
 // ## Tables

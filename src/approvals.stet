@@ -17,6 +17,7 @@ fn approve(manager: Manager, edit tx: Tx, id: Int) {
   claim after budget.Budget.can_afford returned true { access.maneuver_to_approve(_, id) called }
   claim if succeeds { last budget.Budget.can_afford(_, id) returned true }
 
+  access.take_turn(edit tx)
   _ = maneuvers.open_request(edit tx, id)
   if not budget.load(edit tx).can_afford(id) {
     fail error.conflict(
@@ -29,6 +30,7 @@ fn approve(manager: Manager, edit tx: Tx, id: Int) {
 }
 
 fn withdraw(manager: Manager, edit tx: Tx, id: Int) {
+  access.take_turn(edit tx)
   _ = maneuvers.open_request(edit tx, id)
   tx.must_change(
     "update {access.all_maneuvers_for(manager)} set decision = 'proposed' where id = {id}"

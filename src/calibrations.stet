@@ -93,6 +93,7 @@ fn list(_: SignedIn<Text>, filter: Filter, paging: owned.Wanted<100>) -> Page<As
 }
 
 fn add(engineer: Engineer, edit tx: Tx, new: NewCalibration) -> Created<Assessed> {
+  access.take_turn(edit tx)
   error.check(new.flow_ug_per_s > 0, "flow_ug_per_s has to be more than 0.")
   error.check(
     new.flow_uncertainty_ug_per_s <= new.flow_ug_per_s,

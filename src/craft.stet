@@ -37,6 +37,7 @@ pub fn load(edit tx: Tx) -> Craft {
 fn show(_: SignedIn<Text>, edit tx: Tx) -> Craft { load(edit tx) }
 
 fn set(manager: Manager, edit tx: Tx, take craft: Craft) -> Craft {
+  access.take_turn(edit tx)
   error.check(craft.dry_mass_mg > 0, "dry_mass_mg has to be more than 0.")
   error.check(
     craft.loaded_uncertainty_mg <= craft.loaded_mg,

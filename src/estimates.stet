@@ -35,6 +35,7 @@ fn list(_: SignedIn<Text>, paging: owned.Wanted<100>) -> Page<Estimate> {
 data NewEstimate is Json { measured_at: Time, amount_mg: Mass, uncertainty_mg: Mass, method: Name }
 
 fn add(engineer: Engineer, edit tx: Tx, new: NewEstimate) -> Created<Estimate> {
+  access.take_turn(edit tx)
   error.check(new.measured_at <= Clock.now(), "measured_at is in the future.", code: "in_future")
   if row.required(tx.one<Int>("select count(*) from {access.estimates()}")) >= max_estimates {
     fail error.conflict("There can be {max_estimates} tank estimates at most.", code: "quota")
@@ -52,6 +53,7 @@ fn add(engineer: Engineer, edit tx: Tx, new: NewEstimate) -> Created<Estimate> {
 
 // For an estimate that was a mistake. Its row is kept, with who voided it.
 fn void(engineer: Engineer, edit tx: Tx, id: Int) {
+  access.take_turn(edit tx)
   tx.must_change("""
     update {access.estimates_for(engineer)} set voided_by = {access.account_id(engineer.caller)}
     where id = {id}

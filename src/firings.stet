@@ -55,6 +55,7 @@ data Recorded is Json { firings: List<Firing> }
 
 // Records all of them or none.
 fn add_all(engineer: Engineer, edit tx: Tx, new: NewFirings) -> Created<Recorded> {
+  access.take_turn(edit tx)
   starts = new.firings.map(firing => (firing.thruster_id, firing.started_at))
   in_force = calibrations.in_force(edit tx, starts)
 
@@ -92,6 +93,7 @@ fn add(engineer: Engineer, edit tx: Tx, new: NewFiring, calibration: Calibration
 
 // For a firing that was entered by mistake. Its row is kept, with who voided it.
 fn void(engineer: Engineer, edit tx: Tx, id: Int) {
+  access.take_turn(edit tx)
   tx.must_change("""
     update {access.firings_for(engineer)} set voided_by = {access.account_id(engineer.caller)}
     where id = {id}

@@ -6,7 +6,7 @@
 //
 // What must never happen, and what stops it (NOTES.md has the rules in full):
 // - A maneuver is approved that isn't covered. The claims below put plan's proved check before each
-//   approval, and transactions are serializable, so what it read is still true at the commit.
+//   approval, and changes take turns, so what it read is still true at the commit.
 // - A firing is charged twice. The database refuses one that overlaps another, and a maneuver's
 //   planned cost is dropped by the very row that records its firing.
 // - A figure goes stale. Only each firing's own use is stored, and a calibration reprices those in
@@ -20,6 +20,7 @@ import system
 import server/config
 import server/db { Db, Tx }
 import server/http
+import server/tables
 import ./access { Role }
 import ./accounts
 import ./approvals
@@ -32,6 +33,22 @@ import ./firings
 import ./maneuvers
 import ./propellant
 import ./thrusters
+
+// A change takes its turn before it writes any of the mission's records, and reads none before
+// that.
+claim before access.craft_for inside db.change { access.take_turn returned _ }
+claim before access.thrusters_for inside db.change { access.take_turn returned _ }
+claim before access.calibrations_for inside db.change { access.take_turn returned _ }
+claim before access.firings_for inside db.change { access.take_turn returned _ }
+claim before access.estimates_for inside db.change { access.take_turn returned _ }
+claim before access.maneuvers_for inside db.change { access.take_turn returned _ }
+claim before access.all_maneuvers_for inside db.change { access.take_turn returned _ }
+claim before access.maneuver_to_approve inside db.change { access.take_turn returned _ }
+claim before access.impacts_for inside db.change { access.take_turn returned _ }
+
+claim before access.take_turn inside db.change {
+  access.take_turn returned _ or not tables.Shared.rows called
+}
 
 // A maneuver is approved only if it was found affordable, by the last budget that was loaded in the
 // same transaction.
@@ -68,15 +85,21 @@ fn main() {
     fail config.invalid("ADMIN_TOKEN", "it's under 16 bytes, so it could be guessed")
   }
 
-  // Ranking goes through the whole plan once for each maneuver, so it's given extra CPU time.
-  http_config = http.Config { max_body: 65_536, cpu: 2s, staff_role: Int(Role.manager) }
+  // Ranking goes through the whole plan once for each maneuver, so it's given extra CPU time. And a
+  // change may have to wait for a long repricing.
+  http_config = http.Config {
+    max_body: 65_536,
+    cpu: 2s,
+    time_limit: 2m,
+    staff_role: Int(Role.manager),
+  }
 
   // Check the settings first, since a migration can't be undone.
   http_config.validate(host)
 
-  // Transactions behave as if they ran one at a time, across all copies of the server. So what a
-  // handler has checked is still true when it commits.
-  var opened = db.open_from_settings(db.all_serializable())
+  // Changes take turns. If they were serializable instead, a long repricing would have to start
+  // again whenever a quick change got in first.
+  var opened = db.open_from_settings(db.all_read_committed())
   opened.migrate<database.Migrations>()
 
   // Up to four cores serve requests. They share what's created above, and the database's

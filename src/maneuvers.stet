@@ -83,6 +83,7 @@ data NewManeuver is Json {
 }
 
 fn add(user: MaybeStaff<Text>, edit tx: Tx, new: NewManeuver) -> Created<Maneuver> {
+  access.take_turn(edit tx)
   if new.kind is :required and user.staff is none {
     fail error.forbidden("Only the manager adds a required maneuver.")
   }
@@ -125,6 +126,7 @@ fn closed(maneuver: Maneuver) -> error.Error {
 data NewPriority is Json { priority: Priority }
 
 fn set_priority(manager: Manager, edit tx: Tx, id: Int, new: NewPriority) {
+  access.take_turn(edit tx)
   _ = open_request(edit tx, id)
   tx.must_change(
     "update {access.all_maneuvers_for(manager)} set priority = {new.priority} where id = {id}"
@@ -132,6 +134,7 @@ fn set_priority(manager: Manager, edit tx: Tx, id: Int, new: NewPriority) {
 }
 
 fn cancel(user: MaybeStaff<Text>, edit tx: Tx, id: Int) {
+  access.take_turn(edit tx)
   maneuver = error.found(find(edit tx, id))
   is_own_proposal =
     maneuver.proposed_by == access.account_id(user.caller) and maneuver.status is not :approved

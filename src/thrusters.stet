@@ -27,6 +27,7 @@ fn list(_: SignedIn<Text>) -> AllThrusters {
 data NewThruster is Json { name: Name }
 
 fn add(engineer: Engineer, edit tx: Tx, new: NewThruster) -> Created<Thruster> {
+  access.take_turn(edit tx)
   if row.required(tx.one<Int>("select count(*) from {access.thrusters()}")) >= max_thrusters {
     fail error.conflict("A craft can have {max_thrusters} thrusters at most.", code: "quota")
   }
