@@ -64,12 +64,12 @@ A proof can't see what a SQL statement does. So each of these is about the rows 
 
 - **A firing's use.** Given its calibration, it's the nearest milligram, and its bounds are the closest that hold. That it's the right calibration is checked by the database.
 - **The total.** The use that's reported is exactly the sum of the thrusters' own. Until there's a tank estimate, it and the expected propellant add up to the load. Adding up the firings themselves is done in SQL, and is checked and tested.
-- **What's left.** If the load, the use and the tank estimates are within their uncertainties, the true amount is in the range, and no estimate is said to disagree. While none disagrees, the range is inside the one that the load and the firings give alone. Which firings come before each estimate, and how much an estimate narrows the range, are only tested.
+- **What's left.** If the load, the use and the tank estimates are within their uncertainties, the true amount is in the range, and no estimate is said to disagree. While none disagrees, the range is inside the one that the load and the firings give alone. Which firings come before each estimate or are under way, and how much an estimate narrows the range, are only tested.
 - **Estimates that disagree.** Whatever estimates are entered, the pessimistic figure is never more than the most that the load allows, or that any one estimate allows, less the use since. An estimate that's wholly above the range doesn't raise it, and one that's wholly below lowers it to its own low end. That it then stays down through later estimates, beyond those two limits, is only tested (NOTES.md, question 3).
-- **Prices.** Each maneuver is priced at the mass that the ones flown before it leave, rounded up. The share of that mass that it burns comes from the rocket equation in floats. That, the choice of its calibration and the maneuvers' order in time are only tested.
+- **Prices.** Each maneuver is priced at the mass that the ones flown before it leave, rounded up. The share of that mass that it burns comes from the rocket equation in floats. That, the choice of its calibration and exhaust speed, that the reply takes just the required and approved ones as flown, and the maneuvers' order in time are only tested.
 - **A firing replaces its planned cost.** The budget plans each open maneuver that was read once, and none that's flown or canceled. If the next burn is flown and takes just its price from the tank, the plan leaves what it did before, and if it takes less, at least as much. That a maneuver reads as flown exactly when a firing names it, and burns that are flown out of order, are only tested.
 - **The check for approval,** which the route calls, passes exactly when the pessimistic estimate covers that maneuver, every required and approved one, and the reserve. If it passes, the route goes on to approve the maneuver, and if not, the request fails.
-- **No route skips that check.** One function gives a statement the right to approve a maneuver. It's only called once the check has passed for that maneuver, on a budget that was loaded in the same transaction and since any other approval. That other statements can't approve is checked on every write. The proof wouldn't notice a new route that changed the plan in some other way between loading it and approving.
+- **No route skips that check.** One function gives a statement the right to approve a maneuver. It's only called once the check has passed for that maneuver, on a budget that was loaded in the same transaction and since any other approval. That transaction has written nothing else that the budget depends on. That other statements can't approve is checked on every write.
 - **Changes take turns.** A change asks for its turn before it writes any of the mission's records, and reads none before that. That the database's lock then keeps the others out is only tested.
 - **The reserve.** A plan that's covered never dips into it, at any point, if the tank holds at least the pessimistic estimate and no burn is worse than its worst case.
 - **Which requests fit.** Those that fit are covered all together, with every required maneuver. While the commitments are covered they all fit, and a proposal fits exactly when it's covered along with them and the proposals of higher priority that fit. Once they aren't, no proposal fits, and the approved requests are served in the same way after the required ones. Every request is ranked once, by priority and then by age. Putting these answers in the reply is only tested.

@@ -61,6 +61,16 @@ claim before access.maneuver_to_approve inside db.change {
   after access.maneuver_to_approve returned _ { budget.load returned _ }
 }
 
+// Nor has that transaction changed the plan in any other way.
+claim before access.maneuver_to_approve inside db.change {
+  not access.craft_for called
+    and not access.calibrations_for called
+    and not access.firings_for called
+    and not access.estimates_for called
+    and not access.maneuvers_for called
+    and not access.all_maneuvers_for called
+}
+
 fn add_routes(edit router: http.Router<Text>) {
   accounts.add_routes(edit router)
   craft.add_routes(edit router)

@@ -97,7 +97,11 @@ pub fn Plan.margin(self, outlook: Outlook, flown: [Bool]) -> Int {
   left_mg - @reserve_mg
 }
 
-pub fn Plan.committed(self) -> List<Bool> { @burns.map(burn => burn.is_committed()) }
+pub fn Plan.committed(self) -> List<Bool> {
+  claim every i, burn in @burns { result.get(i) == (burn.standing is :required | :approved) }
+
+  @burns.map(burn => burn.is_committed())
+}
 
 // ## Approval
 

@@ -96,6 +96,12 @@ fn load_checkpoints(edit tx: Tx) -> List<Checkpoint> {
 // A firing that was under way is charged in full after the reading. So the reading has to stand for
 // what the tank held without it, which may be that much more.
 fn Checkpoint.reading(self) -> Reading {
+  claim every truth: Int {
+    if (truth - @amount_mg).abs() <= @uncertainty_mg {
+      result.low_mg <= truth and truth + @under_way_mg <= result.high_mg
+    }
+  }
+
   Reading {
     id: @id,
     low_mg: @amount_mg - @uncertainty_mg,
