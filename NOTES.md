@@ -2,11 +2,11 @@
 
 ## Open questions
 
-1. **Should an approval lapse when it's no longer affordable?** A new calibration, firing, tank
-   estimate or required maneuver can leave an approved maneuver uncovered. It stays approved and is
-   still charged, the budget shows that it doesn't fit, and nothing more can be approved until the
-   manager withdraws enough approvals. The service doesn't withdraw one itself, since its commands
-   may already be on the craft.
+1. **Should an approval lapse when it's no longer affordable?** A new required maneuver, or any change
+   to the measurements or the craft's figures, can leave an approved maneuver uncovered. It stays
+   approved and is still charged, the budget shows that it doesn't fit, and nothing more can be
+   approved until the manager withdraws enough approvals. The service doesn't withdraw one itself,
+   since its commands may already be on the craft.
 2. **Is "pessimistic" the worst case, or so many standard deviations?** It's the worst case: every
    uncertainty is read as a hard bound, and all of them go against the craft at once. A team that
    wants three sigma enters three sigma as each uncertainty.
@@ -16,9 +16,17 @@
    approvals, however many good ones follow. Should enough of those outvote it? And the expected figure
    is the middle of the range, so a stray high one can put that above what was loaded. Should it be
    capped? No approval goes by it.
-4. **When is a maneuver that takes several firings complete?** As soon as one recorded firing names
-   it. So enter all of its firings in one request. If a burn is cut short, plan the rest as a new
-   maneuver, or nothing is set aside for it.
+4. **When is a maneuver complete?** As soon as one recorded firing names it, however short, however
+   early and on whichever thruster. So enter all of its firings in one request, and if a burn is cut
+   short, plan the rest as a new maneuver. A 1 ms firing with a mistyped `maneuver_id` frees all that
+   was set aside for a required maneuver, **and requests can then be approved against it**. Should a
+   firing have to be on the planned thruster and near the planned cost, or should the manager confirm
+   that a required maneuver is complete?
+5. **Does a calibration apply to a firing that's already under way?** No. If a 28 kg firing's flow is
+   recalibrated to double from its first second on, it's still charged 28 kg, so the pessimistic figure
+   is too high if the flow really changed. Enter such a firing as two. Should the service split it?
+6. **Should each scientist have a quota?** They share one, so one who makes 1,000 proposals keeps the
+   others from making any until some are canceled.
 
 ## What must always hold
 
@@ -28,9 +36,9 @@
    that's entered again is refused.
 3. Every firing is accounted for, in whole milligrams, at the calibration in force when it began,
    and the thrusters' use adds up exactly to the total.
-4. If every figure that was entered is within its uncertainty, the tank holds no less than the
-   pessimistic estimate. Even if some are wrong, that's never more than the load and the firings
-   allow, or than any tank estimate does.
+4. If every figure that was entered is within its uncertainty, and each firing's calibration holds for
+   all of it, the tank holds no less than the pessimistic estimate. Even if some are wrong, that's
+   never more than the load and the firings allow, or than any tank estimate does.
 5. The requests that are shown to fit can all be flown together, and none takes the place of a
    request of higher priority, unless the manager has approved it.
 6. Only engineers and the manager enter measurements, and only the manager approves.
@@ -47,6 +55,7 @@
 - A firing's recorded use is rounded to the nearest milligram, with a half going up. Its bounds are
   rounded outward.
 - A thruster's firings can't overlap, but one may begin as another ends.
+- A leap second is read as the second after it.
 - A firing has to have ended, and a tank estimate to have been taken, before it's entered.
 - A firing may name any maneuver, even an unapproved or canceled one, since it has happened anyway.
 - A deleted firing or tank estimate stays in the database, but no longer counts. If no other firing
@@ -60,6 +69,8 @@
 - Figures go below zero if the records or the plan use more than there is.
 - A maneuver is priced at the mass that's left after the required and approved maneuvers before it,
   with the calibration in force at its planned time. Costs are rounded up.
+- A pessimistic price is for the emptiest tank, and a lighter craft burns less. So it can be below the
+  expected price, though it never leaves more.
 - A maneuver whose time has passed is charged until it's flown or canceled, with the calibration
   that's in force now.
 - A required maneuver is always accepted, affordable or not.
