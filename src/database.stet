@@ -149,8 +149,7 @@ pub Migrations is db.Schema {
           order by effective_from desc, calibration.id desc limit 1)
         """,
     ),
-    // Only ADMIN_TOKEN signs in the first manager, so changing that setting shuts everyone else
-    // out.
+    // Only ADMIN_TOKEN signs in the first manager, so changing it takes that account back.
     db.step(
       "admin_has_no_stored_token",
       """

@@ -87,21 +87,20 @@ pub fn reconstruct(loaded: Amount, events: [Event]) -> Ledger {
 
   var left = loaded, disagreeing = List<Int>()
   for at, event in events {
+    // With honest figures, the range holds the true level at every step.
     invariant every levels: [Int] {
       if is_possible(loaded, events, levels) {
         left.low_mg <= levels[at] <= left.high_mg and disagreeing.is_empty()
       }
     }
 
+    // Each reading caps the whole range until one disagrees, and from then on just its low end.
     invariant not is_above_a_reading(
       if disagreeing.is_empty() { left.high_mg } else { left.low_mg },
       events[..at],
     )
 
     invariant disagreeing.size <= count_readings(events[..at])
-    invariant if disagreeing.size == count_readings(events[..at]) {
-      left.low_mg <= least_left(loaded, events[..at])
-    }
 
     match event {
       :used(used) => left = after_use(left, used)
