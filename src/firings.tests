@@ -1,8 +1,8 @@
 import tasks
-import server/scenarios
+import server/scenarios { Reply }
 import ./helpers {
-  add_thruster, calibrate, fire, fire_all, firing_json, join, manager, second, set_craft,
-  with_server,
+  add_thruster, approve, calibrate, fire, fire_all, firing_json, fly, flying_json, join, manager,
+  noon, propose_at, second, set_craft, set_up_mission, status_of, with_server,
 }
 
 with scenarios
@@ -136,5 +136,66 @@ test "a firing that's entered at the same time as its calibration is priced by i
     }))
 
     expect statuses == [201, 201] and recorded_use() == [2000]
+  })
+}
+
+fn is_short_burn(reply: Reply) -> Bool {
+  reply.status() == 409 and reply.text_at("code") == "short_burn"
+}
+
+test "a tiny or aborted firing doesn't free what's set aside for a required maneuver" {
+  with_server(() => {
+    set_up_mission()
+    expect is_short_burn(fly(1, 2, noon, 1)) and is_short_burn(fly(1, 1, noon, 10_000))
+    expect manager().get("/budget").int_at("margin.pessimistic_mg") == 44_607_473
+    expect approve(2).text_at("code") == "unaffordable"
+
+    expect manager().delete("/maneuvers/1").status() == 204
+    expect fly(1, 1, noon, 10_000).status() == 201
+  })
+}
+
+test "a request's firings have to use 90% of the expected cost together, to the milligram" {
+  with_server(() => {
+    set_up_mission()
+    first = flying_json(1, 1, noon, 10_000_000)
+    reply = fire_all([copy first, flying_json(1, 2, noon, 9_996_633)])
+    expect is_short_burn(reply) and count_firings() == 0
+    expect ["maneuver 1 ", "39993266 mg", "39993268 mg"].all(part => reply.contains(part))
+
+    expect fire_all([copy first, flying_json(1, 2, noon, 9_996_634)]).status() == 201
+    expect status_of(1) == "flown"
+    expect fly(1, 1, "2026-03-01T20:00:00Z", 1).status() == 201
+  })
+}
+
+test "a short burn for an approved maneuver refuses the whole request" {
+  with_server(() => {
+    set_up_mission()
+    expect approve(propose_at("2030-06-01T00:00:00Z", 1, 10_000).int_at("id")).status() == 204
+    both = [flying_json(1, 1, noon, 22_000_000), flying_json(3, 2, noon, 1)]
+    expect is_short_burn(fire_all(both))
+    expect [1, 3].all(id => status_of(id) == "approved")
+
+    expect manager().delete("/maneuvers/3/approval").status() == 204
+    expect fire_all(both).status() == 201
+    expect [1, 3].all(id => status_of(id) == "flown")
+  })
+}
+
+test "any other reason to refuse a request comes before a short burn" {
+  with_server(() => {
+    set_up_mission()
+    short = flying_json(1, 1, noon, 1)
+    for (bad, code) in [
+      (firing_json(2, "2025-12-31T23:59:59Z", 5000), "not_calibrated"),
+      (firing_json(3, noon, 1), "unknown_thruster"),
+      (firing_json(2, "9999-12-31T23:59:59Z", 5000), "in_future"),
+      (flying_json(3, 2, noon, 1), "unknown_maneuver"),
+      (copy short, "overlap"),
+    ] {
+      expect fire_all([copy short, copy bad]).text_at("code") == code
+      expect fire_all([copy bad, copy short]).text_at("code") == code
+    }
   })
 }

@@ -106,11 +106,21 @@ pub fn propose(
   kind: Str = "optional",
   client: TestClient = manager(),
 ) -> Reply {
+  propose_at("2027-06-{day.zero_pad(2)}T00:00:00Z", thruster, delta_v, kind, client)
+}
+
+pub fn propose_at(
+  at: Str,
+  thruster: Int,
+  delta_v: Int,
+  kind: Str = "optional",
+  client: TestClient = manager(),
+) -> Reply {
   body = json.object()
     .text("name", "flyby")
     .text("kind", kind)
     .int("thruster_id", thruster)
-    .text("planned_at", "2027-06-{day.zero_pad(2)}T00:00:00Z")
+    .text("planned_at", at)
     .int("delta_v_mm_per_s", delta_v)
   client.post("/maneuvers", body.finish())
 }
@@ -119,13 +129,17 @@ pub fn prioritize(maneuver: Int, priority: Int, client: TestClient = manager()) 
   client.put("/maneuvers/{maneuver}/priority", json.object().int("priority", priority).finish())
 }
 
-pub fn fly(maneuver: Int, thruster: Int, at: Str, ms: Int) -> Reply {
-  firing = json.object()
+pub fn flying_json(maneuver: Int, thruster: Int, at: Str, ms: Int) -> Text {
+  json.object()
     .int("thruster_id", thruster)
     .text("started_at", at)
     .int("duration_ms", ms)
     .int("maneuver_id", maneuver)
-  fire_all([firing.finish()])
+    .finish()
+}
+
+pub fn fly(maneuver: Int, thruster: Int, at: Str, ms: Int) -> Reply {
+  fire_all([flying_json(maneuver, thruster, at, ms)])
 }
 
 pub fn status_of(maneuver: Int) -> Text { manager().get("/maneuvers/{maneuver}").text_at("status") }
@@ -133,3 +147,17 @@ pub fn status_of(maneuver: Int) -> Text { manager().get("/maneuvers/{maneuver}")
 pub fn approve(maneuver: Int, client: TestClient = manager()) -> Reply {
   client.put("/maneuvers/{maneuver}/approval", "")
 }
+
+// Thrusters 1 and 2 each use 2 mg a millisecond. Maneuver 1 is required, and is expected to cost
+// 44,436,964 mg. Maneuver 2 is a proposal that doesn't fit beside it.
+pub fn set_up_mission() {
+  _ = set_craft(uncertainty: kg)
+  for name in ["A", "B"] {
+    _ = calibrate(add_thruster(name), "2026-01-01T00:00:00Z", 2_000_000, 40_000, exhaust: 2200)
+  }
+
+  _ = propose_at("2031-01-01T00:00:00Z", 1, 100_000, kind: "required")
+  _ = propose_at("2030-01-01T00:00:00Z", 1, 150_000)
+}
+
+pub const noon: Str = "2026-03-01T12:00:00Z"
