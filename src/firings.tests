@@ -1,8 +1,8 @@
 import tasks
 import server/scenarios { Reply }
 import ./helpers {
-  add_thruster, approve, calibrate, fire, fire_all, firing_json, fly, flying_json, join, manager,
-  noon, propose_at, second, set_craft, set_up_mission, status_of, with_server,
+  add_thruster, approve, calibrate, fire, fire_all, firing_json, fly, flying_json, join, kg,
+  manager, noon, propose, propose_at, second, set_craft, set_up_mission, status_of, with_server,
 }
 
 with scenarios
@@ -196,6 +196,73 @@ test "any other reason to refuse a request comes before a short burn" {
     ] {
       expect fire_all([copy short, copy bad]).text_at("code") == code
       expect fire_all([copy bad, copy short]).text_at("code") == code
+    }
+  })
+}
+
+type Standing = required | approved | proposed | canceled | flown
+type Standings = List<Standing> where 1 <= it.size <= 3
+
+// A firing's use is some tenths of its maneuver's expected cost, and then a milligram either way.
+type Tenths = Int where 3 <= it <= 10
+type Nudge = Int where -1 <= it <= 1
+data DrawnFiring { maneuver: u8, is_second_thruster: Bool, tenths: Tenths, nudge: Nudge }
+type DrawnFirings = List<DrawnFiring> where 1 <= it.size <= 4
+
+fn add_maneuver(standing: Standing, day: Int) {
+  kind = if standing is :proposed | :approved { "optional" } else { "required" }
+  id = propose(1, 20_000, day, kind).int_at("id")
+  match standing {
+    :required | :proposed => {}
+    :approved => expect approve(id).status() == 204
+    :canceled => expect manager().delete("/maneuvers/{id}").status() == 204
+    :flown => expect fly(id, 1, second(-20_000 * id), 10 * kg).status() == 201
+  }
+}
+
+fn expected_costs(budget: Reply) -> Map<Int, Int> {
+  var costs = Map<Int, Int>()
+  for list in ["required", "requests"] {
+    for n in 0..budget.int_at("{list}.size") {
+      costs[budget.int_at("{list}.{n}.id")] = budget.int_at("{list}.{n}.expected.cost_mg")
+    }
+  }
+
+  costs
+}
+
+// This goes by what the budget showed, and knows nothing of how a maneuver is priced.
+test "firings complete a commitment exactly when they use 90% of what the budget expected" (
+  standings: Standings,
+  drawn: DrawnFirings,
+) {
+  set_time_limit(2m)
+  with_server(() => {
+    _ = set_craft(uncertainty: 5 * kg)
+    for name in ["A", "B"] {
+      _ = calibrate(add_thruster(name), flow_uncertainty: 100_000, exhaust_uncertainty: 100)
+    }
+
+    for at, standing in standings { add_maneuver(standing, day: 9 - at) }
+    before = manager().get("/budget")
+    costs = expected_costs(before)
+
+    var firings = List<Text>(), used = Map<Int, Int>()
+    for at, firing in drawn {
+      id = 1 + Int(firing.maneuver) % standings.size
+      mg = (costs.get(id) else 10) * firing.tenths / 10 + firing.nudge
+      thruster = if firing.is_second_thruster { 2 } else { 1 }
+      firings.push(flying_json(id, thruster, second(20_000 * at), mg))
+      used.get_or_insert(id, 0) += mg
+    }
+
+    reply = fire_all(firings)
+    if used.any(
+      (id, mg) => standings[id - 1] is :required | :approved and mg * 10 < costs[id] * 9
+    ) {
+      expect is_short_burn(reply) and manager().get("/budget").body == before.body
+    } else {
+      expect reply.status() == 201 and used.all((id, _) => status_of(id) == "flown")
     }
   })
 }

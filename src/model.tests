@@ -208,6 +208,13 @@ fn Model.add_calibration(edit self, new: Calibration) {
   expect ints_at(reply, "impact.put_at_risk") == fitted.filter(id => not @fitting().has(id))
 }
 
+// Whether it names a commitment, and uses less than 90% of what that's expected to cost.
+fn Model.is_short(self, new: Firing) -> Bool {
+  id = new.maneuver else return false
+  committed = @open(:approved)
+  committed.has(id) and 100 * @used(new).1 < 90 * @flight(:expected, committed).prices[id].1
+}
+
 fn Model.record(edit self, new: Firing) {
   (at, ms) = (second(new.at), new.seconds * 1000)
   reply = if new.maneuver is some(id) {
@@ -222,8 +229,15 @@ fn Model.record(edit self, new: Firing) {
   })
 
   is_unknown = new.maneuver is some(id) and id > @maneuvers.size
-  expect reply.status() == if is_unknown { 400 } else if overlaps { 409 } else { 201 }
-  if reply.status() == 201 { @firings.push((reply.int_at("firings.0.id"), new)) }
+  if is_unknown {
+    expect reply.status() == 400
+  } else if overlaps or @is_short(new) {
+    expect reply.status() == 409
+    expect reply.text_at("code") == if overlaps { "overlap" } else { "short_burn" }
+  } else {
+    expect reply.status() == 201
+    @firings.push((reply.int_at("firings.0.id"), new))
+  }
 }
 
 fn Model.decide(edit self, id: Small, decision: Decision, status: Int, expected: Int) {
@@ -371,8 +385,11 @@ test "the server agrees with plain lists through an eventful mission" {
     :set_craft(Craft { dry: 2, loaded: 3, uncertainty: 1, reserve: 2 }),
     :estimate(Estimate { at: 4, amount: 0, uncertainty: 1 }),
     :propose(Maneuver { thruster: 2, day: 1, delta_v: 2, is_required: true }),
+    // This is refused as too short, and then a longer one at a higher flow is enough.
     :fire(Firing { thruster: 2, at: 3, seconds: 2, maneuver: 4 }),
-    :calibrate(Calibration { thruster: 2, from: :february(3), flow: 4, exhaust: 2 }),
+    :calibrate(Calibration { thruster: 2, from: :february(3), flow: 4, exhaust: 4 }),
+    :fire(Firing { thruster: 2, at: 3, seconds: 4, maneuver: 4 }),
+    :calibrate(Calibration { thruster: 2, from: :february(3), flow: 3, exhaust: 2 }),
     :delete_estimate(1),
     :wait_until_june(3),
     :delete_firing(1),
