@@ -16,12 +16,6 @@
    approvals, however many good ones follow. Should enough of those outvote it? And the expected figure
    is the middle of the range, so a stray high one can put that above what was loaded. Should it be
    capped? No approval goes by it.
-4. **When is a maneuver complete?** As soon as one recorded firing names it, however short, however
-   early and on whichever thruster. So enter all of its firings in one request, and if a burn is cut
-   short, plan the rest as a new maneuver. A 1 ms firing with a mistyped `maneuver_id` frees all that
-   was set aside for a required maneuver, **and requests can then be approved against it**. Should a
-   firing have to be on the planned thruster and near the planned cost, or should the manager confirm
-   that a required maneuver is complete?
 5. **Does a calibration apply to a firing that's already under way?** No. If a 28 kg firing's flow is
    recalibrated to double from its first second on, it's still charged 28 kg, so the pessimistic figure
    is too high if the flow really changed. Enter such a firing as two. Should the service split it?
@@ -42,6 +36,8 @@
 5. The requests that are shown to fit can all be flown together, and none takes the place of a
    request of higher priority, unless the manager has approved it.
 6. Only engineers and the manager enter measurements, and only the manager approves.
+7. Entering firings never completes a required or approved maneuver for less than 90% of its expected
+   cost.
 
 ## Other rules
 
@@ -57,7 +53,10 @@
 - A thruster's firings can't overlap, but one may begin as another ends.
 - A leap second is read as the second after it.
 - A firing has to have ended, and a tank estimate to have been taken, before it's entered.
-- A firing may name any maneuver, even an unapproved or canceled one, since it has happened anyway.
+- A firing may name a proposed, canceled or flown maneuver, however little it used, since it has
+  happened anyway.
+- A request is only refused as a `short_burn` if there's no other reason to refuse it. If it's short
+  for several maneuvers, the message gives the one that's planned first.
 - A deleted firing or tank estimate stays in the database, but no longer counts. If no other firing
   names its maneuver, that maneuver is planned again.
 - A tank estimate already includes the firings that had ended when it was taken. A firing that was

@@ -49,7 +49,7 @@ Anyone who's signed in may read everything. An engineer may do all that a scient
 | `POST /maneuvers` | scientist | Proposes one. Only a manager may give the `kind` "required" |
 | `DELETE /maneuvers/:id` | scientist | Cancels their own proposal. A manager may cancel any that hasn't been flown |
 | `POST /thrusters`, `/calibrations`, `/estimates` | engineer | Adds one |
-| `POST /firings` | engineer | Records up to 1,000, or none if one is refused. A firing's `maneuver_id` says which maneuver it completed |
+| `POST /firings` | engineer | Records up to 1,000, or none if one is refused. A firing's `maneuver_id` says which maneuver it completed. If it used too little for that, the refusal is 409, with the `code` "short_burn" |
 | `DELETE /firings/:id`, `/estimates/:id` | engineer | Takes back a mistake |
 | `PUT /craft` | manager | Sets the dry mass, the load and the reserve |
 | `PUT /maneuvers/:id/priority` | manager | Takes `{"priority": 1}` |
@@ -57,6 +57,14 @@ Anyone who's signed in may read everything. An engineer may do all that a scient
 | `POST /accounts`, `/accounts/:id/token` | manager | Adds `{"name": "ann", "role": "scientist"}`, and gives them a token in place of their last. The first manager's is only replaced by changing ADMIN_TOKEN |
 
 Calibrations and firings can be filtered by `?thruster_id=`, firings by `?maneuver_id=`, and maneuvers by `?status=`. A change that's sent again with the same Idempotency-Key header is made once. The quotas are 100 thrusters, 20,000 tank estimates, and 1,000 open maneuvers of each kind, and src/units.stet has each figure's range. With those full and 200,000 firings, the budget takes about a second, and repricing every firing half a minute. Changes to the records take turns, so others wait for that, for up to two minutes. Each holds a database connection meanwhile, so if a dozen or more pile up, reading the budget waits too.
+
+## Completing a maneuver
+
+A maneuver is flown once a firing names it, and nothing is then set aside for it. So if it's required or approved, the firings that name it have to come in one request, and their recorded use has to be at least 90% of the expected cost that `GET /budget` shows just before. Firings on any thruster count, and the rule binds the manager too. A refusal gives the maneuver, the use and the least that would do, and records nothing.
+
+After an aborted burn, the manager plans the rest as a new maneuver and cancels the original, which the firing may then name. Its use isn't charged until it's entered, and a firing that names no maneuver can be entered at once.
+
+The rule has two limits. Up to a tenth of a maneuver may go unflown. And only entry is checked, so a maneuver stays flown while any firing names it, even if its other firings are deleted or a calibration lowers their use.
 
 ## What's proved
 

@@ -44,12 +44,12 @@ test "a required maneuver that comes later is provided for first" {
   with_server(() => {
     thruster = set_up()
     required = propose(thruster, 100_000, day: 30, kind: "required").int_at("id")
-    id = propose(thruster, 100_000, day: 1).int_at("id")
+    id = propose(thruster, 90_000, day: 1).int_at("id")
     expect helpers.approve(id).text_at("code") == "unaffordable"
     expect manager().delete("/maneuvers/{required}/approval").text_at("code") == "required"
 
     // It turns out to be cheap, and is then charged only for what it used.
-    _ = fly(required, thruster, second(0), 30 * kg)
+    _ = fly(required, thruster, second(0), 44 * kg)
     expect helpers.approve(id).status() == 204
   })
 }

@@ -86,6 +86,21 @@ pub fn Budget.can_afford(self, id: Int) -> Bool {
   @plan.can_approve(at)
 }
 
+// A required or approved maneuver, with its expected cost.
+pub data Commitment { maneuver_id: Int, cost_mg: Int }
+
+pub fn Budget.commitments(self) -> List<Commitment> {
+  prices = @plan.prices(:expected, @plan.committed())
+  var commitments = List<Commitment>()
+  for at, maneuver in @maneuvers {
+    if @plan.burns[at].is_committed() {
+      commitments.push(Commitment { maneuver_id: maneuver.id.value, cost_mg: prices[at].cost_mg })
+    }
+  }
+
+  commitments
+}
+
 // The positions of the optional maneuvers, with the highest priority first.
 fn Budget.by_priority(self) -> List<Size> {
   claim result.all_distinct(at => at) and every at in result { at < @maneuvers.size }

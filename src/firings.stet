@@ -7,6 +7,7 @@ import server/http { Created, SignedIn }
 import server/owned
 import server/verbs { Verbs }
 import ./access { Engineer }
+import ./budget { Commitment }
 import ./calibrations { Calibration }
 import ./maneuvers
 import ./units { Amount, BurnTime, Time }
@@ -59,9 +60,34 @@ fn add_all(engineer: Engineer, edit tx: Tx, new: NewFirings) -> Created<Recorded
   starts = new.firings.map(firing => (firing.thruster_id, firing.started_at))
   in_force = calibrations.in_force(edit tx, starts)
 
+  // The budget is slow to load in a long mission, and few requests name a commitment.
+  named = new.firings.filter_map(firing => firing.maneuver_id)
+  commitments: List<Commitment> = if maneuvers.any_committed(edit tx, named) {
+    budget.load(edit tx).commitments()
+  } else {
+    []
+  }
+
   var firings = List<Firing>()
   for at, firing in new.firings { firings.push(add(engineer, edit tx, firing, in_force[at])) }
+
+  // This comes last, so that any other reason to refuse the request is the one that's given.
+  for commitment in commitments { check_not_short(firings, commitment) }
   Created(Recorded { firings })
+}
+
+// Firings that name a maneuver free all that was set aside for it, so they have to have used 90% of
+// that.
+fn check_not_short(firings: [Firing], commitment: Commitment) {
+  Commitment { maneuver_id: id, cost_mg } = commitment
+  own = firings.filter(firing => firing.maneuver_id == id)
+  (used_mg, least_mg) = (own.sum(firing => firing.used.best_mg), (9 * cost_mg).ceil_div(10))
+  if not own.is_empty() and used_mg < least_mg {
+    fail error.conflict(
+      "The firings for maneuver {id} used {used_mg} mg, but it takes {least_mg} mg to complete it.",
+      code: "short_burn",
+    )
+  }
 }
 
 fn add(engineer: Engineer, edit tx: Tx, new: NewFiring, calibration: Calibration) -> Firing {

@@ -64,6 +64,12 @@ pub fn open() -> Rows<Maneuver> { all().where("status in ('proposed', 'approved'
 
 pub fn find(edit tx: Tx, id: Int) -> Maneuver? { tx.find<Maneuver>(all(), id) }
 
+// Whether any of them is required or approved, and is still to be flown.
+pub fn any_committed(edit tx: Tx, ids: [Int]) -> Bool {
+  tx.one<Int>("select id from {open()} where status = 'approved' and id = any({ids}) limit 1")
+    is not none
+}
+
 data Filter is http.Query { status: Status? = none }
 
 fn list(_: SignedIn<Text>, filter: Filter, paging: owned.Wanted<100>) -> Page<Maneuver> {

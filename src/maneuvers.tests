@@ -56,7 +56,10 @@ test "a maneuver is flown for as long as a firing names it" {
     thruster = set_up()
     id = propose(thruster, 1000, kind: "required").int_at("id")
     expect fly(id + 1, thruster, second(0), 500).text_at("code") == "unknown_maneuver"
-    firings = [0, 1].map(at => fly(id, thruster, second(at), 500).int_at("firings.0.id"))
+    firings = [(0, 500_000), (500, 500)].map(((at, ms)) => {
+      fly(id, thruster, second(at), ms).int_at("firings.0.id")
+    })
+
     expect manager().get("/firings?maneuver_id={id}").int_at("items.size") == 2
     expect manager().delete("/maneuvers/{id}").text_at("code") == "closed"
 
