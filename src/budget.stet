@@ -90,6 +90,16 @@ pub fn Budget.can_afford(self, id: Int) -> Bool {
 pub data Commitment { maneuver_id: Int, cost_mg: Int }
 
 pub fn Budget.commitments(self) -> List<Commitment> {
+  claim every at, maneuver in @maneuvers {
+    if maneuver.kind is :required or maneuver.status is :approved {
+      any commitment in result { @is_commitment(at, commitment) }
+    }
+  }
+
+  claim every commitment in result {
+    any at in 0..@maneuvers.size { @is_commitment(at, commitment) }
+  }
+
   prices = @plan.prices(:expected, @plan.committed())
   var commitments = List<Commitment>()
   for at, maneuver in @maneuvers {
@@ -99,6 +109,16 @@ pub fn Budget.commitments(self) -> List<Commitment> {
   }
 
   commitments
+}
+
+// Whether that's the maneuver at this position, and costs what the expected outlook spends on it.
+spec fn Budget.is_commitment(self, at: Int, commitment: Commitment) -> Bool {
+  maneuver = @maneuvers.get(at) else return false
+  flown = @plan.burns.map(burn => burn.standing is :required | :approved)
+  (maneuver.kind is :required or maneuver.status is :approved)
+    and commitment.maneuver_id == maneuver.id.value
+    and commitment.cost_mg
+      == @plan.left_after(:expected, flown, at) - @plan.left_after(:expected, flown, at + 1)
 }
 
 // The positions of the optional maneuvers, with the highest priority first.

@@ -56,6 +56,16 @@ data Recorded is Json { firings: List<Firing> }
 
 // Records all of them or none.
 fn add_all(engineer: Engineer, edit tx: Tx, new: NewFirings) -> Created<Recorded> {
+  // No commitment is completed by a short burn, going by the budget as it was before the request.
+  claim before budget.load { not access.firings_for called }
+  claim if succeeds {
+    (last maneuvers.any_committed(_, ids) returned false
+        and ids == new.firings.filter_map(firing => firing.maneuver_id))
+      or (last budget.load returned loaded and every commitment in loaded.commitments() {
+        not is_short(result.value.firings, commitment)
+      })
+  }
+
   access.take_turn(edit tx)
   starts = new.firings.map(firing => (firing.thruster_id, firing.started_at))
   in_force = calibrations.in_force(edit tx, starts)
@@ -78,7 +88,14 @@ fn add_all(engineer: Engineer, edit tx: Tx, new: NewFirings) -> Created<Recorded
 
 // Firings that name a maneuver free all that was set aside for it, so they have to have used 90% of
 // that.
+spec fn is_short(firings: [Firing], commitment: Commitment) -> Bool {
+  own = firings.filter(firing => firing.maneuver_id == commitment.maneuver_id)
+  own.size > 0 and 100 * own.sum(firing => firing.used.best_mg) < 90 * commitment.cost_mg
+}
+
 fn check_not_short(firings: [Firing], commitment: Commitment) {
+  claim fails == is_short(firings, commitment)
+
   Commitment { maneuver_id: id, cost_mg } = commitment
   own = firings.filter(firing => firing.maneuver_id == id)
   (used_mg, least_mg) = (own.sum(firing => firing.used.best_mg), (9 * cost_mg).ceil_div(10))
