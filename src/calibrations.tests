@@ -1,7 +1,7 @@
-import server/scenarios
+import server/scenarios { Reply }
 import ./helpers {
-  add_thruster, approve, calibrate, fire, join, kg, manager, propose, second, set_craft, status_of,
-  with_server,
+  add_thruster, amount_at, approve, calibrate, fire, join, kg, manager, noon, propose, second,
+  set_craft, set_up_mission, status_of, with_server,
 }
 
 with scenarios
@@ -65,5 +65,46 @@ test "the manager sees which maneuvers a new calibration puts at risk" {
     expect calibrate(thruster, flow: 4_000_000).json_at("impact.put_at_risk")
       == "[{required},{first}]"
     expect calibrate(thruster).json_at("impact.put_at_risk") == "[]"
+  })
+}
+
+fn double_the_flow() -> Reply {
+  calibrate(1, "2026-03-01T12:00:01Z", 4_000_000, 80_000, exhaust: 2200)
+}
+
+fn expect_both_parts_charged() {
+  firings = manager().get("/firings")
+  expect amount_at(firings, "items.0.used") == (54_878_040, 55_998_000, 57_117_960)
+  expect firings.int_at("items.size") == 1 and firings.int_at("items.0.calibration_id") == 1
+  expect amount_at(manager().get("/propellant"), "left") == (41_882_040, 44_002_000, 46_121_960)
+}
+
+test "a calibration that begins during a firing reprices the rest of it" {
+  with_server(() => {
+    set_up_mission()
+    _ = fire(1, noon, 14_000_000)
+    expect double_the_flow().json_at("impact")
+      == `{"put_at_risk":[1],"margin_before_mg":17316592,"margin_after_mg":-9972339}`
+    expect_both_parts_charged()
+  })
+}
+
+test "a firing is charged the same if such a calibration is entered first" {
+  with_server(() => {
+    set_up_mission()
+    _ = double_the_flow()
+    _ = fire(1, noon, 14_000_000)
+    expect_both_parts_charged()
+  })
+}
+
+test "a firing's parts are added before they're rounded" {
+  with_server(() => {
+    set_up_mission()
+    for at, flow in [1400, 1300, 9_000_000] {
+      _ = calibrate(2, "2026-03-01T12:00:0{at}Z", flow, exhaust: 2200)
+    }
+
+    expect amount_at(fire(2, noon, 2000), "firings.0.used") == (2, 3, 3)
   })
 }

@@ -4,7 +4,9 @@ import sql
 import server/scenarios
 import server/test_db
 import ./main
-import ./helpers { add_thruster, calibrate, fire, manager, second, server_keys, set_craft }
+import ./helpers {
+  add_thruster, amount_at, calibrate, fire, manager, second, server_keys, set_craft,
+}
 
 with scenarios, Keys, keys.KeyChecks = server_keys()
 
@@ -83,5 +85,40 @@ test "the first manager loses a token that an older build stored, and can't be g
     expect test_db.rows("select id from account where token_hash is not null").is_empty()
     expect refusal("update account set token_hash = 'another'")
       .contains("admin_has_no_stored_token")
+  })
+}
+
+// As a build that charged a whole firing at its first calibration left them. Thruster 1's flow
+// doubles a second into its firing. Thruster 2's is corrected, changes after 1 µs, and changes
+// again as its first firing ends.
+const older_records: Sql = """
+  insert into craft values (1, 900000000, 100000000, 1000000, 10000000);
+  insert into thruster values (1, 'A'), (2, 'B');
+  insert into calibration values
+    (1, 1, '2026-01-01T00:00:00Z', 2000000, 40000, 2200, 0, 1),
+    (2, 1, '2026-03-01T12:00:01Z', 4000000, 80000, 2200, 0, 1),
+    (3, 2, '2026-01-01T00:00:00Z', 7000000, 0, 2200, 0, 1),
+    (4, 2, '2026-01-01T00:00:00Z', 500000000, 0, 2200, 0, 1),
+    (5, 2, '2026-03-01T12:00:00.000001Z', 9000000, 0, 2200, 0, 1),
+    (6, 2, '2026-03-01T12:00:00.000001Z', 2000000, 1, 2200, 0, 1),
+    (7, 2, '2026-03-01T12:00:00.001Z', 3000000, 0, 2200, 0, 1);
+  insert into impact select id, '\{}', 17316592, 17316592 from calibration;
+  insert into firing values
+    (1, 1, '2026-03-01T12:00:00Z', '2026-03-01T15:53:20Z', 14000000, 1, 27440000, 28000000, 28560000, 1),
+    (2, 2, '2026-03-01T12:00:00Z', '2026-03-01T12:00:00.001Z', 1, 4, 500, 500, 500, 1),
+    (3, 2, '2026-03-01T13:00:00Z', '2026-03-01T13:00:01Z', 1000, 7, 3000, 3000, 3000, 1)
+  """
+
+test "an upgrade reprices the stored firings that a calibration began during" {
+  test_db.run(main.main, Migrations.steps[..13], inserts: [older_records], () => {
+    firings = manager().get("/firings")
+    expect [0, 1, 2].map(n => amount_at(firings, "items.{n}.used"))
+      == [(54_878_040, 55_998_000, 57_117_960), (2, 2, 3), (3000, 3000, 3000)]
+    expect [0, 1, 2].map(n => firings.int_at("items.{n}.calibration_id")) == [1, 4, 7]
+    expect manager().get("/calibrations?thruster_id=1").json_at("items.0.impact")
+      == `{"put_at_risk":[],"margin_before_mg":17316592,"margin_after_mg":17316592}`
+
+    for id in [2, 3] { _ = manager().delete("/firings/{id}") }
+    expect amount_at(manager().get("/propellant"), "left") == (41_882_040, 44_002_000, 46_121_960)
   })
 }

@@ -161,3 +161,8 @@ pub fn set_up_mission() {
 }
 
 pub const noon: Str = "2026-03-01T12:00:00Z"
+
+// Its low, best and high figures.
+pub fn amount_at(reply: Reply, path: Str) -> (Int, Int, Int) {
+  (reply.int_at("{path}.low_mg"), reply.int_at("{path}.best_mg"), reply.int_at("{path}.high_mg"))
+}

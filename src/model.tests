@@ -2,8 +2,8 @@
 // model is written from SPEC.md and NOTES.md, and calls nothing of the server's.
 import server/scenarios { Reply, kill, move_clock, start }
 import ./helpers {
-  add_thruster, approve, calibrate, estimate, fire, fly, manager, prioritize, propose, second,
-  set_craft, with_server,
+  add_thruster, amount_at, approve, calibrate, estimate, fire, fly, manager, prioritize, propose,
+  second, set_craft, with_server,
 }
 
 with scenarios
@@ -303,10 +303,6 @@ fn Model.act(edit self, action: Action) {
 // Each item of the list, or that field of each.
 fn ints_at(reply: Reply, list: Str, field: Str = "") -> List<Int> {
   List.filled_by(reply.int_at("{list}.size"), n => reply.int_at("{list}.{n}{field}"))
-}
-
-fn amount_at(reply: Reply, path: Str) -> (Int, Int, Int) {
-  (reply.int_at("{path}.low_mg"), reply.int_at("{path}.best_mg"), reply.int_at("{path}.high_mg"))
 }
 
 fn Model.compare_propellant(self) {
