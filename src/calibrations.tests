@@ -108,3 +108,67 @@ test "a firing's parts are added before they're rounded" {
     expect amount_at(fire(2, noon, 2000), "firings.0.used") == (2, 3, 3)
   })
 }
+
+// A record begins on one of the first half milliseconds after noon, or a microsecond either side.
+type Half = Int where 1 <= it <= 10
+type Nudge = Int where -1 <= it <= 1
+data Start { half: Half, nudge: Nudge }
+
+fn Start.us(self) -> Int { 500 * @half + @nudge }
+fn Start.text(self) -> Text { "2026-03-01T12:00:00.{@us().zero_pad(6)}Z" }
+
+// The flow is in eighths of a milligram a microsecond, so that a use often ends in a half.
+type Eighths = Int where 1 <= it <= 8
+type Milliseconds = Int where 1 <= it <= 3
+type Entry = calibration(Start, Eighths) | firing(Start, Milliseconds)
+type Entries = List<Entry> where 2 <= it.size <= 10
+
+// `flow` is in micrograms a second, and is uncertain by a seventh.
+data Entered { id: Int, from_us: Int, flow: Int }
+
+fn in_force_at(us: Int, entered: [Entered]) -> Entered {
+  entered.filter(each => each.from_us <= us).max_by(each => (each.from_us, each.id))
+    else panic("the first is from noon")
+}
+
+// Goes through the firing a microsecond at a time, in picograms.
+fn use_of(start: Start, ms: Int, entered: [Entered]) -> (Int, Int, Int) {
+  flows = List.filled_by(1000 * ms, us => in_force_at(start.us() + us, entered).flow)
+  (pg, error, mg) = (flows.sum(), flows.sum(flow => flow / 7), 1_000_000_000)
+  ((pg - error) / mg, (pg + mg / 2) / mg, (pg + error + mg - 1) / mg)
+}
+
+test "each microsecond is charged at its own calibration, in whatever order they're entered" (
+  entries: Entries,
+) {
+  set_time_limit(2m)
+  with_server(() => {
+    _ = set_craft()
+    _ = calibrate(add_thruster(), noon, 7_000_000, 1_000_000)
+    var entered: List<Entered> = [Entered { id: 1, from_us: 0, flow: 7_000_000 }]
+    var fired = List<(Start, Int)>()
+    for entry in entries {
+      match entry {
+        :calibration(start, eighths) => {
+          flow = eighths * 125_000_000
+          id = calibrate(1, start.text(), flow, flow / 7).int_at("id")
+          entered.push(Entered { id, from_us: start.us(), flow })
+        }
+        :firing(start, ms) => {
+          reply = fire(1, start.text(), ms)
+          if reply.status() == 201 {
+            fired.push((start, ms))
+          } else {
+            expect reply.text_at("code") == "overlap"
+          }
+        }
+      }
+
+      listed = manager().get("/firings")
+      for n, (start, ms) in fired.sorted_by(each => each.0.us()) {
+        expect amount_at(listed, "items.{n}.used") == use_of(start, ms, entered)
+        expect listed.int_at("items.{n}.calibration_id") == in_force_at(start.us(), entered).id
+      }
+    }
+  })
+}

@@ -84,12 +84,9 @@ fn Model.in_force(self, thruster: Int, at: Int) -> Calibration {
 
 // The least, the recorded and the most that it used.
 fn Model.used(self, firing: Firing) -> (Int, Int, Int) {
-  flow = @in_force(firing.thruster, firing.at).flow_ug()
-  (
-    (flow - flow_uncertainty) * firing.seconds / 1000,
-    (flow * firing.seconds + 500) / 1000,
-    ((flow + flow_uncertainty) * firing.seconds + 999) / 1000,
-  )
+  each_second = List.filled_by(firing.seconds, n => @in_force(firing.thruster, firing.at + n))
+  (ug, error) = (each_second.sum(each => each.flow_ug()), flow_uncertainty * firing.seconds)
+  ((ug - error) / 1000, (ug + 500) / 1000, (ug + error + 999) / 1000)
 }
 
 data Tank { low: Int, best: Int, high: Int, disagreeing: List<Int> }
@@ -386,6 +383,7 @@ test "the server agrees with plain lists through an eventful mission" {
     :calibrate(Calibration { thruster: 2, from: :february(3), flow: 4, exhaust: 4 }),
     :fire(Firing { thruster: 2, at: 3, seconds: 4, maneuver: 4 }),
     :calibrate(Calibration { thruster: 2, from: :february(3), flow: 3, exhaust: 2 }),
+    :calibrate(Calibration { thruster: 2, from: :february(5), flow: 4, exhaust: 2 }),
     :delete_estimate(1),
     :wait_until_june(3),
     :delete_firing(1),

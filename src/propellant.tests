@@ -94,26 +94,42 @@ data TrueFiring { is_second_thruster: Bool, pause: Pause, seconds: Seconds, erro
 type TrueFirings = List<TrueFiring> where 1 <= it.size <= 6
 type TrueReadings = List<(Second, Error)> where 1 <= it.size <= 4
 
+// From that second on, the thruster's flow is so many grams a second.
+type Grams = Int where 1 <= it <= 3
+data FlowChange { is_second_thruster: Bool, at: Second, grams: Grams }
+type FlowChanges = List<FlowChange> where it.size <= 4
+
 // This follows a real tank, and knows nothing of how the range is worked out.
 test "honest figures never put the truth outside the range" (
   load_error: Error,
   firings: TrueFirings,
   readings: TrueReadings,
+  changes: FlowChanges,
 ) {
   with_server(() => {
-    _ = set_craft(loaded: 50_000, uncertainty: 1000)
+    _ = set_craft(loaded: 100_000, uncertainty: 1000)
     thrusters = [add_thruster("A"), add_thruster("B")]
     for thruster in thrusters { _ = calibrate(thruster, flow_uncertainty: 100_000) }
 
-    var level_at = List.filled(40, 50_000 + 500 * load_error), ended_at = [0, 0]
+    var level_at = List.filled(40, 100_000 + 500 * load_error), ended_at = [0, 0]
     for firing in firings {
       which = if firing.is_second_thruster { 1 } else { 0 }
       start = ended_at[which] + firing.pause
       ended_at[which] = start + firing.seconds
       expect fire(thrusters[which], second(start), firing.seconds * 1000).status() == 201
-      for now in start..40 {
-        level_at[now] -= min(now - start, firing.seconds) * (1000 + 50 * firing.error)
+
+      own = changes.filter(change => change.is_second_thruster == firing.is_second_thruster)
+      for now in start..ended_at[which] {
+        grams =
+          own.sorted_by(change => change.at).last_where(change => change.at <= now)?.grams else 1
+        for later in now + 1..40 { level_at[later] -= 1000 * grams + 50 * firing.error }
       }
+    }
+
+    for change in changes {
+      thruster = thrusters[if change.is_second_thruster { 1 } else { 0 }]
+      expect calibrate(thruster, second(change.at), change.grams * 1_000_000, 100_000).status()
+        == 201
     }
 
     for (at, error) in readings {
