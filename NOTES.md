@@ -16,9 +16,6 @@
    approvals, however many good ones follow. Should enough of those outvote it? And the expected figure
    is the middle of the range, so a stray high one can put that above what was loaded. Should it be
    capped? No approval goes by it.
-5. **Does a calibration apply to a firing that's already under way?** No. If a 28 kg firing's flow is
-   recalibrated to double from its first second on, it's still charged 28 kg, so the pessimistic figure
-   is too high if the flow really changed. Enter such a firing as two. Should the service split it?
 6. **Should each scientist have a quota?** They share one, so one who makes 1,000 proposals keeps the
    others from making any until some are canceled.
 
@@ -28,11 +25,11 @@
    maneuver, every other approved one and the reserve, even if two are approved at the same moment.
 2. Nothing is charged twice. A completed firing replaces its maneuver's planned cost, and a firing
    that's entered again is refused.
-3. Every firing is accounted for, in whole milligrams, at the calibration in force when it began,
-   and the thrusters' use adds up exactly to the total.
-4. If every figure that was entered is within its uncertainty, and each firing's calibration holds for
-   all of it, the tank holds no less than the pessimistic estimate. Even if some are wrong, that's
-   never more than the load and the firings allow, or than any tank estimate does.
+3. Every firing is accounted for, in whole milligrams, with each part of it at the calibration in
+   force during that part, and the thrusters' use adds up exactly to the total.
+4. If every figure that was entered is within its uncertainty, the tank holds no less than the
+   pessimistic estimate, even where a calibration begins during a firing. Even if some are wrong,
+   that's never more than the load and the firings allow, or than any tank estimate does.
 5. The requests that are shown to fit can all be flown together, and none takes the place of a
    request of higher priority, unless the manager has approved it.
 6. Only engineers and the manager enter measurements, and only the manager approves.
@@ -44,12 +41,14 @@
 - The service follows one craft, with one tank. Its dry mass is taken as exact.
 - A calibration is in force from its `effective_from` until the thruster's next one. Of two with the
   same time, the one entered last wins, which is how a wrong one is corrected.
-- A calibration that's dated in the past reprices the firings that it covers.
+- A calibration that's dated in the past reprices the firings that it covers any part of, and its
+  impact includes that. A firing's `calibration_id` is the one in force when it began.
 - A calibration puts a maneuver at risk if it fitted just before and doesn't just after. That's saved
-  with the calibration, so the craft's figures have to be set before the first one.
+  with the calibration, so the craft's figures have to be set before the first one. A saved impact
+  never changes, even if an upgrade reprices firings.
 - A firing or a maneuver is refused if its thruster has no calibration in force at its time.
-- A firing's recorded use is rounded to the nearest milligram, with a half going up. Its bounds are
-  rounded outward.
+- A firing's parts are timed to the microsecond, added exactly and rounded once. Its recorded use is
+  the nearest milligram, with a half going up, and its bounds are rounded outward.
 - A thruster's firings can't overlap, but one may begin as another ends.
 - A leap second is read as the second after it.
 - A firing has to have ended, and a tank estimate to have been taken, before it's entered.

@@ -37,6 +37,8 @@ It serves http://127.0.0.1:8080, unless HOST or PORT is set. ADMIN_TOKEN signs i
       "flow_ug_per_s": 2000000, "flow_uncertainty_ug_per_s": 40000,
       "exhaust_m_per_s": 2000, "exhaust_uncertainty_m_per_s": 30}'
 
+To upgrade, stop every old copy first. The new build brings the stored firings' figures up to date as it starts, and a build that charged a whole firing at one calibration won't start after that.
+
 ## Routes
 
 Anyone who's signed in may read everything. An engineer may do all that a scientist may, and a manager all that an engineer may.
@@ -70,7 +72,7 @@ The rule has two limits. Up to a tenth of a maneuver may go unflown. And only en
 
 A proof can't see what a SQL statement does. So each of these is about the rows that were read, and says where it stops.
 
-- **A firing's use.** Given its calibration, it's the nearest milligram, and its bounds are the closest that hold. That it's the right calibration is checked by the database.
+- **A firing's use.** Given its thruster's calibrations in order, each microsecond is charged at the last that had begun. The use is the nearest milligram to that sum, and its bounds are the closest that hold. That they're the right calibrations, in the right order, is checked by the database.
 - **The total.** The use that's reported is exactly the sum of the thrusters' own. Until there's a tank estimate, it and the expected propellant add up to the load. Adding up the firings themselves is done in SQL, and is checked and tested.
 - **What's left.** If the load, the use and the tank estimates are within their uncertainties, the true amount is in the range, and no estimate is said to disagree. While none disagrees, the range is inside the one that the load and the firings give alone. Which firings come before each estimate or are under way, and how much an estimate narrows the range, are only tested.
 - **Estimates that disagree.** Whatever estimates are entered, the pessimistic figure is never more than the most that the load allows, or that any one estimate allows, less the use since. An estimate that's wholly above the range doesn't raise it, and one that's wholly below lowers it to its own low end. That it then stays down through later estimates, beyond those two limits, is only tested (NOTES.md, question 3).
@@ -87,7 +89,7 @@ A proof can't see what a SQL statement does. So each of these is about the rows 
 
 These aren't proved, but a request that would break one fails and changes nothing.
 
-- At every commit, the database checks that each firing's use and bounds are those of the calibration in force when it began, unless it's been deleted. So a calibration can't be saved without repricing the firings that it covers.
+- At every commit, the database checks that each firing's use and bounds are those of the calibrations in force during it, and that it names the one in force when it began, unless it's been deleted. So a calibration can't be saved without repricing the firings that it covers any part of.
 - It also checks that a firing's end matches its duration, and that a thruster's firings don't overlap.
 - Each of the service's writes to a maneuver, other than the approval above, is refused if it would approve an optional one. That doesn't bind someone who writes to the database directly.
 - `GET /propellant` adds up the recorded and the worst-case use twice, by thruster and between estimates, and fails if the totals differ. The budget uses the second sum without comparing them.

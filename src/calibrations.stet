@@ -12,9 +12,9 @@ import server/verbs { Verbs }
 import ./access { Engineer }
 import ./budget { Impact }
 import ./firings
-import ./flow
+import ./flow { Rate }
 import ./thrusters
-import ./units { Amount, BurnTime, ExhaustSpeed, Flow, Time }
+import ./units { ExhaustSpeed, Flow, Time }
 
 pub fn add_routes(edit router: http.Router<Text>) {
   router.read("GET /calibrations", list)
@@ -45,10 +45,6 @@ pub data Calibration is Json, Row {
   entered_by: Int,
 }
 
-pub fn Calibration.used_in(self, duration: BurnTime) -> Amount {
-  flow.used(@flow_ug_per_s, @flow_uncertainty_ug_per_s, duration)
-}
-
 data Match is Row { position: Int, calibration: Calibration }
 
 // Returns the calibration that's in force for each thruster at its time, or fails if one has none.
@@ -76,6 +72,17 @@ pub fn in_force(edit tx: Tx, wanted: [(Int, Time)]) -> List<Calibration> {
   }
 
   matches.map(each => each.calibration)
+}
+
+// The flows that a thruster had between two times, beginning with the one in force at the first.
+pub fn rates(edit tx: Tx, thruster_id: Int, from: Moment, until: Moment) -> List<Rate> {
+  tx.all<Rate>("""
+    select effective_from, flow_ug_per_s, flow_uncertainty_ug_per_s from {access.calibrations()}
+    where thruster_id = {thruster_id} and effective_from < {until} and effective_from >= (
+      select max(effective_from) from {access.calibrations()} as earlier
+      where earlier.thruster_id = {thruster_id} and earlier.effective_from <= {from})
+    order by effective_from, id
+    """)
 }
 
 // A calibration, with what it did to the budget when it was entered.

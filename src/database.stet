@@ -158,5 +158,59 @@ pub Migrations is db.Schema {
           check (id <> 1 or token_hash is null)
         """,
     ),
+    // From here on, each part of a firing is charged at its own calibration. An older build would
+    // charge all of it at the first.
+    db_rules.drop("firing_matches_its_calibration").block_rollback(),
+    db.step(
+      "charge_each_part_of_a_firing",
+      """
+        update firing set (low_mg, best_mg, high_mg) = (
+          select
+            div(sum((flow_ug_per_s - flow_uncertainty_ug_per_s) * seconds), 1000),
+            div(sum(flow_ug_per_s * seconds) + 500, 1000),
+            ceil(sum((flow_ug_per_s + flow_uncertainty_ug_per_s) * seconds) * 0.001)
+          from (
+            select flow_ug_per_s, flow_uncertainty_ug_per_s, extract(epoch from
+              lead(effective_from, 1, firing.ended_at) over (order by effective_from, id)
+                - greatest(effective_from, firing.started_at)) as seconds
+            from calibration
+            where thruster_id = firing.thruster_id and effective_from < firing.ended_at
+              and (effective_from, id) >= (
+                (select effective_from from calibration where id = firing.calibration_id),
+                firing.calibration_id)) as part)
+        where voided_by is null and ended_at > (
+          select min(effective_from) from calibration
+          where thruster_id = firing.thruster_id and effective_from > firing.started_at)
+        """,
+    ),
+    // A firing names the calibration in force when it began. Its use is the nearest milligram to
+    // the sum of its parts, and its bounds the closest that hold. The differences are in
+    // micrograms, and are exact.
+    db_rules.always(
+      "firing_matches_its_calibrations",
+      "firing",
+      """
+        voided_by is not null or (
+          select opening.id = firing.calibration_id and (
+            select firing.best_mg * 1000 - sum(part.flow * part.seconds) between -499.999999 and 500
+              and sum((part.flow - part.uncertainty) * part.seconds) - firing.low_mg * 1000
+                between 0 and 999.999999
+              and sum((part.flow + part.uncertainty) * part.seconds) - firing.high_mg * 1000
+                between -999.999999 and 0
+            from (
+              select flow_ug_per_s as flow, flow_uncertainty_ug_per_s as uncertainty,
+                extract(epoch from
+                  lead(effective_from, 1, firing.ended_at) over (order by effective_from, id)
+                    - greatest(effective_from, firing.started_at)) as seconds
+              from calibration
+              where calibration.thruster_id = firing.thruster_id
+                and (effective_from, id) >= (opening.effective_from, opening.id)
+                and effective_from < firing.ended_at) as part)
+          from calibration as opening
+          where opening.thruster_id = firing.thruster_id
+            and opening.effective_from <= firing.started_at
+          order by opening.effective_from desc, opening.id desc limit 1)
+        """,
+    ),
   ]
 }

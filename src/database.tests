@@ -33,7 +33,7 @@ fn refusal(statement: sql.Statement) -> Text {
   "it was accepted"
 }
 
-test "the database refuses a firing whose use isn't that of the calibration in force" {
+test "the database refuses a firing whose use isn't that of the calibrations in force" {
   with_one_firing(() => {
     saved = manager().get("/firings").body
     slips: List<sql.Statement> = [
@@ -50,12 +50,16 @@ test "the database refuses a firing whose use isn't that of the calibration in f
         select 9, 1, (select started_at from firing), 3000, 0, 2000, 0, 1
         """,
       """
+        insert into calibration
+        select 9, 1, (select ended_at - interval '1 microsecond' from firing), 1500, 501, 2000, 0, 1
+        """,
+      """
         insert into firing
         select 9, 1, ended_at, ended_at + interval '1 second', 1000, 2, 0, 0, 0, 1 from firing
         """,
     ]
     for slip in slips {
-      expect refusal(slip).contains("firing_matches_its_calibration")
+      expect refusal(slip).contains("firing_matches_its_calibrations")
     }
 
     expect manager().get("/firings").body == saved

@@ -9,6 +9,7 @@ import server/verbs { Verbs }
 import ./access { Engineer }
 import ./budget { Commitment }
 import ./calibrations { Calibration }
+import ./flow { Rate }
 import ./maneuvers
 import ./units { Amount, BurnTime, Time }
 
@@ -50,6 +51,8 @@ data NewFiring is Json {
   maneuver_id: Int? = none,
 }
 
+fn NewFiring.ended_at(self) -> Moment { @started_at + Duration.from_ms(@duration_ms) }
+
 type Batch = List<NewFiring> where 1 <= it.size <= 1000
 data NewFirings is Json { firings: Batch }
 data Recorded is Json { firings: List<Firing> }
@@ -69,6 +72,7 @@ fn add_all(engineer: Engineer, edit tx: Tx, new: NewFirings) -> Created<Recorded
   access.take_turn(edit tx)
   starts = new.firings.map(firing => (firing.thruster_id, firing.started_at))
   in_force = calibrations.in_force(edit tx, starts)
+  rates = rates_by_thruster(edit tx, new.firings)
 
   // The budget is slow to load in a long mission, and few requests name a commitment.
   named = new.firings.filter_map(firing => firing.maneuver_id)
@@ -79,11 +83,27 @@ fn add_all(engineer: Engineer, edit tx: Tx, new: NewFirings) -> Created<Recorded
   }
 
   var firings = List<Firing>()
-  for at, firing in new.firings { firings.push(add(engineer, edit tx, firing, in_force[at])) }
+  for at, firing in new.firings {
+    used = flow.used(rates[firing.thruster_id], firing.started_at, firing.duration_ms)
+    firings.push(add(engineer, edit tx, firing, in_force[at], used))
+  }
 
   // This comes last, so that any other reason to refuse the request is the one that's given.
   for commitment in commitments { check_not_short(firings, commitment) }
   Created(Recorded { firings })
+}
+
+// Each thruster's flows, from the start of its first firing to the end of its last.
+fn rates_by_thruster(edit tx: Tx, firings: [NewFiring]) -> Map<Int, List<Rate>> {
+  var spans = Map<Int, (Moment, Moment)>()
+  for firing in firings {
+    edit span = spans.get_or_insert(firing.thruster_id, (firing.started_at, firing.ended_at()))
+    span = (min(span.0, firing.started_at), max(span.1, firing.ended_at()))
+  }
+
+  var rates = Map<Int, List<Rate>>()
+  for id, (from, until) in spans { rates[id] = calibrations.rates(edit tx, id, from, until) }
+  rates
 }
 
 // Firings that name a maneuver free all that was set aside for it, so they have to have used 90% of
@@ -107,8 +127,14 @@ fn check_not_short(firings: [Firing], commitment: Commitment) {
   }
 }
 
-fn add(engineer: Engineer, edit tx: Tx, new: NewFiring, calibration: Calibration) -> Firing {
-  ended_at = new.started_at + Duration.from_ms(new.duration_ms)
+fn add(
+  engineer: Engineer,
+  edit tx: Tx,
+  new: NewFiring,
+  calibration: Calibration,
+  used: Amount,
+) -> Firing {
+  ended_at = new.ended_at()
   if ended_at > Clock.now() {
     fail error.bad_request("The firing at {new.started_at} hasn't ended yet.", code: "in_future")
   }
@@ -117,7 +143,6 @@ fn add(engineer: Engineer, edit tx: Tx, new: NewFiring, calibration: Calibration
     fail error.bad_request("There is no maneuver {id}.", code: "unknown_maneuver")
   }
 
-  used = calibration.used_in(new.duration_ms)
   tx.execute_one<Firing>("""
     insert into {access.firings_for(engineer)} (
       thruster_id, started_at, ended_at, duration_ms, maneuver_id,
@@ -143,33 +168,49 @@ fn void(engineer: Engineer, edit tx: Tx, id: Int) {
     """)
 }
 
-data Timed is Row { id: Int, started_at: Moment, duration_ms: BurnTime }
+data Timed is Row { id: Int, started_at: Moment, ended_at: Moment, duration_ms: BurnTime }
 
-// Prices the firings that a new calibration covers by it, a few thousand at a time.
+// Reprices the firings that a new calibration covers any part of, a few thousand at a time.
 pub fn reprice(engineer: Engineer, edit tx: Tx, calibration: Calibration, until: Moment?) {
-  var from = calibration.effective_from
+  // The last one that began before it may still have been under way.
+  var from = tx.one<Moment>("""
+    select started_at from {access.firings()}
+    where thruster_id = {calibration.thruster_id} and started_at < {calibration.effective_from}
+    order by started_at desc limit 1
+    """)
+    else calibration.effective_from
+
   loop {
     covered = tx.all<Timed>("""
-      select id, started_at, duration_ms from {access.firings()}
-      where thruster_id = {calibration.thruster_id}
+      select id, started_at, ended_at, duration_ms from {access.firings()}
+      where thruster_id = {calibration.thruster_id} and ended_at > {calibration.effective_from}
         and started_at >= {from} and started_at < coalesce({until}::timestamptz, 'infinity')
       order by started_at limit 2000
       """)
     last = covered.last() else return
+    rates =
+      calibrations.rates(edit tx, calibration.thruster_id, covered[0].started_at, last.ended_at)
 
     // A thruster's firings never overlap, so no two begin at the same time.
     from = last.started_at + 1us
-    save_prices(engineer, edit tx, calibration, covered.sorted_by(firing => firing.id))
+    save_prices(engineer, edit tx, calibration, rates, covered.sorted_by(firing => firing.id))
   }
 }
 
 // `width_bucket` finds each row's place among the ids, by a binary search.
-fn save_prices(engineer: Engineer, edit tx: Tx, calibration: Calibration, sorted_by_id: [Timed]) {
+fn save_prices(
+  engineer: Engineer,
+  edit tx: Tx,
+  calibration: Calibration,
+  rates: [Rate],
+  sorted_by_id: [Timed],
+) {
   ids = sorted_by_id.map(firing => firing.id)
-  used = sorted_by_id.map(firing => calibration.used_in(firing.duration_ms))
+  used = sorted_by_id.map(firing => flow.used(rates, firing.started_at, firing.duration_ms))
   tx.execute("""
     update {access.firings_for(engineer)} set
-      calibration_id = {calibration.id},
+      calibration_id = case when started_at < {calibration.effective_from}
+        then calibration_id else {calibration.id} end,
       low_mg = ({used.map(each => each.low_mg)}::bigint[])[width_bucket(id, {ids}::bigint[])],
       best_mg = ({used.map(each => each.best_mg)}::bigint[])[width_bucket(id, {ids}::bigint[])],
       high_mg = ({used.map(each => each.high_mg)}::bigint[])[width_bucket(id, {ids}::bigint[])]

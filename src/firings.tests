@@ -26,7 +26,7 @@ test "an engineer records a firing, in whole milligrams" {
   })
 }
 
-test "a firing is priced by the calibration in force when it began" {
+test "a firing is priced by the calibration in force at its time" {
   with_server(() => {
     thruster = set_up()
     _ = calibrate(thruster, from: second(10), flow: 9_000_000)

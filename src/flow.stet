@@ -1,29 +1,111 @@
 // How much propellant a firing used.
+import sql { Row }
 import ./units { Amount, BurnTime, Flow }
 
-// Micrograms a second, times milliseconds, is nanograms.
-const ng_per_mg = 1_000_000
+// Micrograms a second, times microseconds, is picograms.
+const pg_per_mg = 1_000_000_000
 
-pub fn used(flow: Flow, uncertainty: Flow, duration: BurnTime) -> Amount {
-  require uncertainty <= flow
+// A thruster's flow from a time on, until a later one in its list takes over.
+pub data Rate is Row {
+  effective_from: Moment,
+  flow_ug_per_s: Flow,
+  flow_uncertainty_ug_per_s: Flow,
+} where flow_uncertainty_ug_per_s <= flow_ug_per_s
 
-  // The record is the nearest milligram, and the bounds are the closest ones that hold.
-  claim -500_000 < result.best_mg * 1_000_000 - flow * duration <= 500_000
-  claim 0 <= (flow - uncertainty) * duration - result.low_mg * 1_000_000 < 1_000_000
-  claim 0 <= result.high_mg * 1_000_000 - (flow + uncertainty) * duration < 1_000_000
+type Figure = low | best | high
 
-  // No firing is free in the worst case, however short, and none puts propellant back.
-  claim if flow > 0 { result.high_mg >= 1 }
-  claim result.low_mg >= 0
-
-  Amount {
-    low_mg: (flow - uncertainty) * duration / ng_per_mg,
-    best_mg: (flow * duration + ng_per_mg / 2) / ng_per_mg,
-    high_mg: ((flow + uncertainty) * duration).ceil_div(ng_per_mg),
+spec fn Rate.flow(self, figure: Figure) -> Int {
+  match figure {
+    :low => @flow_ug_per_s - @flow_uncertainty_ug_per_s
+    :best => @flow_ug_per_s
+    :high => @flow_ug_per_s + @flow_uncertainty_ug_per_s
   }
 }
 
-expect used(2_500_000, 100_000, 1000) == Amount { low_mg: 2400, best_mg: 2500, high_mg: 2600 }
-expect used(1500, 0, 1000) == Amount { low_mg: 1, best_mg: 2, high_mg: 2 }
-expect used(1, 0, 1) == Amount { low_mg: 0, best_mg: 0, high_mg: 1 }
-expect used(1_000_000_000, 1_000_000_000, 2_592_000_000).high_mg == 5_184_000_000_000
+// The flow during one microsecond, which is that of the last rate that had begun.
+spec fn flow_at(rates: [Rate], figure: Figure, us: Int) -> Int {
+  rate = rates.last() else return 0
+  if rate.effective_from.micros() <= us { return rate.flow(figure) }
+  flow_at(rates[..rates.size - 1], figure, us)
+}
+
+// Adds up the flow a microsecond at a time.
+spec fn picograms(rates: [Rate], figure: Figure, from_us: Int, until_us: Int) -> Int {
+  decreases until_us - from_us
+
+  if from_us >= until_us { return 0 }
+  flow_at(rates, figure, from_us) + picograms(rates, figure, from_us + 1, until_us)
+}
+
+// Charges each part of a firing at the rate in force during it, and rounds once. The rates are in
+// order of time, and of two with the same time the last wins.
+pub fn used(rates: [Rate], started_at: Moment, duration: BurnTime) -> Amount {
+  require rates.first() is some(first) and first.effective_from <= started_at
+
+  // The record is the nearest milligram, and the bounds are the closest ones that hold.
+  spec from_us = started_at.micros()
+  spec until_us = from_us + 1000 * duration
+  claim -500_000_000
+    < result.best_mg * 1_000_000_000 - picograms(rates, :best, from_us, until_us)
+    <= 500_000_000
+  claim 0
+    <= picograms(rates, :low, from_us, until_us) - result.low_mg * 1_000_000_000
+    < 1_000_000_000
+  claim 0
+    <= result.high_mg * 1_000_000_000 - picograms(rates, :high, from_us, until_us)
+    < 1_000_000_000
+
+  // No firing is free in the worst case, however short, and none puts propellant back.
+  claim if rates.all(rate => rate.flow_ug_per_s > 0) { result.high_mg >= 1 }
+  claim result.low_mg >= 0
+
+  // It goes back from the firing's end, until none of it is left to charge.
+  var uncharged_us = 1000 * duration, pg: i128 = 0, uncertainty_pg: i128 = 0
+  for at, rate in reverse rates {
+    // What's been charged, and what the earlier rates charge for the rest, make up the whole.
+    spec rest_us = from_us + uncharged_us
+
+    invariant 0 <= uncharged_us <= 1000 * duration and 0 <= uncertainty_pg <= pg
+    invariant if at == 0 { uncharged_us == 0 }
+    invariant picograms(rates, :low, from_us, until_us)
+      == pg - uncertainty_pg + picograms(rates[..at], :low, from_us, rest_us)
+    invariant picograms(rates, :best, from_us, until_us)
+      == pg + picograms(rates[..at], :best, from_us, rest_us)
+    invariant picograms(rates, :high, from_us, until_us)
+      == pg + uncertainty_pg + picograms(rates[..at], :high, from_us, rest_us)
+    invariant if rates.all(each => each.flow_ug_per_s > 0) { pg >= 1000 * duration - uncharged_us }
+
+    proof last_rate_takes_over(rates[..at + 1], :low, from_us, from_us + uncharged_us)
+    proof last_rate_takes_over(rates[..at + 1], :best, from_us, from_us + uncharged_us)
+    proof last_rate_takes_over(rates[..at + 1], :high, from_us, from_us + uncharged_us)
+
+    begins_us = max(rate.effective_from.micros() - started_at.micros(), 0)
+    if begins_us >= uncharged_us { continue }
+
+    part_us = i128(uncharged_us - begins_us)
+    pg += part_us * rate.flow_ug_per_s
+    uncertainty_pg += part_us * rate.flow_uncertainty_ug_per_s
+    uncharged_us = begins_us
+    if uncharged_us == 0 { break }
+  }
+
+  Amount {
+    low_mg: Int((pg - uncertainty_pg) / pg_per_mg),
+    best_mg: Int((pg + pg_per_mg / 2) / pg_per_mg),
+    high_mg: Int((pg + uncertainty_pg + pg_per_mg - 1) / pg_per_mg),
+  }
+}
+
+// The last rate is charged from when it begins, and the others up to then.
+proof fn last_rate_takes_over(rates: [Rate], figure: Figure, from_us: Int, until_us: Int) {
+  require rates.size > 0, from_us <= until_us
+  decreases until_us - from_us
+
+  spec last = rates[rates.size - 1]
+  spec begins_us = min(max(last.effective_from.micros(), from_us), until_us)
+  claim picograms(rates, figure, from_us, until_us)
+    == picograms(rates[..rates.size - 1], figure, from_us, begins_us)
+      + last.flow(figure) * (until_us - begins_us)
+
+  if from_us < until_us { last_rate_takes_over(rates, figure, from_us + 1, until_us) }
+}
