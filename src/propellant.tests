@@ -1,6 +1,7 @@
 import server/scenarios
 import ./helpers {
-  add_thruster, calibrate, estimate, fire, join, manager, second, set_craft, with_server,
+  add_thruster, calibrate, estimate, fire, join, manager, kg, second, set_craft, set_up_mission,
+  with_server,
 }
 
 with scenarios
@@ -73,6 +74,26 @@ test "an estimate that disagrees is reported until an engineer deletes it" {
     expect sam.delete("/estimates/{id}").status() == 403
     expect manager().delete("/estimates/{id}").status() == 204
     expect left() == [9000, 10_000, 11_000]
+  })
+}
+
+fn disagreeing() -> Text {
+  manager().get("/propellant").json_at("disagreeing_estimates")
+}
+
+test "a mistyped estimate doesn't raise the expected figure, or a maneuver's expected cost" {
+  with_server(() => {
+    set_up_mission()
+    for day in [1, 2] {
+      _ = estimate("2026-02-0{day}T00:00:00Z", 1000 * kg, kg)
+      expect left() == [99_000_000, 100_000_000, 1_001_000_000] and disagreeing() == "[1]"
+      expect manager().get("/budget").int_at("required.0.expected.cost_mg") == 44_436_964
+    }
+
+    _ = estimate("2026-02-03T00:00:00Z", 99_500_000, 100_000)
+    expect left() == [99_000_000, 99_300_000, 99_600_000]
+    _ = estimate("2026-02-04T00:00:00Z", 20 * kg, kg)
+    expect left() == [19_000_000, 59_300_000, 99_600_000] and disagreeing() == "[1,4]"
   })
 }
 
