@@ -71,6 +71,9 @@ pub fn reconstruct(loaded: Amount, events: [Event]) -> Ledger {
   claim result.left.low_mg <= most_left(loaded, events)
   claim not is_above_a_reading(result.left.low_mg, events)
 
+  // Nor is more expected than the load and the use allow.
+  claim result.left.best_mg <= most_left(loaded, events)
+
   // Until there's a reading, every milligram is accounted for.
   claim if events.all(event => event is :used(_)) { is_remainder(result.left, loaded, events) }
 
