@@ -13,9 +13,7 @@
 3. **Which is believed when a tank estimate and the firings disagree?** Neither. The range grows to
    cover both, and the estimate is reported. Until it's deleted, or the other records are corrected to
    agree with it, no later estimate raises the pessimistic figure. So one stray low estimate holds up
-   approvals, however many good ones follow. Should enough of those outvote it? And the expected figure
-   is the middle of the range, so a stray high one can put that above what was loaded. Should it be
-   capped? No approval goes by it.
+   approvals, however many good ones follow. Should enough of those outvote it?
 6. **Should each scientist have a quota?** They share one, so one who makes 1,000 proposals keeps the
    others from making any until some are canceled.
 
@@ -35,6 +33,8 @@
 6. Only engineers and the manager enter measurements, and only the manager approves.
 7. Entering firings never completes a required or approved maneuver for less than 90% of its expected
    cost.
+8. Whatever estimates are entered, the expected figure is within the range, and never above the most
+   that the load and the firings allow.
 
 ## Other rules
 
@@ -63,7 +63,8 @@
 - An estimate disagrees if it's outside the range that the records before it give, which an earlier
   one may have widened. So deleting one that's reported can bring another to light.
 - The expected propellant is the load less the recorded use, until there's a tank estimate. Each
-  estimate moves it to the middle of the range.
+  estimate moves it to the middle of the range. But from the first that disagrees on, it only moves
+  there if that's lower.
 - Figures go below zero if the records or the plan use more than there is.
 - A maneuver is priced at the mass that's left after the required and approved maneuvers before it,
   with the calibration in force at its planned time. Costs are rounded up.

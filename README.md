@@ -75,7 +75,8 @@ A proof can't see what a SQL statement does. So each of these is about the rows 
 - **A firing's use.** Given its thruster's calibrations in order, each microsecond is charged at the last that had begun. The use is the nearest milligram to that sum, and its bounds are the closest that hold. That they're the right calibrations, in the right order, is checked by the database.
 - **The total.** The use that's reported is exactly the sum of the thrusters' own. Until there's a tank estimate, it and the expected propellant add up to the load. Adding up the firings themselves is done in SQL, and is checked and tested.
 - **What's left.** If the load, the use and the tank estimates are within their uncertainties, the true amount is in the range, and no estimate is said to disagree. While none disagrees, the range is inside the one that the load and the firings give alone. Which firings come before each estimate or are under way, and how much an estimate narrows the range, are only tested.
-- **Estimates that disagree.** Whatever estimates are entered, the pessimistic figure is never more than the most that the load allows, or that any one estimate allows, less the use since. An estimate that's wholly above the range doesn't raise it, and one that's wholly below lowers it to its own low end. That it then stays down through later estimates, beyond those two limits, is only tested (NOTES.md, question 3).
+- **Estimates that disagree.** Whatever estimates are entered, the pessimistic figure is never more than the most that the load allows, or that any one estimate allows, less the use since. An estimate that's wholly above the range doesn't raise it, and one that's wholly below lowers it to its own low end. That it then stays down through later estimates, beyond those two limits, is only tested.
+- **The expected figure.** Whatever estimates are entered, it's within the range, and never more than the most that the load and the firings allow. That no estimate raises it from the first that disagrees on is proved of each step, given that it's in dispute, and only tested of a whole mission.
 - **Prices.** Each maneuver is priced at the mass that the ones flown before it leave, rounded up. The share of that mass that it burns comes from the rocket equation in floats. That, the choice of its calibration and exhaust speed, that the reply takes just the required and approved ones as flown, and the maneuvers' order in time are only tested.
 - **A firing replaces its planned cost.** The budget plans each open maneuver that was read once, and none that's flown or canceled. If the next burn is flown and takes just its price from the tank, the plan leaves what it did before, and if it takes less, at least as much. That a maneuver reads as flown exactly when a firing names it, and burns that are flown out of order, are only tested.
 - **No short burn completes a maneuver.** The check refuses firings exactly when they name a required or approved maneuver, and use less than 90% of its expected cost. `POST /firings` only succeeds if the firings in its reply pass that for every such maneuver, on a budget that was loaded before any was saved, or if the database said that they name none. That answer, and that `GET /budget` shows the same cost, are only tested.

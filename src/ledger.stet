@@ -136,7 +136,9 @@ fn after_reading(left: Amount, reading: Reading, is_in_dispute: Bool) -> Amount 
   // that's wholly below it is never ignored.
   claim if reading.low_mg > left.high_mg { result.low_mg == left.low_mg }
   claim if reading.high_mg < left.low_mg { result.low_mg == reading.low_mg }
-  claim if is_in_dispute { result.low_mg <= left.low_mg }
+  claim if is_in_dispute {
+    result.low_mg <= left.low_mg and result.best_mg <= left.best_mg
+  }
 
   (low_mg, high_mg) = if not agrees(left, reading) {
     (min(left.low_mg, reading.low_mg), max(left.high_mg, reading.high_mg))
@@ -146,5 +148,7 @@ fn after_reading(left: Amount, reading: Reading, is_in_dispute: Bool) -> Amount 
     (max(left.low_mg, reading.low_mg), min(left.high_mg, reading.high_mg))
   }
 
-  Amount { low_mg, best_mg: low_mg + (high_mg - low_mg) / 2, high_mg }
+  middle_mg = low_mg + (high_mg - low_mg) / 2
+  best_mg = if is_in_dispute { min(middle_mg, left.best_mg) } else { middle_mg }
+  Amount { low_mg, best_mg, high_mg }
 }

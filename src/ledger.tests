@@ -20,7 +20,7 @@ test "a reading that agrees narrows the range" {
 
 test "a reading that disagrees widens the range, and is reported" {
   expect reconstruct(loaded, [measured(1011, 1100)])
-    == Ledger { left: amount(990, 1045, 1100), disagreeing: [7] }
+    == Ledger { left: amount(990, 1000, 1100), disagreeing: [7] }
   expect reconstruct(loaded, [measured(500, 600)])
     == Ledger { left: amount(500, 755, 1010), disagreeing: [7] }
 }
@@ -39,4 +39,9 @@ test "a reading that's too low counts whether it comes before or after one that 
   (agreeing, too_low) = (measured(1000, 1005), measured(500, 520))
   expect reconstruct(loaded, [agreeing, too_low]).left == amount(500, 752, 1005)
   expect reconstruct(loaded, [too_low, agreeing]).left == amount(500, 752, 1005)
+}
+
+test "once a reading has disagreed, one that agrees doesn't raise the expected figure" {
+  ledger = reconstruct(loaded, [measured(1200, 1220), measured(1100, 1120)])
+  expect ledger == Ledger { left: amount(990, 1000, 1120), disagreeing: [7] }
 }

@@ -114,7 +114,8 @@ fn Model.tank(self) -> Tank {
       if is_apart { disagreeing.push(id) }
       low = if is_apart { ends[0] } else if disagreeing.is_empty() { ends[1] } else { low }
       high = if is_apart { ends[3] } else { ends[2] }
-      best = (low + high).floor_div(2)
+      middle = (low + high).floor_div(2)
+      if disagreeing.is_empty() or middle < best { best = middle }
     }
   }
 

@@ -69,7 +69,7 @@ test "an estimate that disagrees is reported until an engineer deletes it" {
   with_server(() => {
     (_, sam) = (set_up(), join("sam", "scientist"))
     id = estimate(second(0), 50_000, 0).int_at("id")
-    expect left() == [9000, 29_500, 50_000]
+    expect left() == [9000, 10_000, 50_000]
     expect sam.get("/propellant").json_at("disagreeing_estimates") == "[{id}]"
     expect sam.delete("/estimates/{id}").status() == 403
     expect manager().delete("/estimates/{id}").status() == 204
