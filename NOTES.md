@@ -2,20 +2,7 @@
 
 ## Open questions
 
-1. **Should an approval lapse when it's no longer affordable?** A new required maneuver, or any change
-   to the measurements or the craft's figures, can leave an approved maneuver uncovered. It stays
-   approved and is still charged, the budget shows that it doesn't fit, and nothing more can be
-   approved until the manager withdraws enough approvals. The service doesn't withdraw one itself,
-   since its commands may already be on the craft.
-2. **Is "pessimistic" the worst case, or so many standard deviations?** It's the worst case: every
-   uncertainty is read as a hard bound, and all of them go against the craft at once. A team that
-   wants three sigma enters three sigma as each uncertainty.
-3. **Which is believed when a tank estimate and the firings disagree?** Neither. The range grows to
-   cover both, and the estimate is reported. Until it's deleted, or the other records are corrected to
-   agree with it, no later estimate raises the pessimistic figure. So one stray low estimate holds up
-   approvals, however many good ones follow. Should enough of those outvote it?
-6. **Should each scientist have a quota?** They share one, so one who makes 1,000 proposals keeps the
-   others from making any until some are canceled.
+None.
 
 ## What must always hold
 
@@ -39,6 +26,8 @@
 ## Other rules
 
 - The service follows one craft, with one tank. Its dry mass is taken as exact.
+- Pessimistic means the worst case: every uncertainty is a hard bound, and all of them go against the
+  craft at once. A team that wants three sigma enters three sigma as each uncertainty.
 - A calibration is in force from its `effective_from` until the thruster's next one. Of two with the
   same time, the one entered last wins, which is how a wrong one is corrected.
 - A calibration that's dated in the past reprices the firings that it covers any part of, and its
@@ -62,6 +51,9 @@
   under way is charged after it in full, which errs on the safe side.
 - An estimate disagrees if it's outside the range that the records before it give, which an earlier
   one may have widened. So deleting one that's reported can bring another to light.
+- When an estimate disagrees, the range grows to cover both it and the other records. Until it's
+  deleted, or they're corrected to agree with it, no later estimate raises the pessimistic figure. Good
+  estimates don't outvote a stray one, so a low one holds up approvals however many follow.
 - The expected propellant is the load less the recorded use, until there's a tank estimate. Each
   estimate moves it to the middle of the range. But from the first that disagrees on, it only moves
   there if that's lower.
@@ -77,3 +69,8 @@
 - Approved requests are served before proposed ones, whatever their priority. A request that
   doesn't fit is skipped, so a cheaper one below it may still fit.
 - The manager may approve out of priority order, as long as rule 1 holds.
+- An approval doesn't lapse when it's no longer covered, since its commands may already be on the
+  craft. The maneuver is still charged, the budget shows that it doesn't fit, and nothing more can be
+  approved until the commitments are covered again, as when the manager withdraws enough approvals.
+- Scientists share one quota, so one who makes 1,000 proposals keeps the others from making any until
+  some are canceled.
