@@ -266,3 +266,17 @@ test "firings complete a commitment exactly when they use 90% of what the budget
     }
   })
 }
+
+test "a short burn and its maneuver's approval can't both get in" {
+  with_server(() => {
+    thruster = set_up()
+    id = propose(thruster, 100_000).int_at("id")
+    statuses = simulate(only: [], () => tasks.map_index(2, i => {
+      if i == 0 { fly(id, thruster, second(0), 1).status() } else { approve(id).status() }
+    }))
+
+    expect [([201, 409], "flown"), ([409, 204], "approved")].any(
+      ((replies, status)) => statuses == replies and status_of(id) == status
+    )
+  })
+}

@@ -172,6 +172,20 @@ def use_full_records(total_ms):
         timed("GET", path)
 
 
+def fly_every_required_maneuver():
+    """One request names all 1,000, and each firing lasts just long enough, at 1 mg a millisecond."""
+    firings = [dict(thruster_id=3, started_at=second(10_000 * n), maneuver_id=line["id"],
+                    duration_ms=-(-9 * line["expected"]["cost_mg"] // 10))
+               for n, line in enumerate(call("GET", "/budget")["required"])]
+    short = firings[-1] | {"duration_ms": firings[-1]["duration_ms"] - 1}
+    status, text = send("POST", "/firings", dict(firings=firings[:-1] + [short]))
+    assert (status, json.loads(text)["code"]) == (409, "short_burn")
+    flown = timed("POST", "/firings", dict(firings=firings))["firings"]
+    assert call("GET", "/budget")["required"] == []
+    for firing in flown:
+        call("DELETE", f"/firings/{firing['id']}")
+
+
 def use_largest_figures():
     most = 100_000 * KG
     call("PUT", "/craft", dict(dry_mass_mg=most, loaded_mg=most, loaded_uncertainty_mg=most,
@@ -181,6 +195,11 @@ def use_largest_figures():
     used = call("POST", "/firings", dict(firings=[longest]))["firings"][0]["used"]
     assert used == dict(low_mg=0, best_mg=2_592 * 10**9, high_mg=5_184 * 10**9)
     assert not any(line["fits"] for line in timed("GET", "/budget")["required"])
+
+    # The flow all but stops for the firing's last microsecond, which would have used 1 mg.
+    timed("POST", "/calibrations", calibration(2, 1) | {"effective_from": second(30 * 86_400 - 1e-6)})
+    used = call("GET", "/firings?thruster_id=2")["items"][0]["used"]
+    assert used == dict(low_mg=0, best_mg=2_592 * 10**9 - 1, high_mg=5_184 * 10**9 - 1)
 
 
 servers = []
@@ -196,6 +215,7 @@ try:
     reprice_while_the_team_works()
     fill_quotas()
     use_full_records(total_ms)
+    fly_every_required_maneuver()
     use_largest_figures()
 finally:
     for server in servers:
