@@ -58,7 +58,7 @@ Anyone who's signed in may read everything. An engineer may do all that a scient
 | `PUT`, `DELETE /maneuvers/:id/approval` | manager | Approves, or withdraws that. A refusal is 409, with the `code` "unaffordable" |
 | `POST /accounts`, `/accounts/:id/token` | manager | Adds `{"name": "ann", "role": "scientist"}`, and gives them a token in place of their last. The first manager's is only replaced by changing ADMIN_TOKEN |
 
-Calibrations and firings can be filtered by `?thruster_id=`, firings by `?maneuver_id=`, and maneuvers by `?status=`. A change that's sent again with the same Idempotency-Key header is made once. The quotas are 100 thrusters, 20,000 tank estimates, and 1,000 open maneuvers of each kind, and src/units.stet has each figure's range. With those full and 200,000 firings, the budget takes about a second, and repricing every firing half a minute. Changes to the records take turns, so others wait for that, for up to two minutes. Each holds a database connection meanwhile, so if a dozen or more pile up, reading the budget waits too.
+Calibrations and firings can be filtered by `?thruster_id=`, firings by `?maneuver_id=`, and maneuvers by `?status=`. A change that's sent again with the same Idempotency-Key header is made once. The quotas are 100 thrusters, 20,000 tank estimates, and 1,000 open maneuvers of each kind, and src/units.stet has each figure's range. With those full and 200,000 firings, the budget takes about a second, and repricing every firing about 45 seconds. A calibration that reprices few may still take five, if it's dated before them all. Changes to the records take turns, so others wait for that, for up to two minutes. Each holds a database connection meanwhile, so if a dozen or more pile up, reading the budget waits too.
 
 ## Completing a maneuver
 
@@ -79,7 +79,7 @@ A proof can't see what a SQL statement does. So each of these is about the rows 
 - **The expected figure.** Whatever estimates are entered, it's within the range, and never more than the most that the load and the firings allow. That no estimate raises it from the first that disagrees on is proved of each step, given that it's in dispute, and only tested of a whole mission.
 - **Prices.** Each maneuver is priced at the mass that the ones flown before it leave, rounded up. The share of that mass that it burns comes from the rocket equation in floats. That, the choice of its calibration and exhaust speed, that the reply takes just the required and approved ones as flown, and the maneuvers' order in time are only tested.
 - **A firing replaces its planned cost.** The budget plans each open maneuver that was read once, and none that's flown or canceled. If the next burn is flown and takes just its price from the tank, the plan leaves what it did before, and if it takes less, at least as much. That a maneuver reads as flown exactly when a firing names it, and burns that are flown out of order, are only tested.
-- **No short burn completes a maneuver.** The check refuses firings exactly when they name a required or approved maneuver, and use less than 90% of its expected cost. `POST /firings` only succeeds if the firings in its reply pass that for every such maneuver, on a budget that was loaded before any was saved, or if the database said that they name none. That answer, and that `GET /budget` shows the same cost, are only tested.
+- **No short burn completes a maneuver.** The check refuses firings exactly when they name a required or approved maneuver, and use less than 90% of its expected cost. `POST /firings` only succeeds if the firings in its reply pass that for every such maneuver, on a budget that was loaded before any was saved, or if the database said that they name no such maneuver. That answer, and that `GET /budget` shows the same cost, are only tested.
 - **The check for approval,** which the route calls, passes exactly when the pessimistic estimate covers that maneuver, every required and approved one, and the reserve. If it passes, the route goes on to approve the maneuver, and if not, the request fails.
 - **No route skips that check.** One function gives a statement the right to approve a maneuver. It's only called once the check has passed for that maneuver, on a budget that was loaded in the same transaction and since any other approval. That transaction has written nothing else that the budget depends on. That other statements can't approve is checked on every write.
 - **Changes take turns.** A change asks for its turn before it writes any of the mission's records, and reads none before that. That the database's lock then keeps the others out is only tested.
