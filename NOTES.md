@@ -7,9 +7,11 @@ None.
 ## What must always hold
 
 1. An optional maneuver is approved only if the pessimistic estimate still covers it, every required
-   maneuver, every other approved one and the reserve, even if two are approved at the same moment.
-2. Nothing is charged twice. A completed firing replaces its maneuver's planned cost, and a firing
-   that's entered again is refused.
+   maneuver, every other approved one, every allowance and the reserve, even when people act at the
+   same moment.
+2. Nothing is charged twice. A completed firing replaces its maneuver's planned cost, a routine firing
+   within its allowance replaces what was set aside for it, and a firing that's entered again is
+   refused.
 3. Every firing is accounted for, in whole milligrams, with each part of it at the calibration in
    force during that part, and the thrusters' use adds up exactly to the total.
 4. If every figure that was entered is within its uncertainty, the tank holds no less than the
@@ -17,11 +19,16 @@ None.
    that's never more than the load and the firings allow, or than any tank estimate does.
 5. The requests that are shown to fit can all be flown together, and none takes the place of a
    request of higher priority, unless the manager has approved it.
-6. Only engineers and the manager enter measurements, and only the manager approves.
+6. Only engineers and the manager enter measurements and allowances, and only the manager approves a
+   maneuver or deletes an allowance.
 7. Entering firings never completes a required or approved maneuver for less than 90% of its expected
    cost.
 8. Whatever estimates are entered, the expected figure is within the range, and never above the most
    that the load and the firings allow.
+9. A covered plan never dips into the reserve, if the tank holds at least the pessimistic estimate,
+   and no burn or stretch of routine use takes more than its worst case.
+10. Whatever is entered or logged, an allowance sets aside its full rate for the time that's still to
+    come.
 
 ## Other rules
 
@@ -32,9 +39,9 @@ None.
   same time, the one entered last wins, which is how a wrong one is corrected.
 - A calibration that's dated in the past reprices the firings that it covers any part of, and its
   impact includes that. A firing's `calibration_id` is the one in force when it began.
-- A calibration puts a maneuver at risk if it fitted just before and doesn't just after. That's saved
-  with the calibration, so the craft's figures have to be set before the first one. A saved impact
-  never changes, even if an upgrade reprices firings.
+- A calibration or an allowance puts a maneuver at risk if it fitted just before and doesn't just
+  after. That's saved with it, so the craft's figures have to be set before the first one. A saved
+  impact never changes, even if an upgrade reprices firings.
 - A firing or a maneuver is refused if its thruster has no calibration in force at its time.
 - A firing's parts are timed to the microsecond, added exactly and rounded once. Its recorded use is
   the nearest milligram, with a half going up, and its bounds are rounded outward.
@@ -58,13 +65,14 @@ None.
   estimate moves it to the middle of the range. But from the first that disagrees on, it only moves
   there if that's lower.
 - Figures go below zero if the records or the plan use more than there is.
-- A maneuver is priced at the mass that's left after the required and approved maneuvers before it,
-  with the calibration in force at its planned time. Costs are rounded up.
+- A maneuver is priced at the mass that's left after the required and approved maneuvers before it
+  and what's set aside by its planned time, with the calibration in force then. Costs are rounded up.
 - A pessimistic price is for the emptiest tank, and a lighter craft burns less. So it can be below the
-  expected price, though it never leaves more.
+  expected price, though it never leaves more, apart from the rounding of what's set aside.
 - A maneuver whose time has passed is charged until it's flown or canceled, with the calibration
-  that's in force now.
-- A required maneuver is always accepted, affordable or not.
+  that's in force now. Its mass still goes by what's set aside by its planned time.
+- A required maneuver or an allowance is accepted whether or not it's affordable. If those together
+  aren't covered, nothing fits.
 - Priority 1 is the highest. Requests without one come last, and ties go to the earlier request.
 - Approved requests are served before proposed ones, whatever their priority. A request that
   doesn't fit is skipped, so a cheaper one below it may still fit.
@@ -74,3 +82,21 @@ None.
   approved until the commitments are covered again, as when the manager withdraws enough approvals.
 - Scientists share one quota, so one who makes 1,000 proposals keeps the others from making any until
   some are canceled.
+- A thruster's allowances can't overlap, but one may begin as another ends. Once there are 100, even
+  one that overlaps is refused as over the `quota`.
+- An allowance's routine firings are its thruster's that name no maneuver, and begin at or after
+  `logged_until` and before `ends_at`. They count as they now stand, in whatever order they came.
+- By any time up to `ends_at`, an allowance sets aside the larger of its rate from `logged_until` less
+  the recorded use of all its routine firings, and its rate from the end of the latest of them. The
+  pessimistic outlook adds the uncertainty to the rate, and subtracts the same use.
+- A day is 86,400 s. Each of those spans is timed to the microsecond, a backward one counts as nothing,
+  and each amount is rounded up once, to a milligram.
+- Routine firings are within their allowance if they used no more than its rate from `logged_until` to
+  the end of the latest, or to `ends_at` if that's earlier. Any more is charged on top.
+- The worst case of a stretch of routine use is how much more the pessimistic outlook sets aside by its
+  end than by its start.
+- Neither time passing nor a tank estimate frees anything that's set aside.
+- Both margins are after all that's set aside, even for use that follows the last maneuver.
+- `logged_until` may move either way within the allowance's span, but never to a future time, so an
+  allowance that hasn't begun can't be logged.
+- A deleted allowance stays in the database, but no longer counts, even for overlaps or the quota.
