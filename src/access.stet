@@ -22,8 +22,11 @@ pub Role is Row
 pub type Engineer = verbs.HasRole<Text, 1>
 pub type Manager = Staff<Text>
 
-pub fn account_id(caller: SignedIn<Text>) -> Int {
-  caller.id.to_int() else panic("sign_in only gives out the ids of accounts")
+pub fn account_id(caller: SignedIn<Text>) -> Int { parse_id(caller.id) }
+pub fn manager_id(manager: Manager) -> Int { parse_id(manager.id) }
+
+fn parse_id(id: Str) -> Int {
+  id.to_int() else panic("sign_in only gives out the ids of accounts")
 }
 
 // The first migration adds this account, which is a manager's.
@@ -159,3 +162,27 @@ Impacts is tables.Shared { name = "impact" }
 
 pub fn impacts() -> Rows<Impacts> { Impacts.rows().read_only() }
 pub fn impacts_for(_: Engineer) -> Writable<Impacts, Everyone> { Impacts.rows() }
+
+// No statement reaches an allowance that has been voided, and only the manager's can void one.
+pub type Allowances {}
+
+Allowances is tables.Shared {
+  name = "allowance"
+  fixed = ["thruster_id", "starts_at", "ends_at", "rate_mg_per_day", "uncertainty_mg_per_day"]
+}
+
+pub Allowances is row_ids.Table {
+  Key = Int
+  fn column() -> row_ids.Column { Allowances.whole().ids_in("id") }
+}
+
+fn live_allowances() -> Writable<Allowances, Everyone> {
+  Allowances.rows().where("voided_by is null")
+}
+
+pub fn allowances() -> Rows<Allowances> { live_allowances().read_only() }
+pub fn allowances_to_void(_: Manager) -> Writable<Allowances, Everyone> { live_allowances() }
+
+pub fn allowances_for(_: Engineer) -> Writable<Allowances, Everyone> {
+  Allowances.rows().restrict_to("voided_by is null")
+}

@@ -212,5 +212,26 @@ pub Migrations is db.Schema {
           order by opening.effective_from desc, opening.id desc limit 1)
         """,
     ),
+    // An older build would approve maneuvers with the propellant that these set aside.
+    db.step(
+      "create_allowance",
+      """
+        create table allowance (
+          id bigserial primary key,
+          name text not null,
+          thruster_id bigint not null references thruster,
+          starts_at timestamptz not null,
+          ends_at timestamptz not null check (ends_at > starts_at),
+          logged_until timestamptz not null check (logged_until between starts_at and ends_at),
+          rate_mg_per_day bigint not null check (rate_mg_per_day > 0),
+          uncertainty_mg_per_day bigint not null
+            check (uncertainty_mg_per_day between 0 and rate_mg_per_day),
+          entered_by bigint not null references account,
+          voided_by bigint references account,
+          constraint one_allowance_at_a_time exclude using gist (
+            int8range(thruster_id, thruster_id, '[]') with &&,
+            tstzrange(starts_at, ends_at) with &&) where (voided_by is null))
+        """,
+    ).block_rollback(),
   ]
 }

@@ -162,6 +162,26 @@ pub fn set_up_mission() {
 
 pub const noon: Str = "2026-03-01T12:00:00Z"
 
+pub fn midnight(date: Str) -> Text { "{date}T00:00:00.000Z" }
+
+pub fn allow(
+  thruster: Int = 2,
+  from: Str = "2026-01-01T00:00:00Z",
+  until: Str = "2032-01-01T00:00:00Z",
+  rate: Int = 5000,
+  uncertainty: Int = 1000,
+  client: TestClient = manager(),
+) -> Reply {
+  body = json.object()
+    .text("name", "attitude control")
+    .int("thruster_id", thruster)
+    .text("starts_at", from)
+    .text("ends_at", until)
+    .int("rate_mg_per_day", rate)
+    .int("uncertainty_mg_per_day", uncertainty)
+  client.post("/allowances", body.finish())
+}
+
 // Its low, best and high figures.
 pub fn amount_at(reply: Reply, path: Str) -> (Int, Int, Int) {
   (reply.int_at("{path}.low_mg"), reply.int_at("{path}.best_mg"), reply.int_at("{path}.high_mg"))

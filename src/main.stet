@@ -23,6 +23,7 @@ import server/http
 import server/tables
 import ./access { Role }
 import ./accounts
+import ./allowances
 import ./approvals
 import ./budget
 import ./calibrations
@@ -45,6 +46,8 @@ claim before access.maneuvers_for inside db.change { access.take_turn returned _
 claim before access.all_maneuvers_for inside db.change { access.take_turn returned _ }
 claim before access.maneuver_to_approve inside db.change { access.take_turn returned _ }
 claim before access.impacts_for inside db.change { access.take_turn returned _ }
+claim before access.allowances_for inside db.change { access.take_turn returned _ }
+claim before access.allowances_to_void inside db.change { access.take_turn returned _ }
 
 claim before access.take_turn inside db.change {
   access.take_turn returned _ or not tables.Shared.rows called
@@ -69,6 +72,8 @@ claim before access.maneuver_to_approve inside db.change {
     and not access.estimates_for called
     and not access.maneuvers_for called
     and not access.all_maneuvers_for called
+    and not access.allowances_for called
+    and not access.allowances_to_void called
 }
 
 fn add_routes(edit router: http.Router<Text>) {
@@ -80,6 +85,7 @@ fn add_routes(edit router: http.Router<Text>) {
   propellant.add_routes(edit router)
   estimates.add_routes(edit router)
   maneuvers.add_routes(edit router)
+  allowances.add_routes(edit router)
   budget.add_routes(edit router)
   approvals.add_routes(edit router)
   router.health("/healthz", () => true)

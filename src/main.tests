@@ -4,8 +4,8 @@ import server/request_search
 import server/scenarios { anonymous }
 import server/test_db
 import ./helpers {
-  add_thruster, approve, calibrate, estimate, fire, fly, join, kg, manager, prioritize, propose,
-  second, set_craft, with_server,
+  add_thruster, allow, approve, calibrate, estimate, fire, fly, join, kg, manager, prioritize,
+  propose, second, set_craft, with_server,
 }
 
 with scenarios
@@ -39,6 +39,7 @@ fn set_up_team(name: Str) -> Customer {
   for at in 0..2 {
     _ = fire(thruster, second(at), 1000, engineer)
     _ = estimate(second(at), 100 * kg, kg, engineer)
+    _ = allow(thruster, second(at), second(at + 1), client: engineer)
   }
 
   _ = propose(thruster, 1000, kind: "required", client: boss)
@@ -53,6 +54,7 @@ fn set_up_team(name: Str) -> Customer {
       (copy scientist, "POST PUT DELETE /* except /maneuvers /maneuvers/:id"),
       (copy engineer, "POST PUT DELETE /accounts/*"),
       (copy engineer, "PUT /craft"),
+      (copy engineer, "DELETE /allowances/:id"),
       (copy engineer, "PUT DELETE /maneuvers/:id/*"),
     ],
     never_changes: [
@@ -61,6 +63,8 @@ fn set_up_team(name: Str) -> Customer {
       ([copy scientist], "select * from firing"),
       ([copy scientist], "select * from estimate"),
       ([copy scientist], "select * from calibration"),
+      ([copy scientist], "select * from allowance"),
+      ([copy engineer], "select * from allowance where voided_by is not null"),
     ],
   }
 }

@@ -8,6 +8,9 @@ pub type Mass = Int where 0 <= it <= 100_000_000_000
 // Micrograms a second, up to a kilogram a second.
 pub type Flow = Int where 0 <= it <= 1_000_000_000
 
+// Milligrams a day, up to 10 kilograms a day.
+pub type DailyUse = Int where 0 <= it <= 10_000_000
+
 // Meters a second.
 pub type ExhaustSpeed = Int where 0 <= it <= 1_000_000
 

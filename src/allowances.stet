@@ -1,0 +1,91 @@
+// An allowance sets propellant aside for a thruster's routine use, such as attitude control.
+import error
+import json { Json }
+import sql { Row }
+import server/db { Tx }
+import server/http { Created, SignedIn }
+import server/row
+import server/row_ids { Id }
+import server/verbs { Verbs }
+import ./access { Allowances, Engineer, Manager }
+import ./thrusters
+import ./units { DailyUse, Name, Time }
+
+const max_allowances = 100
+
+pub fn add_routes(edit router: http.Router<Text>) {
+  router.read("GET /allowances", list)
+  router.change("POST /allowances", add)
+  router.change("DELETE /allowances/:id", void)
+}
+
+// Every routine firing that began before `logged_until` is said to have been entered.
+pub data Allowance is Json, Row {
+  id: Id<Allowances>,
+  name: Text,
+  thruster_id: Int,
+  starts_at: Time,
+  ends_at: Time,
+  rate_mg_per_day: DailyUse,
+  uncertainty_mg_per_day: DailyUse,
+  entered_by: Int,
+  logged_until: Time,
+}
+
+data AllAllowances is Json { items: List<Allowance> }
+
+fn list(_: SignedIn<Text>) -> AllAllowances {
+  AllAllowances {
+    items: db.all<Allowance>("select * from {access.allowances()} order by starts_at, id"),
+  }
+}
+
+data NewAllowance is Json {
+  name: Name,
+  thruster_id: Int,
+  starts_at: Time,
+  ends_at: Time,
+  rate_mg_per_day: DailyUse,
+  uncertainty_mg_per_day: DailyUse,
+}
+
+fn add(engineer: Engineer, edit tx: Tx, new: NewAllowance) -> Created<Allowance> {
+  access.take_turn(edit tx)
+  error.check(new.starts_at < new.ends_at, "ends_at has to be after starts_at.")
+  error.check(new.rate_mg_per_day > 0, "rate_mg_per_day has to be more than 0.")
+  error.check(
+    new.uncertainty_mg_per_day <= new.rate_mg_per_day,
+    "The rate's uncertainty can't be more than the rate.",
+  )
+  thrusters.check_exists(edit tx, new.thruster_id)
+  if row.required(tx.one<Int>("select count(*) from {access.allowances()}")) >= max_allowances {
+    fail error.conflict("There can be {max_allowances} allowances at most.", code: "quota")
+  }
+
+  Created(save(engineer, edit tx, new))
+}
+
+fn save(engineer: Engineer, edit tx: Tx, new: NewAllowance) -> Allowance {
+  tx.execute_one<Allowance>("""
+    insert into {access.allowances_for(engineer)} (
+      name, thruster_id, starts_at, ends_at, logged_until,
+      rate_mg_per_day, uncertainty_mg_per_day, entered_by)
+    values (
+      {new.name}, {new.thruster_id}, {new.starts_at}, {new.ends_at}, {new.starts_at},
+      {new.rate_mg_per_day}, {new.uncertainty_mg_per_day}, {access.account_id(engineer.caller)})
+    on conflict do nothing returning *
+    """)
+    else fail error.conflict(
+      "That overlaps another allowance of thruster {new.thruster_id}.",
+      code: "overlap",
+    )
+}
+
+// Its row is kept, with who voided it.
+fn void(manager: Manager, edit tx: Tx, id: Int) {
+  access.take_turn(edit tx)
+  tx.must_change("""
+    update {access.allowances_to_void(manager)} set voided_by = {access.manager_id(manager)}
+    where id = {id}
+    """)
+}

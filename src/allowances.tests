@@ -1,0 +1,79 @@
+import tasks
+import server/scenarios { Reply }
+import ./helpers { allow, join, manager, midnight, set_up_mission, with_server }
+
+with scenarios
+
+fn refusal(reply: Reply) -> (Int, Text) { (reply.status(), reply.text_at("code")) }
+
+fn listed_ids() -> List<Int> {
+  reply = manager().get("/allowances")
+  List.filled_by(reply.int_at("items.size"), n => reply.int_at("items.{n}.id"))
+}
+
+test "an engineer adds an allowance, and everyone can read it" {
+  with_server(() => {
+    set_up_mission()
+    (eve, sam) = (join("eve", "engineer"), join("sam", "scientist"))
+    expect allow(client: sam).status() == 403
+
+    added = allow(client: eve)
+    expect added.status() == 201 and added.text_at("name") == "attitude control"
+    expect ["id", "thruster_id", "rate_mg_per_day", "uncertainty_mg_per_day", "entered_by"].map(
+      field => added.int_at(field)
+    ) == [1, 2, 5000, 1000, 2]
+    expect ["starts_at", "ends_at", "logged_until"].map(field => added.text_at(field))
+      == ["2026-01-01", "2032-01-01", "2026-01-01"].map(date => midnight(date))
+    expect sam.get("/allowances").json_at("items") == "[{added.body}]"
+  })
+}
+
+test "an allowance needs a thruster, a span, and a rate that's at least its uncertainty" {
+  with_server(() => {
+    set_up_mission()
+    for (rate, uncertainty) in [(0, 0), (0, 1000), (10_000_001, 0), (5000, 5001), (5000, -1)] {
+      expect allow(rate: rate, uncertainty: uncertainty).status() == 400
+    }
+
+    for date in ["2026-01-01", "2025-12-31"] { expect allow(until: midnight(date)).status() == 400 }
+    expect refusal(allow(99)) == (400, "unknown_thruster")
+    expect listed_ids().is_empty()
+    shortest = allow(1, until: "2026-01-01T00:00:00.000001Z", rate: 1, uncertainty: 0)
+    expect shortest.text_at("ends_at") == "2026-01-01T00:00:00.000001Z"
+    expect allow(2, rate: 10_000_000, uncertainty: 10_000_000).status() == 201
+  })
+}
+
+test "a thruster's allowances may touch but not overlap, and are listed by their starts" {
+  with_server(() => {
+    set_up_mission()
+    _ = allow()
+    _ = allow(2, midnight("2032-01-01"), midnight("2033-01-01"))
+    _ = allow(2, midnight("2025-01-01"), midnight("2026-01-01"))
+    _ = allow(1)
+    expect refusal(allow(2, "2032-12-31T23:59:59.999999Z", midnight("2034-01-01")))
+      == (409, "overlap")
+    expect listed_ids() == [3, 1, 4, 2]
+  })
+}
+
+test "when two engineers add the same allowance at once, only one gets in" {
+  with_server(() => {
+    set_up_mission()
+    engineers = [join("eve", "engineer"), join("ed", "engineer")]
+    statuses =
+      simulate(only: [], () => tasks.map_index(2, i => allow(client: engineers[i]).status()))
+    expect statuses.sorted() == [201, 409] and listed_ids().size == 1
+  })
+}
+
+test "only the manager deletes an allowance, which makes room for another" {
+  with_server(() => {
+    set_up_mission()
+    eve = join("eve", "engineer")
+    _ = allow(client: eve)
+    expect eve.delete("/allowances/1").status() == 403
+    expect [1, 1, 2].map(id => manager().delete("/allowances/{id}").status()) == [204, 404, 404]
+    expect allow().status() == 201 and listed_ids() == [2]
+  })
+}
