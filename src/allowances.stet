@@ -8,6 +8,7 @@ import server/row
 import server/row_ids { Id }
 import server/verbs { Verbs }
 import ./access { Allowances, Engineer, Manager }
+import ./routine { Routine }
 import ./thrusters
 import ./units { DailyUse, Name, Time }
 
@@ -30,6 +31,19 @@ pub data Allowance is Json, Row {
   uncertainty_mg_per_day: DailyUse,
   entered_by: Int,
   logged_until: Time,
+}
+
+// Each allowance with its routine firings, in the order that they're listed.
+pub fn routines(edit tx: Tx) -> List<Routine> {
+  tx.all<Routine>("""
+    select allowance.*, fired.* from {access.allowances()},
+    lateral (
+      select coalesce(sum(best_mg), 0)::bigint as used_mg, max(ended_at) as last_ended_at
+      from {access.firings()}
+      where firing.thruster_id = allowance.thruster_id and maneuver_id is null
+        and started_at >= allowance.logged_until and started_at < allowance.ends_at) as fired
+    order by starts_at, id
+    """)
 }
 
 data AllAllowances is Json { items: List<Allowance> }

@@ -1,22 +1,25 @@
-// Sets the open maneuvers against the propellant that's left.
+// Sets the open maneuvers and the allowances against the propellant that's left.
 import format { Flat }
 import json { Json }
 import sql { Row }
 import server/db { Tx }
 import server/http { SignedIn }
 import server/verbs { Verbs }
+import ./allowances { Allowance }
 import ./calibrations { Calibration }
 import ./craft { Craft }
 import ./maneuvers { Maneuver }
-import ./plan { Burn, Plan, Price, Standing }
+import ./plan { Burn, Plan, Price, SetAside, Standing }
 import ./propellant
 import ./rocket
+import ./routine { Routine }
 import ./units { Amount, Time }
 
 pub fn add_routes(edit router: http.Router<Text>) { router.query("GET /budget", show) }
 
 // The plan has a burn for each maneuver, at the same position.
-pub type Budget { maneuvers: List<Maneuver>, plan: Plan } where maneuvers.size == plan.burns.size
+pub type Budget { maneuvers: List<Maneuver>, routines: List<Routine>, plan: Plan }
+  where maneuvers.size == plan.burns.size
   // Nothing is set aside for a maneuver that's been flown or canceled.
   claim every maneuver in @maneuvers { maneuver.status is not :flown | :canceled }
 
@@ -38,10 +41,20 @@ pub fn load(edit tx: Tx) -> Budget {
   times = open.map(maneuver => (maneuver.thruster_id, Time(max(maneuver.planned_at, now))))
   in_force = calibrations.in_force(edit tx, times)
   calibrated = List.filled_by(open.size, at => (open[at], in_force[at]))
-  Budget(figures, propellant.reconstruct(edit tx, figures).left, calibrated)
+  Budget(
+    figures,
+    propellant.reconstruct(edit tx, figures).left,
+    calibrated,
+    allowances.routines(edit tx),
+  )
 }
 
-fn Budget.new(figures: Craft, left: Amount, calibrated: [(Maneuver, Calibration)]) -> Budget {
+fn Budget.new(
+  figures: Craft,
+  left: Amount,
+  calibrated: [(Maneuver, Calibration)],
+  routines: [Routine],
+) -> Budget {
   claim result.plan.dry_mg == figures.dry_mass_mg and result.plan.reserve_mg == figures.reserve_mg
   claim result.plan.left == left
 
@@ -54,21 +67,24 @@ fn Budget.new(figures: Craft, left: Amount, calibrated: [(Maneuver, Calibration)
   open = calibrated.filter(each => each.0.status is :proposed | :approved)
   Budget {
     maneuvers: open.map(each => each.0),
+    routines,
     plan: Plan {
       dry_mg: figures.dry_mass_mg,
       reserve_mg: figures.reserve_mg,
       left,
-      burns: open.map(((maneuver, calibration)) => burn_for(maneuver, calibration)),
+      burns: open.map(((maneuver, calibration)) => burn_for(maneuver, calibration, routines)),
+      set_aside: routine.total(routines.map(each => each.set_aside_in_all())),
     },
   }
 }
 
-fn burn_for(maneuver: Maneuver, calibration: Calibration) -> Burn {
+fn burn_for(maneuver: Maneuver, calibration: Calibration, routines: [Routine]) -> Burn {
   (delta_v, exhaust) = (maneuver.delta_v_mm_per_s, calibration.exhaust_m_per_s)
   Burn {
     standing: standing_of(maneuver),
     expected: rocket.share_burned(delta_v, exhaust),
     worst: rocket.share_burned(delta_v, exhaust - calibration.exhaust_uncertainty_m_per_s),
+    set_aside: routine.total(routines.map(each => each.set_aside(maneuver.planned_at))),
   }
 }
 
@@ -146,7 +162,7 @@ spec fn outranks(a: Maneuver, b: Maneuver) -> Bool {
   priority < other
 }
 
-// What the required and approved maneuvers leave above the reserve.
+// What the allowances and the required and approved maneuvers leave above the reserve.
 pub data Margin is Json { expected_mg: Int, pessimistic_mg: Int }
 
 pub fn Budget.margin(self) -> Margin {
@@ -183,6 +199,7 @@ fn Budget.fitting_ids(self) -> List<Int> {
 }
 
 data Line is Json { maneuver: Flat<Maneuver>, expected: Price, pessimistic: Price, fits: Bool }
+data AllowanceLine is Json { allowance: Flat<Allowance>, set_aside: Flat<SetAside> }
 
 data Report is Json {
   left: Amount,
@@ -190,6 +207,7 @@ data Report is Json {
   margin: Margin,
   required: List<Line>,  // in order of time
   requests: List<Line>,  // in order of priority
+  allowances: List<AllowanceLine>,
 }
 
 fn show(_: SignedIn<Text>, edit tx: Tx) -> Report {
@@ -211,5 +229,9 @@ fn show(_: SignedIn<Text>, edit tx: Tx) -> Report {
     margin: budget.margin(),
     required: lines.filter(line => line.maneuver.value.kind is :required),
     requests: by_priority.map(at => lines[at]),
+    allowances: budget.routines.map(each => AllowanceLine {
+      allowance: Flat(each.allowance),
+      set_aside: Flat(each.set_aside_in_all()),
+    }),
   }
 }

@@ -149,15 +149,15 @@ pub fn approve(maneuver: Int, client: TestClient = manager()) -> Reply {
 }
 
 // Thrusters 1 and 2 each use 2 mg a millisecond. Maneuver 1 is required, and is expected to cost
-// 44,436,964 mg. Maneuver 2 is a proposal that doesn't fit beside it.
-pub fn set_up_mission() {
+// 44,436,964 mg. Maneuver 2 is a proposal that doesn't fit beside it, unless it's made smaller.
+pub fn set_up_mission(proposed_delta_v: Int = 150_000) {
   _ = set_craft(uncertainty: kg)
   for name in ["A", "B"] {
     _ = calibrate(add_thruster(name), "2026-01-01T00:00:00Z", 2_000_000, 40_000, exhaust: 2200)
   }
 
   _ = propose_at("2031-01-01T00:00:00Z", 1, 100_000, kind: "required")
-  _ = propose_at("2030-01-01T00:00:00Z", 1, 150_000)
+  _ = propose_at("2030-01-01T00:00:00Z", 1, proposed_delta_v)
 }
 
 pub const noon: Str = "2026-03-01T12:00:00Z"

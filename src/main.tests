@@ -42,6 +42,9 @@ fn set_up_team(name: Str) -> Customer {
     _ = allow(thruster, second(at), second(at + 1), client: engineer)
   }
 
+  mistake = allow(thruster, second(2), second(3), client: engineer).int_at("id")
+  _ = boss.delete("/allowances/{mistake}")
+
   _ = propose(thruster, 1000, kind: "required", client: boss)
   ids = [1, 2, 3].map(day => propose(thruster, 1000, day, client: scientist).int_at("id"))
   _ = prioritize(ids[0], 1, boss)

@@ -1,24 +1,35 @@
 // The maneuvers that are still to be flown: what each costs, and which can be afforded. Each burn
-// leaves the craft lighter, so a cost depends on which of the burns before it are flown.
+// leaves the craft lighter, as does routine use, so a cost depends on what comes before it.
 import json { Json }
 import ./rocket { Share, whole }
 import ./units { Amount, Mass }
 
 pub type Standing = required | approved | proposed
 
-// `worst` is the share of the mass that it burns at the lowest exhaust speed.
-pub data Burn { standing: Standing, expected: Share, worst: Share }
+// Propellant that's kept for routine use.
+pub data SetAside is Json { expected_mg: Int = 0, pessimistic_mg: Int = 0 }
+
+// `worst` is the share of the mass that it burns at the lowest exhaust speed, and `set_aside` is
+// all that's set aside by its time.
+pub data Burn { standing: Standing, expected: Share, worst: Share, set_aside: SetAside }
 
 pub fn Burn.is_committed(self) -> Bool { @standing != :proposed }
 
 // The burns are in order of time. A list of Bools named `flown` says which of them are flown.
-pub data Plan { dry_mg: Mass, reserve_mg: Mass, left: Amount, burns: List<Burn> }
+// `set_aside` is the whole mission's, including what follows the last burn.
+pub data Plan {
+  dry_mg: Mass,
+  reserve_mg: Mass,
+  left: Amount,
+  burns: List<Burn>,
+  set_aside: SetAside,
+}
 
 pub type Outlook = expected | pessimistic
 
 // ## Prices
 
-// What's left after the first `count` burns.
+// What's left after the first `count` burns, including all that's set aside.
 pub spec fn Plan.left_after(self, outlook: Outlook, flown: [Bool], count: Int) -> Int {
   if count <= 0 or count > @burns.size or count > flown.size {
     return if outlook is :expected { @left.best_mg } else { @left.low_mg }
@@ -27,7 +38,7 @@ pub spec fn Plan.left_after(self, outlook: Outlook, flown: [Bool], count: Int) -
   (before, burn) = (@left_after(outlook, flown, count - 1), @burns[count - 1])
   share = if outlook is :expected { burn.expected } else { burn.worst }
   if flown[count - 1] {
-    before - ((@dry_mg + max(before, 0)) * share).ceil_div(whole)
+    before - ((@dry_mg + max(before - burn.set_aside.mg(outlook), 0)) * share).ceil_div(whole)
   } else {
     before
   }
@@ -47,13 +58,22 @@ fn Burn.share(self, outlook: Outlook) -> Share {
   }
 }
 
+pub fn SetAside.mg(self, outlook: Outlook) -> Int {
+  claim result == if outlook is :expected { @expected_mg } else { @pessimistic_mg }
+
+  match outlook {
+    :expected => @expected_mg
+    :pessimistic => @pessimistic_mg
+  }
+}
+
 // `mass_mg` is the craft's mass as the burn begins.
 pub data Price is Json { mass_mg: Int, cost_mg: Int }
 
 // A plan may overdraw the tank, but the craft is never lighter than when it's empty.
-fn Plan.price(self, left_mg: Int, share: Share) -> Price {
-  mass_mg = @dry_mg + max(left_mg, 0)
-  Price { mass_mg, cost_mg: rocket.cost(mass_mg, share) }
+fn Plan.price(self, outlook: Outlook, left_mg: Int, burn: Burn) -> Price {
+  mass_mg = @dry_mg + max(left_mg - burn.set_aside.mg(outlook), 0)
+  Price { mass_mg, cost_mg: rocket.cost(mass_mg, burn.share(outlook)) }
 }
 
 // Prices every burn, whether or not it's flown, at the mass that the flown ones before it leave.
@@ -67,7 +87,7 @@ pub fn Plan.prices(self, outlook: Outlook, flown: [Bool]) -> List<Price> {
     invariant left_mg == @left_after(outlook, flown, at) and prices.size == at
     invariant every i in 0..at { @is_priced(outlook, flown, i, prices[i]) }
 
-    price = @price(left_mg, burn.share(outlook))
+    price = @price(outlook, left_mg, burn)
     if flown[at] { left_mg -= price.cost_mg }
     prices.push(price)
   }
@@ -77,24 +97,25 @@ pub fn Plan.prices(self, outlook: Outlook, flown: [Bool]) -> List<Price> {
 
 spec fn Plan.is_priced(self, outlook: Outlook, flown: [Bool], at: Int, price: Price) -> Bool {
   0 <= at < @burns.size
-    and price.mass_mg == @dry_mg + max(@left_after(outlook, flown, at), 0)
+    and price.mass_mg
+      == @dry_mg + max(@left_after(outlook, flown, at) - @burns[at].set_aside.mg(outlook), 0)
     and price.cost_mg
       == (
         price.mass_mg * if outlook is :expected { @burns[at].expected } else { @burns[at].worst }
       ).ceil_div(whole)
 }
 
-// What's left above the reserve once the burns have been flown. It's negative if they dip into it.
+// What the burns and routine use leave above the reserve. It's negative if they dip into it.
 pub fn Plan.margin(self, outlook: Outlook, flown: [Bool]) -> Int {
   require flown.size == @burns.size
-  claim result == @left_after(outlook, flown, @burns.size) - @reserve_mg
+  claim result == @left_after(outlook, flown, @burns.size) - @set_aside.mg(outlook) - @reserve_mg
 
   var left_mg = @start(outlook)
   for at, burn in @burns {
-    if flown[at] { left_mg -= @price(left_mg, burn.share(outlook)).cost_mg }
+    if flown[at] { left_mg -= @price(outlook, left_mg, burn).cost_mg }
   }
 
-  left_mg - @reserve_mg
+  left_mg - @set_aside.mg(outlook) - @reserve_mg
 }
 
 pub fn Plan.committed(self) -> List<Bool> {
@@ -106,7 +127,7 @@ pub fn Plan.committed(self) -> List<Bool> {
 // ## Approval
 
 pub spec fn Plan.is_covered(self, flown: [Bool]) -> Bool {
-  @left_after(:pessimistic, flown, @burns.size) >= @reserve_mg
+  @left_after(:pessimistic, flown, @burns.size) >= @set_aside.pessimistic_mg + @reserve_mg
 }
 
 fn Plan.covers(self, flown: [Bool]) -> Bool {

@@ -2,11 +2,19 @@ import ./rocket { whole }
 import ./units { Amount, Mass }
 
 // It's expected to burn an eighth of the craft's mass, and burns a quarter at worst.
-fn burn(standing: Standing) -> Burn { Burn { standing, expected: whole / 8, worst: whole / 4 } }
+fn burn(standing: Standing) -> Burn {
+  Burn { standing, expected: whole / 8, worst: whole / 4, set_aside: SetAside {} }
+}
 
 fn plan_of(reserve_mg: Mass, standings: [Standing]) -> Plan {
   left = Amount { low_mg: 1200, best_mg: 2800, high_mg: 3000 }
-  Plan { dry_mg: 400, reserve_mg, left, burns: standings.map(standing => burn(standing)) }
+  Plan {
+    dry_mg: 400,
+    reserve_mg,
+    left,
+    burns: standings.map(standing => burn(standing)),
+    set_aside: SetAside {},
+  }
 }
 
 test "a burn is priced at the mass that the committed burns before it leave" {
@@ -23,6 +31,22 @@ test "approval needs the whole reserve, even after a later required burn" {
   expect plan_of(275, [:approved, :proposed, :required]).can_approve(1)
   expect not plan_of(276, [:approved, :proposed, :required]).can_approve(1)
   expect plan_of(276, [:proposed, :proposed, :required]).can_approve(1)
+}
+
+test "routine use lightens the burns after it, and all of it has to be covered" {
+  var plan = plan_of(100, [:required, :proposed])
+  plan.burns[0].set_aside = SetAside { expected_mg: 80, pessimistic_mg: 200 }
+  plan.burns[1].set_aside = SetAside { expected_mg: 90, pessimistic_mg: 250 }
+  plan.set_aside = SetAside { expected_mg: 300, pessimistic_mg: 500 }
+  expect plan.prices(:expected, plan.committed()).map(each => each.mass_mg) == [3120, 2720]
+  expect plan.prices(:pessimistic, plan.committed()).map(each => each.mass_mg) == [1400, 1000]
+  expect Outlook.all.map(outlook => plan.margin(outlook, plan.committed())) == [2010, 250]
+  expect plan.can_approve(1)
+
+  plan.set_aside.pessimistic_mg = 501
+  expect not plan.can_approve(1) and plan.fitting([1]) == [true, false]
+  plan.set_aside.pessimistic_mg = 751
+  expect plan.fitting([1]) == [false, false]
 }
 
 test "an overdrawn craft is priced at its dry mass" {
