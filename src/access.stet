@@ -186,3 +186,12 @@ pub fn allowances_to_void(_: Manager) -> Writable<Allowances, Everyone> { live_a
 pub fn allowances_for(_: Engineer) -> Writable<Allowances, Everyone> {
   Allowances.rows().restrict_to("voided_by is null")
 }
+
+pub type AllowanceImpacts {}
+AllowanceImpacts is tables.Shared { name = "allowance_impact" }
+
+pub fn allowance_impacts() -> Rows<AllowanceImpacts> { AllowanceImpacts.rows().read_only() }
+
+pub fn allowance_impacts_for(_: Engineer) -> Writable<AllowanceImpacts, Everyone> {
+  AllowanceImpacts.rows()
+}

@@ -1,5 +1,6 @@
 // An allowance sets propellant aside for a thruster's routine use, such as attitude control.
 import error
+import format { Flat }
 import json { Json }
 import sql { Row }
 import server/db { Tx }
@@ -8,6 +9,7 @@ import server/row
 import server/row_ids { Id }
 import server/verbs { Verbs }
 import ./access { Allowances, Engineer, Manager }
+import ./budget { Impact }
 import ./routine { Routine }
 import ./thrusters
 import ./units { DailyUse, Name, Time }
@@ -46,11 +48,18 @@ pub fn routines(edit tx: Tx) -> List<Routine> {
     """)
 }
 
-data AllAllowances is Json { items: List<Allowance> }
+// An allowance, with what it did to the budget when it was entered.
+data Assessed is Json, Row { allowance: Flat<Allowance>, impact: Impact }
+
+data AllAllowances is Json { items: List<Assessed> }
 
 fn list(_: SignedIn<Text>) -> AllAllowances {
   AllAllowances {
-    items: db.all<Allowance>("select * from {access.allowances()} order by starts_at, id"),
+    items: db.all<Assessed>("""
+      select allowance.*, put_at_risk, margin_before_mg, margin_after_mg
+      from {access.allowances()} join {access.allowance_impacts()} on allowance_id = allowance.id
+      order by starts_at, id
+      """),
   }
 }
 
@@ -63,7 +72,7 @@ data NewAllowance is Json {
   uncertainty_mg_per_day: DailyUse,
 }
 
-fn add(engineer: Engineer, edit tx: Tx, new: NewAllowance) -> Created<Allowance> {
+fn add(engineer: Engineer, edit tx: Tx, new: NewAllowance) -> Created<Assessed> {
   access.take_turn(edit tx)
   error.check(new.starts_at < new.ends_at, "ends_at has to be after starts_at.")
   error.check(new.rate_mg_per_day > 0, "rate_mg_per_day has to be more than 0.")
@@ -76,8 +85,19 @@ fn add(engineer: Engineer, edit tx: Tx, new: NewAllowance) -> Created<Allowance>
     fail error.conflict("There can be {max_allowances} allowances at most.", code: "quota")
   }
 
-  Created(save(engineer, edit tx, new))
+  before = budget.load(edit tx)
+  added = save(engineer, edit tx, new)
+  impact = budget.impact(before, budget.load(edit tx))
+
+  tx.insert(access.allowance_impacts_for(engineer), SavedImpact {
+    allowance_id: added.id.value,
+    impact,
+  })
+
+  Created(Assessed { allowance: Flat(added), impact })
 }
+
+data SavedImpact is Row { allowance_id: Int, impact: Impact }
 
 fn save(engineer: Engineer, edit tx: Tx, new: NewAllowance) -> Allowance {
   tx.execute_one<Allowance>("""

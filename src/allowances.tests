@@ -1,6 +1,8 @@
 import tasks
 import server/scenarios { Reply }
-import ./helpers { allow, join, manager, midnight, set_up_mission, with_server }
+import ./helpers {
+  add_thruster, allow, approve, join, manager, midnight, set_up_mission, with_server,
+}
 
 with scenarios
 
@@ -75,5 +77,45 @@ test "only the manager deletes an allowance, which makes room for another" {
     expect eve.delete("/allowances/1").status() == 403
     expect [1, 1, 2].map(id => manager().delete("/allowances/{id}").status()) == [204, 404, 404]
     expect allow().status() == 201 and listed_ids() == [2]
+  })
+}
+
+test "an allowance needs the craft's figures" {
+  with_server(() => {
+    expect refusal(allow(add_thruster())) == (409, "no_craft") and listed_ids().is_empty()
+  })
+}
+
+test "an allowance's impact is saved as it was when it was entered" {
+  with_server(() => {
+    set_up_mission(proposed_delta_v: 90_000)
+    expect allow().json_at("impact")
+      == `{"put_at_risk":[2],"margin_before_mg":44607473,"margin_after_mg":31948324}`
+
+    unaffordable = allow(2, midnight("2032-01-01"), midnight("2032-02-10"), 1_000_000, 0)
+    expect unaffordable.json_at("impact")
+      == `{"put_at_risk":[1],"margin_before_mg":31948324,"margin_after_mg":-8051676}`
+    _ = manager().delete("/allowances/1")
+    expect manager().get("/allowances").json_at("items") == "[{unaffordable.body}]"
+  })
+}
+
+test "an approval that races an allowance is refused, or else is reported as put at risk" {
+  with_server(() => {
+    set_up_mission(proposed_delta_v: 90_000)
+    replies =
+      simulate(only: [], () => tasks.map_index(2, i => if i == 0 { allow() } else { approve(2) }))
+    expect (replies[1].status(), replies[0].int_at("impact.margin_before_mg")) is (409, 44_607_473)
+      | (204, 6_343_359)
+    expect replies[0].json_at("impact.put_at_risk") == "[2]"
+  })
+}
+
+test "a retry adds an allowance once, even if a reply is lost" {
+  with_server(() => {
+    set_up_mission()
+    client = manager().with_header("idempotency-key", "attitude")
+    _ = simulate(only: [:lost_reply], () => allow(client: client))
+    expect allow(client: client).status() == 201 and listed_ids().size == 1
   })
 }

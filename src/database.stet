@@ -233,5 +233,15 @@ pub Migrations is db.Schema {
             tstzrange(starts_at, ends_at) with &&) where (voided_by is null))
         """,
     ).block_rollback(),
+    db.step(
+      "create_allowance_impact",
+      """
+        create table allowance_impact (
+          allowance_id bigint primary key references allowance,
+          put_at_risk bigint[] not null,
+          margin_before_mg bigint not null,
+          margin_after_mg bigint not null)
+        """,
+    ),
   ]
 }

@@ -5,7 +5,7 @@ import server/scenarios
 import server/test_db
 import ./main
 import ./helpers {
-  add_thruster, amount_at, calibrate, fire, manager, second, server_keys, set_craft,
+  add_thruster, allow, amount_at, calibrate, fire, manager, second, server_keys, set_craft,
 }
 
 with scenarios, Keys, keys.KeyChecks = server_keys()
@@ -124,5 +124,12 @@ test "an upgrade reprices the stored firings that a calibration began during" {
 
     for id in [2, 3] { _ = manager().delete("/firings/{id}") }
     expect amount_at(manager().get("/propellant"), "left") == (41_882_040, 44_002_000, 46_121_960)
+  })
+}
+
+test "a mission that was stored before allowances can have one, which counts its firings" {
+  test_db.run(main.main, Migrations.steps[..13], inserts: [older_records], () => {
+    expect allow().status() == 201
+    expect manager().get("/budget").int_at("allowances.0.expected_mg") == 10_955_000 - 3002
   })
 }

@@ -48,6 +48,7 @@ claim before access.maneuver_to_approve inside db.change { access.take_turn retu
 claim before access.impacts_for inside db.change { access.take_turn returned _ }
 claim before access.allowances_for inside db.change { access.take_turn returned _ }
 claim before access.allowances_to_void inside db.change { access.take_turn returned _ }
+claim before access.allowance_impacts_for inside db.change { access.take_turn returned _ }
 
 claim before access.take_turn inside db.change {
   access.take_turn returned _ or not tables.Shared.rows called

@@ -53,7 +53,8 @@ test "allowances rank with required maneuvers, even after the last of them" {
     expect status_of(2) == "approved" and of_both("fits") == ["true", "false"]
 
     prices = of_both("expected") + of_both("pessimistic")
-    _ = allow(2, midnight("2032-01-01"), midnight("2032-02-10"), 1_000_000, 0)
+    added = allow(2, midnight("2032-01-01"), midnight("2032-02-10"), 1_000_000, 0)
+    expect added.json_at("impact.put_at_risk") == "[1]"
     expect figures("margin") == (-43_008_871, -45_980_030) and of_both("fits") == ["false", "false"]
     expect of_both("expected") + of_both("pessimistic") == prices
 
