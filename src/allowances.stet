@@ -19,6 +19,7 @@ const max_allowances = 100
 pub fn add_routes(edit router: http.Router<Text>) {
   router.read("GET /allowances", list)
   router.change("POST /allowances", add)
+  router.change("PUT /allowances/:id/logged", set_logged)
   router.change("DELETE /allowances/:id", void)
 }
 
@@ -113,6 +114,25 @@ fn save(engineer: Engineer, edit tx: Tx, new: NewAllowance) -> Allowance {
       "That overlaps another allowance of thruster {new.thruster_id}.",
       code: "overlap",
     )
+}
+
+data Logged is Json { until: Moment }
+
+fn set_logged(engineer: Engineer, edit tx: Tx, id: Int, logged: Logged) {
+  // No time that's still to come is ever freed.
+  claim before access.allowances_for { last Clock.now returned now and logged.until <= now }
+
+  access.take_turn(edit tx)
+  allowance = error.found(tx.find<Allowance>(access.allowances(), id))
+  error.check(logged.until <= Clock.now(), "until is in the future.", code: "in_future")
+  error.check(
+    allowance.starts_at <= logged.until <= allowance.ends_at,
+    "until has to be from starts_at to ends_at.",
+  )
+
+  tx.must_change(
+    "update {access.allowances_for(engineer)} set logged_until = {logged.until} where id = {id}"
+  )
 }
 
 // Its row is kept, with who voided it.

@@ -1,7 +1,7 @@
 import tasks
 import server/scenarios { Reply }
 import ./helpers {
-  add_thruster, allow, approve, join, manager, midnight, set_up_mission, with_server,
+  add_thruster, allow, approve, join, log_until, manager, midnight, set_up_mission, with_server,
 }
 
 with scenarios
@@ -117,5 +117,36 @@ test "a retry adds an allowance once, even if a reply is lost" {
     client = manager().with_header("idempotency-key", "attitude")
     _ = simulate(only: [:lost_reply], () => allow(client: client))
     expect allow(client: client).status() == 201 and listed_ids().size == 1
+  })
+}
+
+test "an engineer logs an allowance to any past time in its span" {
+  with_server(() => {
+    set_up_mission()
+    (eve, sam) = (join("eve", "engineer"), join("sam", "scientist"))
+    _ = allow(until: midnight("2026-02-01"))
+    for date in ["2026-02-01", "2026-01-01", "2026-01-15"] {
+      expect log_until(1, midnight(date), eve).status() == 204
+      expect sam.get("/allowances").text_at("items.0.logged_until") == midnight(date)
+    }
+
+    for time in ["2025-12-31T23:59:59.999999Z", "2026-02-01T00:00:00.000001Z"] {
+      expect log_until(1, time).status() == 400
+    }
+
+    expect refusal(log_until(1, midnight("2031-01-01"))) == (400, "in_future")
+    expect log_until(1, midnight("2026-01-02"), sam).status() == 403
+    expect sam.get("/budget").text_at("allowances.0.logged_until") == midnight("2026-01-15")
+
+    _ = manager().delete("/allowances/1")
+    expect [1, 2].map(id => log_until(id, midnight("2026-01-02")).status()) == [404, 404]
+  })
+}
+
+test "an allowance that hasn't begun can't be logged, even to its start" {
+  with_server(() => {
+    set_up_mission()
+    _ = allow(from: midnight("2031-01-01"))
+    expect refusal(log_until(1, midnight("2031-01-01"))) == (400, "in_future")
   })
 }

@@ -182,6 +182,10 @@ pub fn allow(
   client.post("/allowances", body.finish())
 }
 
+pub fn log_until(allowance: Int, until: Str, client: TestClient = manager()) -> Reply {
+  client.put("/allowances/{allowance}/logged", json.object().text("until", until).finish())
+}
+
 // Its low, best and high figures.
 pub fn amount_at(reply: Reply, path: Str) -> (Int, Int, Int) {
   (reply.int_at("{path}.low_mg"), reply.int_at("{path}.best_mg"), reply.int_at("{path}.high_mg"))

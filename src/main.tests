@@ -4,8 +4,8 @@ import server/request_search
 import server/scenarios { anonymous }
 import server/test_db
 import ./helpers {
-  add_thruster, allow, approve, calibrate, estimate, fire, fly, join, kg, manager, prioritize,
-  propose, second, set_craft, with_server,
+  add_thruster, allow, approve, calibrate, estimate, fire, fly, join, kg, log_until, manager,
+  prioritize, propose, second, set_craft, with_server,
 }
 
 with scenarios
@@ -39,7 +39,8 @@ fn set_up_team(name: Str) -> Customer {
   for at in 0..2 {
     _ = fire(thruster, second(at), 1000, engineer)
     _ = estimate(second(at), 100 * kg, kg, engineer)
-    _ = allow(thruster, second(at), second(at + 1), client: engineer)
+    allowance = allow(thruster, second(at), second(at + 1), client: engineer).int_at("id")
+    _ = log_until(allowance, second(1), engineer)
   }
 
   mistake = allow(thruster, second(2), second(3), client: engineer).int_at("id")

@@ -1,6 +1,6 @@
 import server/scenarios { move_clock }
 import ./helpers {
-  add_thruster, allow, approve, calibrate, estimate, fire, fly, kg, manager, midnight,
+  add_thruster, allow, approve, calibrate, estimate, fire, fly, kg, log_until, manager, midnight,
   set_up_mission, status_of, with_server,
 }
 
@@ -80,6 +80,25 @@ test "a routine firing replaces what was set aside, whichever is entered first" 
   })
 }
 
+test "logging frees what earlier firings didn't use, and can be taken back" {
+  with_mission(() => {
+    _ = allow()
+    _ = fire(2, late_on_march_1, 60_000)
+    _ = log_until(1, midnight("2026-03-02"))
+    expect figures("allowances.0") == (10_655_000, 12_786_000)
+    expect figures("margin") == (35_185_747, 32_175_366)
+
+    _ = fire(2, midnight("2026-02-01"), 10_000)
+    expect figures("allowances.0") == (10_655_000, 12_786_000)
+    expect figures("margin") == (35_166_635, 32_155_872)
+
+    _ = log_until(1, midnight("2026-02-01"))
+    expect log_until(1, midnight("2031-01-01")).text_at("code") == "in_future"
+    expect log_until(1, midnight("2025-12-31")).status() == 400
+    expect figures("allowances.0") == (10_660_000, 12_820_000)
+  })
+}
+
 test "overspending doesn't borrow from later days, and a repriced firing counts as it stands" {
   with_mission(() => {
     _ = allow()
@@ -100,6 +119,9 @@ test "an allowance that's over still counts, and a firing belongs to the one tha
     expect [0, 1].map(n => figures("allowances.{n}")) == [(155_000, 186_000), (140_000, 168_000)]
     _ = fire(2, "2026-01-31T23:59:55Z", 10_000)
     expect [0, 1].map(n => figures("allowances.{n}")) == [(135_000, 166_000), (140_000, 168_000)]
+    _ = log_until(1, midnight("2026-02-01"))
+    expect [0, 1].map(n => figures("allowances.{n}")) == [(0, 0), (140_000, 168_000)]
+    expect allow().text_at("code") == "overlap"
   })
 }
 
