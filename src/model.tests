@@ -2,8 +2,8 @@
 // model is written from SPEC.md and NOTES.md, and calls nothing of the server's.
 import server/scenarios { Reply, kill, move_clock, start }
 import ./helpers {
-  add_thruster, amount_at, approve, calibrate, estimate, fire, fly, manager, prioritize, propose,
-  second, set_craft, with_server,
+  add_thruster, allow, amount_at, approve, calibrate, estimate, fire, fly, log_until, manager,
+  prioritize, propose, second, set_craft, with_server,
 }
 
 with scenarios
@@ -33,6 +33,7 @@ data Calibration { thruster: Thruster, from: Time, flow: Small, exhaust: Small }
 data Firing { thruster: Thruster, at: Second, seconds: Small, maneuver: Small? }
 data Estimate { at: Second, amount: Second, uncertainty: Small }
 data Maneuver { thruster: Thruster, day: Small, delta_v: Small, is_required: Bool }
+data Allowance { thruster: Thruster, from: Time, until: Time, rate: Small }
 
 fn Craft.dry_mg(self) -> Int { @dry * 300_000 }
 fn Craft.loaded_mg(self) -> Int { 40_000 + @loaded * 30_000 }
@@ -43,6 +44,10 @@ fn Calibration.exhaust_m(self) -> Int { 1500 + @exhaust * 200 }
 fn Estimate.amount_mg(self) -> Int { 75_000 + @amount * 3000 }
 fn Estimate.uncertainty_mg(self) -> Int { @uncertainty * 1500 }
 fn Maneuver.delta_v_mm(self) -> Int { @delta_v * 30_000 }
+
+// Until June, the lower rates come to a few firings' worth. The highest shows within seconds.
+fn Allowance.rate_mg(self) -> Int { [13, 70, 301, 9_999_999][@rate - 1] }
+fn Allowance.uncertainty_mg(self) -> Int { @rate_mg() / 5 }
 
 const flow_uncertainty = 98_765
 const exhaust_uncertainty = 50
@@ -59,11 +64,15 @@ type Action =
   | approve(Small)
   | withdraw(Small)
   | cancel(Small)
+  | allow(Allowance)
+  | log(n: Small, until: Time)
+  | delete_allowance(Small)
   | wait_until_june(Small)
   | crash
 
 type Actions = List<Action> where it.size <= 24
 type Decision = proposed | approved | canceled
+data Allowed { id: Int, allowance: Allowance, logged_until: Int }
 
 // A maneuver's id is its position, counting from 1. Each firing and estimate is kept with its id.
 data Model {
@@ -74,6 +83,7 @@ data Model {
   estimates: List<(Int, Estimate)> = [],
   maneuvers: List<(Maneuver, Decision)> = [],
   priorities: Map<Int, Int> = Map(),
+  allowances: List<Allowed> = [],
 }
 
 fn Model.in_force(self, thruster: Int, at: Int) -> Calibration {
@@ -146,6 +156,24 @@ fn Model.ranked(self, ids: [Int]) -> List<Int> {
 
 type Outlook = expected | pessimistic
 
+fn Model.set_aside(self, outlook: Outlook, allowed: Allowed, by: Int = Int.max_value()) -> Int {
+  Allowed { allowance, logged_until, .. } = allowed
+  end = allowance.until.seconds()
+  routine = @firings.map(each => each.1).filter(firing => {
+    firing.thruster == allowance.thruster
+      and firing.maneuver is none
+      and logged_until <= firing.at < end
+  })
+
+  // Each choice is a time to count from, and the use to subtract.
+  choices = routine.map(firing => (firing.at + firing.seconds, 0))
+    + [(logged_until, routine.sum(firing => @used(firing).1))]
+  rate = allowance.rate_mg() + if outlook == :pessimistic { allowance.uncertainty_mg() } else { 0 }
+  amounts =
+    choices.map(((from, used)) => (rate * max(min(by, end) - from, 0) + 86_399) / 86_400 - used)
+  amounts.max() else panic("there's always a choice")
+}
+
 // `prices` has each maneuver's mass and cost, and `margin` is what's left above the reserve.
 data Flight { prices: Map<Int, (Int, Int)>, margin: Int }
 
@@ -156,13 +184,15 @@ fn Model.flight(self, outlook: Outlook, flown: [Int]) -> Flight {
     maneuver = @maneuver(id)
     calibration = @in_force(maneuver.thruster, max(june(maneuver.day), @now))
     exhaust = calibration.exhaust_m() - if is_worst { exhaust_uncertainty } else { 0 }
-    mass = @craft.dry_mg() + max(left, 0)
+    routine = @allowances.sum(each => @set_aside(outlook, each, june(maneuver.day)))
+    mass = @craft.dry_mg() + max(left - routine, 0)
     mass_after = F64(mass) / (F64(maneuver.delta_v_mm()) / 1000.0 / F64(exhaust)).exp()
     cost = (F64(mass) - mass_after).ceil().to_int() else panic("it's a number")
     prices[id] = (mass, cost)
     if flown.has(id) { left -= cost }
   }
 
+  left -= @allowances.sum(each => @set_aside(outlook, each))
   Flight { prices, margin: left - @craft.reserve_mg() }
 }
 
@@ -199,11 +229,38 @@ fn Model.add_calibration(edit self, new: Calibration) {
     new.exhaust_m(),
     exhaust_uncertainty,
   )
-  expect reply.int_at("impact.margin_before_mg") == @margin()
-  fitted = @fitting()
+  before = self
   @calibrations.push(new)
+  @compare_impact(before, reply)
+}
+
+fn Model.compare_impact(self, before: Model, reply: Reply) {
+  expect reply.int_at("impact.margin_before_mg") == before.margin()
   expect reply.int_at("impact.margin_after_mg") == @margin()
-  expect ints_at(reply, "impact.put_at_risk") == fitted.filter(id => not @fitting().has(id))
+  expect ints_at(reply, "impact.put_at_risk")
+    == before.fitting().filter(id => not @fitting().has(id))
+}
+
+fn Model.add_allowance(edit self, new: Allowance) {
+  (from, until) = (new.from.seconds(), new.until.seconds())
+  reply = allow(new.thruster, second(from), second(until), new.rate_mg(), new.uncertainty_mg())
+  overlaps = @allowances.map(each => each.allowance).any(other => {
+    other.thruster == new.thruster
+      and max(other.from.seconds(), from) < min(other.until.seconds(), until)
+  })
+
+  expect reply.status() == if until <= from { 400 } else if overlaps { 409 } else { 201 }
+  if reply.status() != 201 { return }
+
+  before = self
+  @allowances.push(Allowed { id: reply.int_at("id"), allowance: new, logged_until: from })
+  @compare_impact(before, reply)
+}
+
+fn Allowed.log(edit self, until: Int, now: Int) {
+  is_valid = @allowance.from.seconds() <= until <= min(@allowance.until.seconds(), now)
+  expect log_until(@id, second(until)).status() == if is_valid { 204 } else { 400 }
+  if is_valid { @logged_until = until }
 }
 
 // Whether it names a commitment, and uses less than 90% of what that's expected to cost.
@@ -287,6 +344,13 @@ fn Model.act(edit self, action: Action) {
       expected = if id > @maneuvers.size { 404 } else if @is_flown(id) { 409 } else { 204 }
       @decide(id, :canceled, manager().delete("/maneuvers/{id}").status(), expected)
     }
+    :allow(new) => @add_allowance(new)
+    :log(n, until) => if not @allowances.is_empty() {
+      @allowances[(n - 1) % @allowances.size].log(until.seconds(), @now)
+    }
+    :delete_allowance(n) => if n <= @allowances.size {
+      expect manager().delete("/allowances/{@allowances.remove(n - 1).id}").status() == 204
+    }
     :wait_until_june(day) => if june(day) > @now {
       move_clock(Duration.from_seconds(june(day) - @now))
       @now = june(day)
@@ -322,6 +386,13 @@ fn Model.compare_budget(self) {
   (tank, fitting) = (@tank(), @fitting())
   expect amount_at(reply, "left") == (tank.low, tank.best, tank.high)
   expect reply.int_at("reserve_mg") == @craft.reserve_mg()
+
+  allowances = @allowances.sorted_by(each => each.allowance.from.seconds())
+  expect ints_at(reply, "allowances", ".id") == allowances.map(each => each.id)
+  for outlook in Outlook.all {
+    expect ints_at(reply, "allowances", ".{outlook.name}_mg")
+      == allowances.map(each => @set_aside(outlook, each))
+  }
 
   requests = @ranked(@open(:approved) + @open(:proposed))
   for (list, ids) in [("required", @required()), ("requests", requests)] {
@@ -396,4 +467,39 @@ test "the server agrees with plain lists through an eventful mission" {
     // This puts both required maneuvers at risk.
     :calibrate(Calibration { thruster: 2, from: :june(2), flow: 1, exhaust: 1 }),
   ]))
+}
+
+// Few generated allowances meet a firing, so some missions begin with these.
+const three_allowances: List<Action> = [
+  :allow(Allowance { thruster: 1, from: :february(4), until: :june(4), rate: 2 }),
+  :allow(Allowance { thruster: 1, from: :february(1), until: :february(4), rate: 4 }),
+  :allow(Allowance { thruster: 2, from: :february(1), until: :june(2), rate: 1 }),
+]
+
+test "the server agrees with plain lists about allowances" (actions: Actions) {
+  set_time_limit(5m)
+  with_server(() => compare_after_each(three_allowances + actions))
+}
+
+test "the server agrees with plain lists at the edges of allowances" {
+  actions: List<Action> = [
+    // These begin before an allowance, as one ends and the next starts, and just after that.
+    :fire(Firing { thruster: 1, at: 0, seconds: 2, maneuver: none }),
+    :fire(Firing { thruster: 1, at: 4, seconds: 1, maneuver: none }),
+    :fire(Firing { thruster: 1, at: 5, seconds: 2, maneuver: none }),
+    // This overspends the short one.
+    :fire(Firing { thruster: 1, at: 2, seconds: 1, maneuver: none }),
+    :log(n: 1, until: :february(5)),
+    :log(n: 1, until: :february(6)),
+    :approve(1),
+    :log(n: 1, until: :february(4)),
+    :calibrate(Calibration { thruster: 1, from: :february(4), flow: 4, exhaust: 2 }),
+    :log(n: 1, until: :june(3)),
+    :wait_until_june(3),
+    :log(n: 1, until: :june(3)),
+    :allow(Allowance { thruster: 2, from: :june(2), until: :june(4), rate: 4 }),
+    :delete_allowance(4),
+  ]
+
+  with_server(() => compare_after_each(three_allowances + actions))
 }
