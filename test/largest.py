@@ -69,6 +69,11 @@ def maneuver(delta_v, kind="optional", thruster=1):
                 delta_v_mm_per_s=delta_v)
 
 
+def allowance(thruster, starts_at, ends_at, uncertainty=KG):
+    return dict(name="x" * 100, thruster_id=thruster, starts_at=starts_at, ends_at=ends_at,
+                rate_mg_per_day=10 * KG, uncertainty_mg_per_day=uncertainty)
+
+
 def set_up():
     call("PUT", "/craft", craft(100 * KG))
     for thruster in range(1, 101):
@@ -105,6 +110,7 @@ def reprice_while_the_team_works():
     ranked, approved = [call("POST", "/maneuvers", maneuver(50))["id"] for _ in range(2)]
     firing = dict(thruster_id=1, started_at=second(FIRINGS), duration_ms=1)
     estimate = VAGUE_ESTIMATE | {"measured_at": second(0)}
+    routine = allowance(1, second(0), second(60))
     account = dict(name="sam", role="scientist")
 
     def add(path, body):
@@ -113,10 +119,16 @@ def reprice_while_the_team_works():
     def fire():
         return f"/firings/{call('POST', '/firings', dict(firings=[firing]))['firings'][0]['id']}"
 
+    def allow_and_log():
+        path = add("/allowances", routine)
+        call("PUT", f"{path}/logged", dict(until=second(30)))
+        return path
+
     jobs = [
         lambda: call("DELETE", add("/maneuvers", maneuver(50))),
         lambda: call("DELETE", add("/estimates", estimate)),
         lambda: call("DELETE", fire()),
+        lambda: call("DELETE", allow_and_log()),
         lambda: call("PUT", f"/maneuvers/{ranked}/priority", dict(priority=1)),
         lambda: [call(method, f"/maneuvers/{approved}/approval") for method in ["PUT", "DELETE"]],
         lambda: call("PUT", "/craft", craft(100 * KG)),
@@ -135,6 +147,18 @@ def reprice_while_the_team_works():
         repricing.result()
     for id in [ranked, approved]:
         call("DELETE", f"/maneuvers/{id}")
+
+
+def fill_allowances(total_ms):
+    """Each has a hundredth of the firings, which use less than it allows."""
+    span = FIRINGS // 100
+    for n in range(100):
+        (timed if n == 99 else call)("POST", "/allowances",
+                                     allowance(1, second(n * span), second((n + 1) * span)))
+    status, text = send("POST", "/allowances", allowance(2, second(0), second(1)))
+    assert (status, json.loads(text)["code"]) == (409, "quota")
+    lines = timed("GET", "/budget")["allowances"]
+    assert sum(line["expected_mg"] for line in lines) + total_ms == 100 * -(-span * 10 * KG // 86_400)
 
 
 def fill_quotas():
@@ -168,7 +192,8 @@ def use_full_records(total_ms):
     requests = timed("GET", "/budget")["requests"]
     assert set(impact["put_at_risk"]) == {each["id"] for each in requests if not each["fits"]}
 
-    for path in ["/firings?limit=1000", "/estimates", "/calibrations", "/maneuvers?status=flown"]:
+    for path in ["/firings?limit=1000", "/estimates", "/calibrations", "/maneuvers?status=flown",
+                 "/allowances"]:
         timed("GET", path)
 
 
@@ -202,6 +227,17 @@ def use_largest_figures():
     assert used == dict(low_mg=0, best_mg=2_592 * 10**9 - 1, high_mg=5_184 * 10**9 - 1)
 
 
+def replace_an_allowance_with_the_largest():
+    last = call("GET", "/allowances")["items"][-1]
+    timed("PUT", f"/allowances/{last['id']}/logged", dict(until=last["ends_at"]))
+    timed("DELETE", f"/allowances/{last['id']}")
+    timed("POST", "/allowances",
+          allowance(4, "1950-01-01T00:00:00Z", "9999-12-31T23:59:59.999999Z", uncertainty=10 * KG))
+    line = call("GET", "/budget")["allowances"][0]
+    days = (datetime(9999, 12, 31) - datetime(1950, 1, 1)).days + 1
+    assert (line["expected_mg"], line["pessimistic_mg"]) == (days * 10 * KG, days * 20 * KG)
+
+
 servers = []
 try:
     for port in PORTS:
@@ -213,9 +249,11 @@ try:
     race_approvals()
     total_ms = fill_firings()
     reprice_while_the_team_works()
+    fill_allowances(total_ms)
     fill_quotas()
     use_full_records(total_ms)
     fly_every_required_maneuver()
+    replace_an_allowance_with_the_largest()
     use_largest_figures()
 finally:
     for server in servers:
