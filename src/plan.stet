@@ -151,33 +151,50 @@ pub fn Plan.can_approve(self, at: Size) -> Bool {
   @covers(flown)
 }
 
-// Whether the tank could really hold `levels[i]` before burn i, and the last level after them all.
-// It begins with at least the pessimistic estimate, and a burn may be cheaper than its worst case,
-// cut short or skipped.
-pub spec fn Plan.is_possible(self, flown: [Bool], levels: [Int]) -> Bool {
+// The worst case of the routine use before burn `at`. Past the last burn, it's the whole mission's.
+pub spec fn Plan.worst_routine_before(self, at: Int) -> Int {
+  if at < 0 { return 0 }
+  if at < @burns.size { @burns[at].set_aside.pessimistic_mg } else { @set_aside.pessimistic_mg }
+}
+
+// What the tank holds as a stretch of routine use begins, and as it ends.
+pub data Stretch { first_mg: Int, last_mg: Int }
+
+// Whether the mission could really go this way, with stretch i before burn i, and one more after
+// them all. It begins with at least the pessimistic estimate. A stretch or a burn may take anything
+// from nothing to its worst case.
+pub spec fn Plan.is_possible(self, flown: [Bool], stretches: [Stretch]) -> Bool {
   flown.size == @burns.size
-    and levels.size == @burns.size + 1
-    and levels[0] >= @left.low_mg
+    and stretches.size == @burns.size + 1
+    and stretches[0].first_mg >= @left.low_mg
+    and every i, stretch in stretches {
+      0
+        <= stretch.first_mg - stretch.last_mg
+        <= @worst_routine_before(i) - @worst_routine_before(i - 1)
+    }
     and every i in 0..@burns.size {
       0
-        <= (levels[i] - levels[i + 1]) * whole
-        <= if flown[i] { (@dry_mg + levels[i]) * @burns[i].worst } else { 0 }
+        <= (stretches[i].last_mg - stretches[i + 1].first_mg) * whole
+        <= if flown[i] { (@dry_mg + stretches[i].last_mg) * @burns[i].worst } else { 0 }
     }
 }
 
 // The harm that approval guards against: the craft never dips into its reserve, at any point.
-pub proof fn reserve_is_never_touched(plan: Plan, flown: [Bool], levels: [Int]) {
-  require plan.is_covered(flown), plan.is_possible(flown, levels)
-  claim every level in levels { level >= plan.reserve_mg }
+pub proof fn reserve_is_never_touched(plan: Plan, flown: [Bool], stretches: [Stretch]) {
+  require plan.is_covered(flown), plan.is_possible(flown, stretches)
+  claim every stretch in stretches { stretch.first_mg >= stretch.last_mg >= plan.reserve_mg }
 
-  pessimism_holds(plan, flown, levels, plan.burns.size)
+  pessimism_holds(plan, flown, stretches, plan.burns.size)
 }
 
-proof fn pessimism_holds(plan: Plan, flown: [Bool], levels: [Int], count: Int) {
-  require plan.is_possible(flown, levels), 0 <= count <= plan.burns.size
-  claim every i in 0..=count { levels[i] >= plan.left_after(:pessimistic, flown, count) }
+proof fn pessimism_holds(plan: Plan, flown: [Bool], stretches: [Stretch], count: Int) {
+  require plan.is_possible(flown, stretches), 0 <= count <= plan.burns.size
+  claim every i in 0..=count {
+    stretches[i].last_mg
+      >= plan.left_after(:pessimistic, flown, count) - plan.worst_routine_before(count)
+  }
 
-  if count > 0 { pessimism_holds(plan, flown, levels, count - 1) }
+  if count > 0 { pessimism_holds(plan, flown, stretches, count - 1) }
 }
 
 // ## Firings
