@@ -9,7 +9,7 @@ import ./allowances { Allowance }
 import ./calibrations { Calibration }
 import ./craft { Craft }
 import ./maneuvers { Maneuver }
-import ./plan { Burn, Plan, Price, SetAside, Standing }
+import ./plan { Burn, Outlook, Plan, Price, SetAside, Standing }
 import ./propellant
 import ./rocket
 import ./routine { Routine }
@@ -62,6 +62,17 @@ fn Budget.new(
   claim result.maneuvers
     == calibrated.filter(each => each.0.status is not :flown | :canceled).map(each => each.0)
 
+  // Every allowance counts in full, and lightens each maneuver by what's due at its planned time.
+  claim result.routines == routines
+  claim every outlook: Outlook {
+    result.plan.set_aside.mg(outlook)
+      == routines.sum(each => each.due(outlook, each.allowance.ends_at))
+  }
+
+  claim every at, maneuver in result.maneuvers {
+    is_due(result.plan.burns[at].set_aside, routines, maneuver.planned_at)
+  }
+
   // A flown maneuver's firings have already been taken from `left`. `load` leaves those maneuvers
   // out too, but only to save reading them.
   open = calibrated.filter(each => each.0.status is :proposed | :approved)
@@ -78,7 +89,14 @@ fn Budget.new(
   }
 }
 
+spec fn is_due(set_aside: SetAside, routines: [Routine], by: Time) -> Bool {
+  set_aside.expected_mg == routines.sum(each => each.due(:expected, by))
+    and set_aside.pessimistic_mg == routines.sum(each => each.due(:pessimistic, by))
+}
+
 fn burn_for(maneuver: Maneuver, calibration: Calibration, routines: [Routine]) -> Burn {
+  claim is_due(result.set_aside, routines, maneuver.planned_at)
+
   (delta_v, exhaust) = (maneuver.delta_v_mm_per_s, calibration.exhaust_m_per_s)
   Burn {
     standing: standing_of(maneuver),
@@ -120,7 +138,9 @@ pub fn Budget.commitments(self) -> List<Commitment> {
   var commitments = List<Commitment>()
   for at, maneuver in @maneuvers {
     if @plan.burns[at].is_committed() {
-      commitments.push(Commitment { maneuver_id: maneuver.id.value, cost_mg: prices[at].cost_mg })
+      commitment = Commitment { maneuver_id: maneuver.id.value, cost_mg: prices[at].cost_mg }
+      prove @is_commitment(at, commitment)
+      commitments.push(commitment)
     }
   }
 
