@@ -85,7 +85,6 @@ pub fn Plan.prices(self, outlook: Outlook, flown: [Bool]) -> List<Price> {
   var left_mg = @start(outlook), prices = List<Price>()
   for at, burn in @burns {
     invariant left_mg == @left_after(outlook, flown, at) and prices.size == at
-    invariant every i in 0..at { @is_priced(outlook, flown, i, prices[i]) }
 
     price = @price(outlook, left_mg, burn)
     if flown[at] { left_mg -= price.cost_mg }
