@@ -37,7 +37,7 @@ It serves http://127.0.0.1:8080, unless HOST or PORT is set. ADMIN_TOKEN signs i
       "flow_ug_per_s": 2000000, "flow_uncertainty_ug_per_s": 40000,
       "exhaust_m_per_s": 2000, "exhaust_uncertainty_m_per_s": 30}'
 
-To upgrade, stop every old copy first. The new build brings the stored firings' figures up to date as it starts, and a build that charged a whole firing at one calibration won't start after that.
+To upgrade, stop every old copy first. The new build brings the stored firings' figures up to date as it starts, and a build from before allowances won't start after that, since it would ignore them.
 
 ## Routes
 
@@ -46,19 +46,42 @@ Anyone who's signed in may read everything. An engineer may do all that a scient
 | Route | Who | What it does |
 |-|-|-|
 | `GET /propellant` | | What's left, its uncertainty, each thruster's use, and the tank estimates that disagree. `left.low_mg` is the pessimistic estimate |
-| `GET /budget` | | The margin above the reserve, the required maneuvers, and the requests in priority order, each with its prices and whether it `fits` |
+| `GET /budget` | | The margin above the reserve, the required maneuvers, and the requests in priority order, each with its prices and whether it `fits`. Its `allowances` say what each sets aside |
 | `GET /craft`, `/thrusters`, `/calibrations`, `/firings`, `/estimates`, `/maneuvers`, `/maneuvers/:id` | | The records. Each calibration has its `impact`. A long list has a `next`, to send as `?after=` |
+| `GET /allowances` | | All of them, by `starts_at`, each with its `impact` |
 | `POST /maneuvers` | scientist | Proposes one. Only a manager may give the `kind` "required" |
 | `DELETE /maneuvers/:id` | scientist | Cancels their own proposal. A manager may cancel any that hasn't been flown |
-| `POST /thrusters`, `/calibrations`, `/estimates` | engineer | Adds one |
+| `POST /thrusters`, `/calibrations`, `/estimates`, `/allowances` | engineer | Adds one |
 | `POST /firings` | engineer | Records up to 1,000, or none if one is refused. A firing's `maneuver_id` says which maneuver it completed. If it used too little for that, the refusal is 409, with the `code` "short_burn" |
 | `DELETE /firings/:id`, `/estimates/:id` | engineer | Takes back a mistake |
+| `PUT /allowances/:id/logged` | engineer | Takes `{"until": time}`, to say that all earlier firings have been entered |
+| `DELETE /allowances/:id` | manager | Stops it counting or being listed |
 | `PUT /craft` | manager | Sets the dry mass, the load and the reserve |
 | `PUT /maneuvers/:id/priority` | manager | Takes `{"priority": 1}` |
 | `PUT`, `DELETE /maneuvers/:id/approval` | manager | Approves, or withdraws that. A refusal is 409, with the `code` "unaffordable" |
 | `POST /accounts`, `/accounts/:id/token` | manager | Adds `{"name": "ann", "role": "scientist"}`, and gives them a token in place of their last. The first manager's is only replaced by changing ADMIN_TOKEN |
 
-Calibrations and firings can be filtered by `?thruster_id=`, firings by `?maneuver_id=`, and maneuvers by `?status=`. A change that's sent again with the same Idempotency-Key header is made once. The quotas are 100 thrusters, 20,000 tank estimates, and 1,000 open maneuvers of each kind, and src/units.stet has each figure's range. With those full and 200,000 firings, the budget takes about a second, and repricing every firing about 45 seconds. A calibration that reprices few may still take five, if it's dated before them all. Changes to the records take turns, so others wait for that, for up to two minutes. Each holds a database connection meanwhile, so if a dozen or more pile up, reading the budget waits too.
+Calibrations and firings can be filtered by `?thruster_id=`, firings by `?maneuver_id=`, and maneuvers by `?status=`. A change that's sent again with the same Idempotency-Key header is made once. The quotas are 100 thrusters, 100 allowances, 20,000 tank estimates, and 1,000 open maneuvers of each kind, and src/units.stet has each figure's range. With those full and 200,000 firings, the budget takes a second or two, adding an allowance twice that, and repricing every firing about a minute. A calibration that reprices few may still take five, if it's dated before them all. Changes to the records take turns, so others wait for that, for up to two minutes. Each holds a database connection meanwhile, so if a dozen or more pile up, reading the budget waits too.
+
+## Routine use
+
+An allowance sets propellant aside for what a thruster spends every day. To go on from the example above:
+
+    api /allowances --json '{"name": "attitude control", "thruster_id": 1,
+      "starts_at": "2026-07-01T00:00:00Z", "ends_at": "2030-07-01T00:00:00Z",
+      "rate_mg_per_day": 5000, "uncertainty_mg_per_day": 1000}'
+    api /budget  # It sets aside 7,305,000 mg, or 8,766,000 at worst.
+
+    # A firing that names no maneuver is routine. This one's 120,000 mg come out of the allowance.
+    api /firings --json '{"firings": [
+      {"thruster_id": 1, "started_at": "2026-08-30T12:00:00Z", "duration_ms": 60000}]}'
+    api /budget  # 7,185,000 and 8,646,000
+
+    # There were no others before September, so this frees the rest of July and August.
+    api /allowances/1/logged -X PUT --json '{"until": "2026-09-01T00:00:00Z"}'
+    api /budget  # 6,995,000 and 8,394,000
+
+**`logged_until` is taken on trust.** Nothing checks that the earlier firings have all been entered. If some are missing, the budget shows more than there is, until they're entered or it's moved back. Time passing frees nothing, since telemetry comes late, so even an allowance that's over counts until it's logged.
 
 ## Completing a maneuver
 
@@ -77,14 +100,17 @@ A proof can't see what a SQL statement does. So each of these is about the rows 
 - **What's left.** If the load, the use and the tank estimates are within their uncertainties, the true amount is in the range, and no estimate is said to disagree. While none disagrees, the range is inside the one that the load and the firings give alone. Which firings come before each estimate or are under way, and how much an estimate narrows the range, are only tested.
 - **Estimates that disagree.** Whatever estimates are entered, the pessimistic figure is never more than the most that the load allows, or that any one estimate allows, less the use since. An estimate that's wholly above the range doesn't raise it, and one that's wholly below lowers it to its own low end. That it then stays down through later estimates, beyond those two limits, is only tested.
 - **The expected figure.** Whatever estimates are entered, it's within the range, and never more than the most that the load and the firings allow. That no estimate raises it from the first that disagrees on is proved of each step, given that it's in dispute, and only tested of a whole mission.
-- **Prices.** Each maneuver is priced at the mass that the ones flown before it leave, rounded up. The share of that mass that it burns comes from the rocket equation in floats. That, the choice of its calibration and exhaust speed, that the reply takes just the required and approved ones as flown, and the maneuvers' order in time are only tested.
+- **What's set aside.** Given the use of an allowance's routine firings and when the latest ended, it sets aside just what NOTES.md says, and never less by a later time. The plan counts all of that, for every allowance that was read. Finding those firings and adding them up, which is done in SQL, and putting the figures in the reply are only tested.
+- **A routine firing is charged once.** If an allowance's firings have kept within its rate, they and what it still sets aside add up to what it would set aside without them.
+- **Time to come keeps its rate.** An allowance sets aside its full rate for all the time that's after both `logged_until` and its latest routine firing. Each stretch of that time gets its own share, less under a milligram of rounding. The route never logs an allowance to a future time. That a new one is logged to its start, and that a firing can't end in the future, are only tested.
+- **Prices.** Each maneuver is priced at the mass that's left after the ones flown before it and what's set aside by its planned time, rounded up. The share of that mass that it burns comes from the rocket equation in floats. That, the choice of its calibration and exhaust speed, that the reply takes just the required and approved ones as flown, and the maneuvers' order in time are only tested.
 - **A firing replaces its planned cost.** The budget plans each open maneuver that was read once, and none that's flown or canceled. If the next burn is flown and takes just its price from the tank, the plan leaves what it did before, and if it takes less, at least as much. That a maneuver reads as flown exactly when a firing names it, and burns that are flown out of order, are only tested.
 - **No short burn completes a maneuver.** The check refuses firings exactly when they name a required or approved maneuver, and use less than 90% of its expected cost. `POST /firings` only succeeds if the firings in its reply pass that for every such maneuver, on a budget that was loaded before any was saved, or if the database said that they name no such maneuver. That answer, and that `GET /budget` shows the same cost, are only tested.
-- **The check for approval,** which the route calls, passes exactly when the pessimistic estimate covers that maneuver, every required and approved one, and the reserve. If it passes, the route goes on to approve the maneuver, and if not, the request fails.
+- **The check for approval,** which the route calls, passes exactly when the pessimistic estimate covers that maneuver, every required and approved one, every allowance and the reserve. If it passes, the route goes on to approve the maneuver, and if not, the request fails.
 - **No route skips that check.** One function gives a statement the right to approve a maneuver. It's only called once the check has passed for that maneuver, on a budget that was loaded in the same transaction and since any other approval. That transaction has written nothing else that the budget depends on. That other statements can't approve is checked on every write.
 - **Changes take turns.** A change asks for its turn before it writes any of the mission's records, and reads none before that. That the database's lock then keeps the others out is only tested.
-- **The reserve.** A plan that's covered never dips into it, at any point, if the tank holds at least the pessimistic estimate and no burn is worse than its worst case.
-- **Which requests fit.** Those that fit are covered all together, with every required maneuver. While the commitments are covered they all fit, and a proposal fits exactly when it's covered along with them and the proposals of higher priority that fit. Once they aren't, no proposal fits, and the approved requests are served in the same way after the required ones. Every request is ranked once, by priority and then by age. Putting these answers in the reply is only tested.
+- **The reserve.** A plan that's covered never dips into it, at any point, if the tank holds at least the pessimistic estimate and no burn, or stretch of routine use before or after one, is worse than its worst case. A stretch's worst case is what the pessimistic outlook sets aside for it.
+- **Which requests fit.** Those that fit are covered all together, with every required maneuver and allowance. While the commitments are covered they all fit, and a proposal fits exactly when it's covered along with them and the proposals of higher priority that fit. Once they aren't, no proposal fits, and the approved requests are served in the same way after the required ones. Every request is ranked once, by priority and then by age. Putting these answers in the reply is only tested.
 
 ## What's checked as it runs
 
@@ -92,11 +118,12 @@ These aren't proved, but a request that would break one fails and changes nothin
 
 - At every commit, the database checks that each firing's use and bounds are those of the calibrations in force during it, and that it names the one in force when it began, unless it's been deleted. So a calibration can't be saved without repricing the firings that it covers any part of.
 - It also checks that a firing's end matches its duration, and that a thruster's firings don't overlap.
+- It checks that a thruster's allowances don't overlap either, and that each is logged to a time within its span.
 - Each of the service's writes to a maneuver, other than the approval above, is refused if it would approve an optional one. That doesn't bind someone who writes to the database directly.
 - `GET /propellant` adds up the recorded and the worst-case use twice, by thruster and between estimates, and fails if the totals differ. The budget uses the second sum without comparing them.
 
 ## What's only tested
 
-Besides what's named above: which maneuvers a calibration puts at risk, who may do what, and callers who act at the same time or retry.
+Besides what's named above: which maneuvers a calibration or an allowance puts at risk, who may do what, and callers who act at the same time or retry.
 
 src/model.tests runs generated missions on the server and on plain lists, and compares the propellant and the whole budget after each step. src/propellant.tests follows a real tank, to see that the truth stays in the range. test/largest.py races two copies of the built program, reprices while every kind of write goes on, and fills its quotas, and slow/long_mission.sh does so with 200,000 firings.

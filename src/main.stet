@@ -1,14 +1,15 @@
 // An HTTP service that works out how much propellant a probe has left, and which maneuvers it can
 // still afford. Any number of copies can share the database.
 //
-// flow, ledger, rocket and plan do the arithmetic, and use no database. propellant and budget feed
-// them from the tables in database.stet, and access.stet says who may change those.
+// flow, ledger, rocket, routine and plan do the arithmetic, and use no database. propellant and
+// budget feed them from the tables in database.stet, and access.stet says who may change those.
 //
 // What must never happen, and what stops it (NOTES.md has the rules in full):
 // - A maneuver is approved that isn't covered. The claims below put plan's proved check before each
 //   approval, and changes take turns, so what it read is still true at the commit.
 // - A firing is charged twice. The database refuses one that overlaps another, and a maneuver's
-//   planned cost is dropped by the very row that records its firing.
+//   planned cost is dropped by the very row that records its firing. A routine firing's row
+//   replaces its share of an allowance in the same way.
 // - A figure goes stale. Only each firing's own use is stored, and a calibration reprices those in
 //   its own transaction, or the database refuses it. Totals and prices are worked out for each
 //   request.
