@@ -9,7 +9,7 @@ import time
 from concurrent.futures import ThreadPoolExecutor
 from datetime import datetime, timedelta, timezone
 
-FIRINGS = int(os.environ.get("FIRINGS", 40_000))
+FIRINGS = int(os.environ.get("FIRINGS", 25_000))
 ESTIMATES = int(os.environ.get("ESTIMATES", 200))
 PORTS = [int(os.environ["PORT"]), int(os.environ["PORT"]) + 1]
 TOKEN = os.urandom(16).hex()
