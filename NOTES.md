@@ -2,13 +2,16 @@
 
 ## Open questions
 
-None.
+- **May the manager change an approved optional maneuver so that it isn't covered?** The ticket lets
+  them change any that's still to be flown, and it keeps its status. But a small maneuver could then be
+  approved and made any size, which would break rule 1. So for now that change is refused, as
+  `unaffordable`. They can withdraw the approval first, which keeps the id and the priority.
 
 ## What must always hold
 
 1. An optional maneuver is approved only if the pessimistic estimate still covers it, every required
    maneuver, every other approved one, every allowance and the reserve, even when people act at the
-   same moment.
+   same moment. Changing an approved one's time or size is no way around that.
 2. Nothing is charged twice. A completed firing replaces its maneuver's planned cost, a routine firing
    within its allowance replaces what was set aside for it, and a firing that's entered again is
    refused.
@@ -29,6 +32,11 @@ None.
    and no burn or stretch of routine use takes more than its worst case.
 10. Whatever is entered or logged, an allowance sets aside its full rate for the time that's still to
     come.
+11. A change to a maneuver's plan alters only that maneuver's time and size, and one that's refused
+    alters nothing.
+12. A changed maneuver is in the budget once, at its new figures.
+13. A maneuver that's been flown or canceled never changes its time or size, even when people act at
+    the same moment.
 
 ## Other rules
 
@@ -42,7 +50,8 @@ None.
 - A calibration or an allowance puts a maneuver at risk if it fitted just before and doesn't just
   after. That's saved with it, so the craft's figures have to be set before the first one. A saved
   impact never changes, even if an upgrade reprices firings.
-- A firing or a maneuver is refused if its thruster has no calibration in force at its time.
+- A firing, a maneuver or a change of plan is refused if the thruster has no calibration in force at
+  its time.
 - A firing's parts are timed to the microsecond, added exactly and rounded once. Its recorded use is
   the nearest milligram, with a half going up, and its bounds are rounded outward.
 - A thruster's firings can't overlap, but one may begin as another ends.
@@ -80,6 +89,14 @@ None.
 - An approval doesn't lapse when it's no longer covered, since its commands may already be on the
   craft. The maneuver is still charged, the budget shows that it doesn't fit, and nothing more can be
   approved until the commitments are covered again, as when the manager withdraws enough approvals.
+- A change to an approved optional maneuver is refused if it leaves the pessimistic margin both below
+  zero and lower than it was. So one that's no longer covered may still be made cheaper, or sent as it
+  is. A proposal or a required maneuver is changed whether or not it's affordable.
+- A change of plan is refused for the first of these that applies: 400, 404, 403, `closed`,
+  `not_calibrated` and `unaffordable`. Whoever proposed a maneuver that's since been flown or canceled
+  gets `closed`, even if it had been approved.
+- A change of plan may be to a time in the past, and uses none of the quota. The earlier figures aren't
+  kept, and no impact is saved.
 - Scientists share one quota, so one who makes 1,000 proposals keeps the others from making any until
   some are canceled.
 - A thruster's allowances can't overlap, but one may begin as another ends. Once there are 100, even
