@@ -124,7 +124,7 @@ pub type Maneuvers {}
 
 Maneuvers is tables.Shared {
   name = "maneuver"
-  fixed = ["kind", "thruster_id", "planned_at", "delta_v_mm_per_s", "proposed_by"]
+  fixed = ["kind", "thruster_id", "proposed_by"]
 }
 
 pub Maneuvers is row_ids.Table {
@@ -134,18 +134,28 @@ pub Maneuvers is row_ids.Table {
 
 pub fn maneuvers() -> Rows<Maneuvers> { Maneuvers.rows().read_only() }
 
+// A write through these rows can't change a maneuver's time or size.
+fn maneuvers_as_planned() -> Writable<Maneuvers, Everyone> {
+  Maneuvers.rows().restrict_to("true", after_write: """
+    not exists (
+      select 1 from {maneuvers()} as earlier
+      where earlier.id = maneuver.id and (earlier.planned_at, earlier.delta_v_mm_per_s)
+        <> (maneuver.planned_at, maneuver.delta_v_mm_per_s))
+    """)
+}
+
 // The manager may write any maneuver, and others only their own proposals. Nobody can approve an
 // optional one through these rows, though one that's approved already may stay so.
 pub fn maneuvers_for(user: MaybeStaff<Text>) -> Writable<Maneuvers, Everyone> {
   if user.staff is some(manager) { return all_maneuvers_for(manager) }
-  Maneuvers.rows().restrict_to(
+  maneuvers_as_planned().restrict_to(
     "proposed_by = {account_id(user.caller)} and kind = 'optional' and decision <> 'approved'"
   )
 }
 
 // The subquery sees the table as it was before the write.
 pub fn all_maneuvers_for(_: Manager) -> Writable<Maneuvers, Everyone> {
-  Maneuvers.rows().restrict_to("true", after_write: """
+  maneuvers_as_planned().restrict_to("true", after_write: """
     kind = 'required' or decision <> 'approved' or exists (
       select 1 from {maneuvers()} as earlier
       where earlier.id = maneuver.id and earlier.decision = 'approved')
@@ -154,7 +164,27 @@ pub fn all_maneuvers_for(_: Manager) -> Writable<Maneuvers, Everyone> {
 
 // The only way to approve an optional maneuver. A claim in main.stet says when it may be called.
 pub fn maneuver_to_approve(_: Manager, id: Int) -> Writable<Maneuvers, Everyone> {
-  Maneuvers.rows().restrict_to("id = {id}")
+  maneuvers_as_planned().restrict_to("id = {id}")
+}
+
+// The only way to change a maneuver's time and size, and it can change nothing else. It reaches
+// one that's still to be flown, if the caller is the manager or it's their own proposal.
+pub fn maneuver_to_replan(user: MaybeStaff<Text>, id: Int) -> Writable<Maneuvers, Everyone> {
+  open = Maneuvers.rows()
+    .restrict_to(
+      """
+        id = {id} and decision <> 'canceled'
+          and not exists (select 1 from {firings()} where firing.maneuver_id = maneuver.id)
+        """,
+      after_write: """
+        exists (
+          select 1 from {maneuvers()} as earlier
+          where earlier.id = {id} and (earlier.id, earlier.name, earlier.decision, earlier.priority)
+            is not distinct from (maneuver.id, maneuver.name, maneuver.decision, maneuver.priority))
+        """,
+    )
+  if user.staff is not none { return open }
+  open.where("proposed_by = {account_id(user.caller)} and decision = 'proposed'")
 }
 
 pub type Impacts {}

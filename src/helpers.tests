@@ -129,6 +129,11 @@ pub fn prioritize(maneuver: Int, priority: Int, client: TestClient = manager()) 
   client.put("/maneuvers/{maneuver}/priority", json.object().int("priority", priority).finish())
 }
 
+pub fn replan(maneuver: Int, at: Str, delta_v: Int, client: TestClient = manager()) -> Reply {
+  body = json.object().text("planned_at", at).int("delta_v_mm_per_s", delta_v)
+  client.put("/maneuvers/{maneuver}/plan", body.finish())
+}
+
 pub fn flying_json(maneuver: Int, thruster: Int, at: Str, ms: Int) -> Text {
   json.object()
     .int("thruster_id", thruster)

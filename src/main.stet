@@ -34,6 +34,7 @@ import ./estimates
 import ./firings
 import ./maneuvers
 import ./propellant
+import ./replanning
 import ./thrusters
 
 // A change takes its turn before it writes any of the mission's records, and reads none before
@@ -46,6 +47,7 @@ claim before access.estimates_for inside db.change { access.take_turn returned _
 claim before access.maneuvers_for inside db.change { access.take_turn returned _ }
 claim before access.all_maneuvers_for inside db.change { access.take_turn returned _ }
 claim before access.maneuver_to_approve inside db.change { access.take_turn returned _ }
+claim before access.maneuver_to_replan inside db.change { access.take_turn returned _ }
 claim before access.impacts_for inside db.change { access.take_turn returned _ }
 claim before access.allowances_for inside db.change { access.take_turn returned _ }
 claim before access.allowances_to_void inside db.change { access.take_turn returned _ }
@@ -74,6 +76,7 @@ claim before access.maneuver_to_approve inside db.change {
     and not access.estimates_for called
     and not access.maneuvers_for called
     and not access.all_maneuvers_for called
+    and not access.maneuver_to_replan called
     and not access.allowances_for called
     and not access.allowances_to_void called
 }
@@ -90,6 +93,7 @@ fn add_routes(edit router: http.Router<Text>) {
   allowances.add_routes(edit router)
   budget.add_routes(edit router)
   approvals.add_routes(edit router)
+  replanning.add_routes(edit router)
   router.health("/healthz", () => true)
 }
 

@@ -5,7 +5,7 @@ import server/scenarios { anonymous }
 import server/test_db
 import ./helpers {
   add_thruster, allow, approve, calibrate, estimate, fire, fly, join, kg, log_until, manager,
-  prioritize, propose, second, set_craft, with_server,
+  midnight, prioritize, propose, replan, second, set_craft, with_server,
 }
 
 with scenarios
@@ -50,12 +50,13 @@ fn set_up_team(name: Str) -> Customer {
   ids = [1, 2, 3].map(day => propose(thruster, 1000, day, client: scientist).int_at("id"))
   _ = prioritize(ids[0], 1, boss)
   _ = approve(ids[0], boss)
+  _ = replan(ids[1], midnight("2027-07-01"), 2000, scientist)
   _ = fly(ids[2], thruster, second(5), 500)
 
   Customer {
     people: [copy boss, copy engineer, copy scientist],
     refused: [
-      (copy scientist, "POST PUT DELETE /* except /maneuvers /maneuvers/:id"),
+      (copy scientist, "POST PUT DELETE /* except /maneuvers /maneuvers/:id /maneuvers/:id/plan"),
       (copy engineer, "POST PUT DELETE /accounts/*"),
       (copy engineer, "PUT /craft"),
       (copy engineer, "DELETE /allowances/:id"),

@@ -125,7 +125,7 @@ pub fn open_request(edit tx: Tx, id: Int) -> Maneuver {
   maneuver
 }
 
-fn closed(maneuver: Maneuver) -> error.Error {
+pub fn closed(maneuver: Maneuver) -> error.Error {
   error.conflict("That maneuver has been {maneuver.status}.", code: "closed")
 }
 
@@ -139,12 +139,17 @@ fn set_priority(manager: Manager, edit tx: Tx, id: Int, new: NewPriority) {
   )
 }
 
+// Whether the caller may change or cancel it, for as long as it's open.
+pub fn may_alter(user: MaybeStaff<Text>, maneuver: Maneuver) -> Bool {
+  is_own_proposal =
+    maneuver.proposed_by == access.account_id(user.caller) and maneuver.status is not :approved
+  user.staff is not none or is_own_proposal
+}
+
 fn cancel(user: MaybeStaff<Text>, edit tx: Tx, id: Int) {
   access.take_turn(edit tx)
   maneuver = error.found(find(edit tx, id))
-  is_own_proposal =
-    maneuver.proposed_by == access.account_id(user.caller) and maneuver.status is not :approved
-  if user.staff is none and not is_own_proposal {
+  if not may_alter(user, maneuver) {
     fail error.forbidden("Only the manager cancels an approved maneuver, or another person's.")
   }
 

@@ -1,0 +1,32 @@
+// A maneuver is moved or resized where it stands, so it keeps its id and its place in the queue.
+import error
+import json { Json }
+import server/db { Tx }
+import server/http { MaybeStaff }
+import server/verbs { Verbs }
+import ./access
+import ./calibrations
+import ./maneuvers
+import ./units { DeltaV, Time }
+
+pub fn add_routes(edit router: http.Router<Text>) {
+  router.change("PUT /maneuvers/:id/plan", change_plan)
+}
+
+data NewPlan is Json { planned_at: Time, delta_v_mm_per_s: DeltaV }
+
+fn change_plan(user: MaybeStaff<Text>, edit tx: Tx, id: Int, new: NewPlan) {
+  access.take_turn(edit tx)
+  maneuver = error.found(maneuvers.find(edit tx, id))
+  if not maneuvers.may_alter(user, maneuver) {
+    fail error.forbidden("Only the manager changes an approved maneuver, or another person's.")
+  }
+
+  if maneuver.status is :flown | :canceled { fail maneuvers.closed(maneuver) }
+  _ = calibrations.in_force(edit tx, [(maneuver.thruster_id, new.planned_at)])
+
+  tx.must_change("""
+    update {access.maneuver_to_replan(user, id)}
+    set planned_at = {new.planned_at}, delta_v_mm_per_s = {new.delta_v_mm_per_s}
+    """)
+}

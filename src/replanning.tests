@@ -1,0 +1,177 @@
+import server/scenarios { Reply, TestClient }
+import ./helpers {
+  add_thruster, allow, approve, calibrate, fly, join, kg, manager, midnight, prioritize, propose_at,
+  replan, set_craft, status_of, with_server,
+}
+
+with scenarios
+
+// Maneuver 1 is required, 100 m/s in 2031. Maneuver 2 is 60 m/s in 2030, and was proposed by the
+// scientist whom the scene is given. Both fit.
+fn with_mission(scene: fn(TestClient)) {
+  with_server(() => {
+    sam = join("sam", "scientist")
+    _ = set_craft(uncertainty: kg)
+    _ = calibrate(add_thruster(), new_year(2026), 2_000_000, 40_000, exhaust: 2200)
+    _ = propose_at(new_year(2031), 1, 100_000, kind: "required")
+    _ = propose_at(new_year(2030), 1, 60_000, client: sam)
+    expect margins() == (45_563_036, 44_607_473)
+    scene(sam)
+  })
+}
+
+fn new_year(year: Int) -> Text { midnight("{year}-01-01") }
+
+fn margins() -> (Int, Int) {
+  reply = manager().get("/budget")
+  (reply.int_at("margin.expected_mg"), reply.int_at("margin.pessimistic_mg"))
+}
+
+// The expected and the pessimistic figure of a line in the budget.
+fn priced(line: Str, field: Str) -> (Int, Int) {
+  reply = manager().get("/budget")
+  (reply.int_at("{line}.expected.{field}"), reply.int_at("{line}.pessimistic.{field}"))
+}
+
+fn column(path: Str, list: Str, field: Str) -> Text {
+  reply = manager().get(path)
+  List.filled_by(reply.int_at("{list}.size"), n => reply.json_at("{list}.{n}.{field}")).join(" ")
+}
+
+fn bodies(paths: [Str]) -> List<Text> { paths.map(path => "{manager().get(path).body}") }
+
+// What no change of plan may touch.
+fn other_records() -> List<Text> { bodies(["/propellant", "/calibrations", "/allowances"]) }
+
+fn everything() -> List<Text> { bodies(["/maneuvers", "/budget"]) + other_records() }
+
+fn refusal(reply: Reply) -> (Int, Text) { (reply.status(), reply.text_at("code")) }
+
+test "a scientist moves and resizes their proposal, and sending that again changes nothing" {
+  with_mission(sam => {
+    expect replan(2, new_year(2032), 50_000, sam).status() == 204
+    expect column("/maneuvers", "items", "id") == "1 2" and status_of(2) == "proposed"
+    expect priced("requests.0", "mass_mg") == (955_563_036, 954_607_473)
+    expect priced("requests.0", "cost_mg") == (21_472_413, 21_450_941)
+    expect column("/budget", "requests", "fits") == "true"
+    expect margins() == (45_563_036, 44_607_473)
+
+    before = everything()
+    expect replan(2, new_year(2032), 50_000, sam).status() == 204 and everything() == before
+  })
+}
+
+test "a changed request keeps its place in the queue" {
+  with_mission(sam => {
+    _ = propose_at(new_year(2030), 1, 60_000)
+    for id in [2, 3] { _ = prioritize(id, 1) }
+    expect column("/budget", "requests", "fits") == "true false"
+
+    expect replan(2, new_year(2030), 61_000, sam).status() == 204
+    expect column("/budget", "requests", "id") == "2 3"
+    expect column("/budget", "requests", "priority") == "1 1"
+    expect priced("requests.0", "cost_mg") == (27_346_401, 27_319_054)
+    expect column("/budget", "requests", "fits") == "true false"
+
+    expect replan(2, new_year(2030), 200_000, sam).status() == 204
+    expect column("/budget", "requests", "id") == "2 3"
+    expect column("/budget", "requests", "fits") == "false true"
+  })
+}
+
+test "only the manager changes an approved maneuver, which stays approved" {
+  with_mission(sam => {
+    _ = approve(2)
+    expect margins() == (19_854_391, 18_924_536)
+    expect replan(2, midnight("2030-01-15"), 62_000, sam).status() == 403
+    expect replan(2, midnight("2030-01-15"), 62_000).status() == 204 and status_of(2) == "approved"
+    expect priced("requests.0", "cost_mg") == (27_788_416, 27_760_627)
+    expect priced("required.0", "cost_mg") == (43_202_131, 43_158_929)
+    expect margins() == (19_009_453, 18_080_444)
+  })
+}
+
+test "a required maneuver may be made unaffordable, and a short burn goes by its new size" {
+  with_mission(_ => {
+    expect replan(1, new_year(2031), 250_000).status() == 204
+    expect margins() == (-17_417_528, -18_310_111)
+    expect ["required", "requests"].all(list => column("/budget", list, "fits") == "false")
+
+    expect replan(1, new_year(2031), 50_000).status() == 204
+    expect priced("required.0", "cost_mg") == (22_470_954, 22_448_483)
+    expect refusal(fly(1, 1, midnight("2026-03-01"), 10_111_929)) == (409, "short_burn")
+    expect fly(1, 1, midnight("2026-03-01"), 10_111_930).status() == 201
+    expect refusal(replan(1, new_year(2031), 50_000)) == (409, "closed")
+  })
+}
+
+test "a moved maneuver goes by the calibration and what's set aside at its new time" {
+  with_mission(_ => {
+    _ = calibrate(1, new_year(2032), 2_000_000, 40_000, exhaust: 2000)
+    _ = allow(1, new_year(2026), new_year(2033))
+    expect margins() == (33_183_745, 29_752_324)
+
+    before = other_records()
+    expect replan(1, new_year(2032), 100_000).status() == 204
+    expect priced("required.0", "mass_mg") == (989_045_000, 985_854_000)
+    expect priced("required.0", "cost_mg") == (48_236_294, 48_080_667)
+    expect margins() == (28_978_706, 25_577_333) and other_records() == before
+  })
+}
+
+test "a change that's refused alters nothing" {
+  with_mission(sam => {
+    before = everything()
+    for other in [join("sue", "scientist"), join("eve", "engineer")] {
+      expect replan(2, new_year(2032), 50_000, other).status() == 403
+    }
+
+    expect replan(1, new_year(2032), 50_000, sam).status() == 403
+    expect replan(99, new_year(2032), 50_000).status() == 404
+    for body in [
+      `{"planned_at": "2032-01-01T00:00:00Z", "delta_v_mm_per_s": 0}`,
+      `{"planned_at": "2032-01-01T00:00:00Z", "delta_v_mm_per_s": 100000001}`,
+      `{"planned_at": "1949-12-31T23:59:59Z", "delta_v_mm_per_s": 50000}`,
+      `{"planned_at": "2032-01-01T00:00:00Z"}`,
+      `{"delta_v_mm_per_s": 50000}`,
+      `{"planned_at": "2032-01-01T00:00:00Z", "delta_v_mm_per_s": 50000, "thruster_id": 1}`,
+    ] {
+      expect manager().put("/maneuvers/2/plan", body).status() == 400
+    }
+
+    expect refusal(replan(2, midnight("2025-12-31"), 60_000)) == (409, "not_calibrated")
+    expect everything() == before
+  })
+}
+
+test "refusals come in the order 404, 403, closed and not_calibrated" {
+  with_mission(sam => {
+    (sue, too_early) = (join("sue", "scientist"), midnight("2025-12-31"))
+    _ = manager().delete("/maneuvers/2")
+    before = everything()
+    expect [99, 2].map(id => replan(id, too_early, 60_000, sue).status()) == [404, 403]
+    for client in [copy sam, manager()] {
+      expect refusal(replan(2, too_early, 60_000, client)) == (409, "closed")
+    }
+
+    expect everything() == before
+  })
+}
+
+test "an engineer moves their proposal into the past, which alters just its time and size" {
+  with_mission(_ => {
+    eve = join("eve", "engineer")
+    _ = propose_at(new_year(2033), 1, 1234, client: eve)
+    _ = prioritize(3, 7)
+    paths: List<Str> = ["/maneuvers/1", "/maneuvers/2", "/maneuvers/3"]
+    expected = bodies(paths).map(body => body.replace("2033-", "2026-").replace(":1234,", ":4321,"))
+    expect replan(3, new_year(2026), 4321, eve).status() == 204 and bodies(paths) == expected
+  })
+}
+
+test "the figures that a maneuver shows can be sent back, to the microsecond" {
+  with_mission(sam => {
+    expect replan(2, "2030-01-01T01:00:00.000001+01:00", 60_000, sam).status() == 204
+    expect sam.get("/maneuvers/2").text_at("planned_at") == "2030-01-01T00:00:00.000001Z"
+  })
+}
