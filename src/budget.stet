@@ -32,12 +32,13 @@ pub type Budget { maneuvers: List<Maneuver>, routines: List<Routine>, plan: Plan
     }
   }
 
-pub fn load(edit tx: Tx) -> Budget {
+pub fn load(edit tx: Tx) -> Budget { load_at(edit tx, Clock.now()) }
+
+pub fn load_at(edit tx: Tx, now: Moment) -> Budget {
   figures = craft.load(edit tx)
   open = tx.all<Maneuver>("select * from {maneuvers.open()} order by planned_at, id")
 
   // One that's overdue can't be flown before now, so an older calibration would be the wrong one.
-  now = Clock.now()
   times = open.map(maneuver => (maneuver.thruster_id, Time(max(maneuver.planned_at, now))))
   in_force = calibrations.in_force(edit tx, times)
   calibrated = List.filled_by(open.size, at => (open[at], in_force[at]))
@@ -118,6 +119,12 @@ pub fn Budget.can_afford(self, id: Int) -> Bool {
 
   at = @maneuvers.find_where(maneuver => maneuver.id.value == id) else panic("it isn't open")
   @plan.can_approve(at)
+}
+
+// Whether an approval still stands after its maneuver has been changed. If the commitments weren't
+// covered before, they needn't be now, but they mustn't be further from it.
+pub fn keeps_approval(before: Budget, after: Budget) -> Bool {
+  after.margin().pessimistic_mg >= min(before.margin().pessimistic_mg, 0)
 }
 
 // A required or approved maneuver, with its expected cost.

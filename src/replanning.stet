@@ -5,6 +5,7 @@ import server/db { Tx }
 import server/http { MaybeStaff }
 import server/verbs { Verbs }
 import ./access
+import ./budget
 import ./calibrations
 import ./maneuvers
 import ./units { DeltaV, Time }
@@ -25,6 +26,27 @@ fn change_plan(user: MaybeStaff<Text>, edit tx: Tx, id: Int, new: NewPlan) {
   if maneuver.status is :flown | :canceled { fail maneuvers.closed(maneuver) }
   _ = calibrations.in_force(edit tx, [(maneuver.thruster_id, new.planned_at)])
 
+  if maneuver.kind is :optional and maneuver.status is :approved {
+    save_approved(user, edit tx, id, new)
+  } else {
+    save(user, edit tx, id, new)
+  }
+}
+
+// Without this check, a small maneuver could be approved and then made any size.
+fn save_approved(user: MaybeStaff<Text>, edit tx: Tx, id: Int, new: NewPlan) {
+  now = Clock.now()  // Both budgets are for this moment, so that only the change sets them apart.
+  before = budget.load_at(edit tx, now)
+  save(user, edit tx, id, new)
+  if not budget.keeps_approval(before, budget.load_at(edit tx, now)) {
+    fail error.conflict(
+      "The pessimistic estimate wouldn't cover that change. Withdraw the approval to make it.",
+      code: "unaffordable",
+    )
+  }
+}
+
+fn save(user: MaybeStaff<Text>, edit tx: Tx, id: Int, new: NewPlan) {
   tx.must_change("""
     update {access.maneuver_to_replan(user, id)}
     set planned_at = {new.planned_at}, delta_v_mm_per_s = {new.delta_v_mm_per_s}

@@ -175,3 +175,51 @@ test "the figures that a maneuver shows can be sent back, to the microsecond" {
     expect sam.get("/maneuvers/2").text_at("planned_at") == "2030-01-01T00:00:00.000001Z"
   })
 }
+
+test "a maneuver can't be approved while it's small, and then grown past what's covered" {
+  with_mission(_ => {
+    _ = approve(2)
+    before = everything()
+    expect refusal(replan(2, new_year(2030), 200_000)) == (409, "unaffordable")
+    expect refusal(replan(2, new_year(2025), 200_000)) == (409, "not_calibrated")
+    expect everything() == before
+
+    _ = manager().delete("/maneuvers/2/approval")
+    expect replan(2, new_year(2030), 200_000).status() == 204
+    expect refusal(approve(2)) == (409, "unaffordable")
+  })
+}
+
+test "an approved maneuver may grow until the pessimistic margin is nothing, to the milligram" {
+  with_mission(_ => {
+    _ = approve(2)
+    _ = set_craft(uncertainty: kg, reserve: 10 * kg + 18_080_444 + 1)
+    expect refusal(replan(2, midnight("2030-01-15"), 62_000)) == (409, "unaffordable")
+    _ = set_craft(uncertainty: kg, reserve: 10 * kg + 18_080_444)
+    expect replan(2, midnight("2030-01-15"), 62_000).status() == 204 and margins().1 == 0
+  })
+}
+
+test "an approved maneuver can't be moved to where a weaker calibration leaves it uncovered" {
+  with_mission(_ => {
+    _ = approve(2)
+    _ = calibrate(1, new_year(2032), exhaust: 1000)
+    expect refusal(replan(2, new_year(2032), 60_000)) == (409, "unaffordable")
+    expect refusal(replan(2, new_year(2032), 59_000)) == (409, "unaffordable")
+    expect replan(2, new_year(2032), 30_000).status() == 204
+  })
+}
+
+test "an approved maneuver that's no longer covered may be kept or made cheaper, but not dearer" {
+  with_mission(_ => {
+    _ = approve(2)
+    expect replan(1, new_year(2031), 200_000).status() == 204 and margins().1 < 0
+    before = everything()
+    expect refusal(replan(2, new_year(2030), 60_001)) == (409, "unaffordable")
+    expect replan(2, new_year(2030), 60_000).status() == 204 and everything() == before
+
+    expect replan(2, new_year(2030), 50_000).status() == 204 and margins().1 < 0
+    expect status_of(2) == "approved"
+    expect refusal(replan(2, new_year(2030), 60_000)) == (409, "unaffordable")
+  })
+}
