@@ -5,7 +5,7 @@ import server/scenarios
 import server/test_db
 import ./main
 import ./helpers {
-  add_thruster, allow, amount_at, calibrate, fire, manager, second, server_keys, set_craft,
+  add_thruster, allow, amount_at, calibrate, fire, manager, replan, second, server_keys, set_craft,
 }
 
 with scenarios, Keys, keys.KeyChecks = server_keys()
@@ -131,5 +131,15 @@ test "a mission that was stored before allowances can have one, which counts its
   test_db.run(main.main, Migrations.steps[..13], inserts: [older_records], () => {
     expect allow().status() == 201
     expect manager().get("/budget").int_at("allowances.0.expected_mg") == 10_955_000 - 3002
+  })
+}
+
+test "a maneuver that an older build stored can be changed" {
+  maneuver: Sql = """
+    insert into maneuver values (1, 'flyby', 'optional', 'approved', 2, 1, '2030-01-01Z', 1000, 1)
+    """
+  test_db.run(main.main, Migrations.steps[..13], inserts: [older_records, maneuver], () => {
+    expect replan(1, "2031-01-01T00:00:00Z", 2000).status() == 204
+    expect manager().get("/budget").int_at("requests.0.delta_v_mm_per_s") == 2000
   })
 }

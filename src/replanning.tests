@@ -1,3 +1,4 @@
+import tasks
 import server/scenarios { Reply, TestClient }
 import ./helpers {
   add_thruster, allow, approve, calibrate, fly, join, kg, manager, midnight, prioritize, propose_at,
@@ -221,5 +222,52 @@ test "an approved maneuver that's no longer covered may be kept or made cheaper,
     expect replan(2, new_year(2030), 50_000).status() == 204 and margins().1 < 0
     expect status_of(2) == "approved"
     expect refusal(replan(2, new_year(2030), 60_000)) == (409, "unaffordable")
+  })
+}
+
+// Sends both requests at the same moment, in each order that the simulation finds.
+fn race(first: fn() -> Reply, second: fn() -> Reply) -> List<Int> {
+  simulate(
+    only: [],
+    () => tasks.map_index(2, i => (if i == 0 { first() } else { second() }).status()),
+  )
+}
+
+fn delta_v_of(id: Int) -> Int { manager().get("/maneuvers/{id}").int_at("delta_v_mm_per_s") }
+
+test "a change that races a firing either comes first and sets its 90%, or is refused" {
+  with_mission(_ => {
+    statuses =
+      race(() => replan(1, new_year(2031), 150_000), () => fly(1, 1, new_year(2026), 20_000_000))
+    outcome = (statuses[0], statuses[1], status_of(1), delta_v_of(1))
+    expect outcome == (204, 409, "approved", 150_000) or outcome == (409, 201, "flown", 100_000)
+  })
+}
+
+test "a change that races a cancellation either comes first or is refused" {
+  with_mission(sam => {
+    statuses =
+      race(() => replan(2, new_year(2030), 50_000, sam), () => manager().delete("/maneuvers/2"))
+    expect statuses[1] == 204 and status_of(2) == "canceled"
+    expect (statuses[0], delta_v_of(2)) is (204, 50_000) | (409, 60_000)
+  })
+}
+
+test "a proposal that grows as it's approved is never approved at a size that isn't covered" {
+  with_mission(sam => {
+    statuses = race(() => replan(2, new_year(2030), 200_000, sam), () => approve(2))
+    outcome = (statuses[0], statuses[1], status_of(2), delta_v_of(2))
+    expect outcome == (204, 409, "proposed", 200_000) or outcome == (403, 204, "approved", 60_000)
+  })
+}
+
+test "when two approved maneuvers grow at once and there's room for one, only one does" {
+  with_mission(_ => {
+    _ = propose_at(new_year(2030), 1, 10_000)
+    for id in [2, 3] { _ = approve(id) }
+    statuses =
+      race(() => replan(2, new_year(2030), 90_000), () => replan(3, new_year(2030), 40_000))
+    expect statuses.sorted() == [204, 409] and margins().1 >= 0
+    expect delta_v_of(2) + delta_v_of(3) == 100_000
   })
 }
