@@ -3,7 +3,7 @@
 import server/scenarios { Reply, kill, move_clock, start }
 import ./helpers {
   add_thruster, allow, amount_at, approve, calibrate, estimate, fire, fly, log_until, manager,
-  prioritize, propose, second, set_craft, with_server,
+  prioritize, propose, replan, second, set_craft, with_server,
 }
 
 with scenarios
@@ -61,6 +61,7 @@ type Action =
   | delete_estimate(Small)
   | propose(Maneuver)
   | prioritize(id: Small, priority: Small)
+  | replan(id: Small, day: Small, delta_v: Small)
   | approve(Small)
   | withdraw(Small)
   | cancel(Small)
@@ -295,6 +296,26 @@ fn Model.record(edit self, new: Firing) {
   }
 }
 
+fn Model.change_plan(edit self, id: Small, day: Small, delta_v: Small) {
+  reply = replan(id, second(june(day)), delta_v * 30_000)
+  if id > @maneuvers.size {
+    expect reply.status() == 404
+    return
+  }
+
+  var changed = copy self
+  changed.maneuvers[id - 1].0 = Maneuver { ..@maneuver(id), day, delta_v }
+  is_closed = not (@open(:approved) + @open(:proposed)).has(id)
+  is_approved_request = @ranked(@open(:approved)).has(id)
+  if is_closed or (is_approved_request and changed.margin() < 0 and changed.margin() < @margin()) {
+    expect reply.status() == 409
+    expect reply.text_at("code") == if is_closed { "closed" } else { "unaffordable" }
+  } else {
+    expect reply.status() == 204
+    self = changed
+  }
+}
+
 fn Model.decide(edit self, id: Small, decision: Decision, status: Int, expected: Int) {
   expect status == expected
   if status == 204 { @maneuvers[id - 1].1 = decision }
@@ -332,6 +353,7 @@ fn Model.act(edit self, action: Action) {
       expect status == (@refusal(id) else 204)
       if status == 204 { @priorities[id] = priority }
     }
+    :replan(id, day, delta_v) => @change_plan(id, day, delta_v)
     :approve(id) => {
       expected = @refusal(id) else if @margin(also: [id]) >= 0 { 204 } else { 409 }
       @decide(id, :approved, approve(id).status(), expected)
@@ -499,6 +521,37 @@ test "the server agrees with plain lists at the edges of allowances" {
     :log(n: 1, until: :june(3)),
     :allow(Allowance { thruster: 2, from: :june(2), until: :june(4), rate: 4 }),
     :delete_allowance(4),
+  ]
+
+  with_server(() => compare_after_each(three_allowances + actions))
+}
+
+// Few generated changes of plan meet an approved maneuver, so this mission has several.
+test "the server agrees with plain lists as maneuvers are moved and resized" {
+  actions: List<Action> = [
+    :replan(id: 4, day: 1, delta_v: 1),
+    :replan(id: 1, day: 4, delta_v: 1),
+    :replan(id: 3, day: 1, delta_v: 1),
+    :approve(1),
+    :approve(3),
+    :replan(id: 1, day: 1, delta_v: 2),
+    :replan(id: 1, day: 3, delta_v: 4),
+    :replan(id: 3, day: 3, delta_v: 4),
+    // The commitments aren't covered once this has grown.
+    :propose(Maneuver { thruster: 2, day: 2, delta_v: 1, is_required: true }),
+    :replan(id: 4, day: 4, delta_v: 4),
+    :replan(id: 3, day: 1, delta_v: 2),
+    :replan(id: 1, day: 4, delta_v: 1),
+    // This one is moved into the past, so it keeps the calibration that's in force now.
+    :wait_until_june(4),
+    :withdraw(1),
+    :replan(id: 1, day: 1, delta_v: 1),
+    :fire(Firing { thruster: 2, at: 3, seconds: 1, maneuver: 2 }),
+    :replan(id: 2, day: 1, delta_v: 1),
+    :delete_firing(1),
+    :replan(id: 2, day: 1, delta_v: 1),
+    :cancel(2),
+    :replan(id: 2, day: 2, delta_v: 2),
   ]
 
   with_server(() => compare_after_each(three_allowances + actions))
