@@ -1,6 +1,7 @@
 #!/usr/bin/env python3
-"""Runs two copies of the built program on one database. It races their approvals, and then fills
-the quotas and sends the largest requests. FIRINGS and ESTIMATES set how many of each it enters."""
+"""Runs two copies of the built program on one database. It races their approvals and changes of
+plan, and then fills the quotas and sends the largest requests. FIRINGS and ESTIMATES set how many of
+each it enters."""
 import http.client
 import json
 import os
@@ -69,6 +70,10 @@ def maneuver(delta_v, kind="optional", thruster=1):
                 delta_v_mm_per_s=delta_v)
 
 
+def plan(delta_v, planned_at="2090-01-01T00:00:00Z"):
+    return dict(planned_at=planned_at, delta_v_mm_per_s=delta_v)
+
+
 def allowance(thruster, starts_at, ends_at, uncertainty=KG):
     return dict(name="x" * 100, thruster_id=thruster, starts_at=starts_at, ends_at=ends_at,
                 rate_mg_per_day=10 * KG, uncertainty_mg_per_day=uncertainty)
@@ -88,6 +93,20 @@ def race_approvals():
         with ThreadPoolExecutor(4) as pool:
             statuses = pool.map(
                 lambda id: send("PUT", f"/maneuvers/{id}/approval", port=PORTS[id % 2])[0], ids)
+        assert sorted(statuses) == [204, 409, 409, 409]
+        for id in ids:
+            call("DELETE", f"/maneuvers/{id}")
+
+
+def race_growth():
+    """Each of the approved maneuvers would grow to take 49 of the 90 kg."""
+    for _ in range(5):
+        ids = [call("POST", "/maneuvers", maneuver(50))["id"] for _ in range(4)]
+        for id in ids:
+            call("PUT", f"/maneuvers/{id}/approval")
+        with ThreadPoolExecutor(4) as pool:
+            statuses = pool.map(
+                lambda id: send("PUT", f"/maneuvers/{id}/plan", plan(100_000), PORTS[id % 2])[0], ids)
         assert sorted(statuses) == [204, 409, 409, 409]
         for id in ids:
             call("DELETE", f"/maneuvers/{id}")
@@ -130,6 +149,7 @@ def reprice_while_the_team_works():
         lambda: call("DELETE", fire()),
         lambda: call("DELETE", allow_and_log()),
         lambda: call("PUT", f"/maneuvers/{ranked}/priority", dict(priority=1)),
+        lambda: call("PUT", f"/maneuvers/{approved}/plan", plan(60)),
         lambda: [call(method, f"/maneuvers/{approved}/approval") for method in ["PUT", "DELETE"]],
         lambda: call("PUT", "/craft", craft(100 * KG)),
         lambda: add("/calibrations", calibration(2, 1_000_000)),
@@ -171,6 +191,23 @@ def fill_quotas():
         for n in range(1000):
             call("POST", "/maneuvers", maneuver(50, kind, thruster=1 + n % 100))
         assert send("POST", "/maneuvers", maneuver(50, kind))[0] == 409
+
+
+def change_plans_with_full_quotas():
+    largest = plan(100_000_000, "9999-12-31T23:59:59.999999Z")
+    before = call("GET", "/budget")
+    required, request = [f"/maneuvers/{before[kind][0]['id']}" for kind in ["required", "requests"]]
+    for path in [required, request]:
+        timed("PUT", f"{path}/plan", largest)
+        assert call("GET", path).items() >= largest.items()
+        call("PUT", f"{path}/plan", plan(50))
+
+    call("PUT", f"{request}/approval")
+    status, text = send("PUT", f"{request}/plan", largest)
+    assert (status, json.loads(text)["code"]) == (409, "unaffordable")
+    timed("PUT", f"{request}/plan", plan(50))
+    call("DELETE", f"{request}/approval")
+    assert call("GET", "/budget") == before
 
 
 def use_full_records(total_ms):
@@ -247,10 +284,12 @@ try:
         wait_until_up(port)
     set_up()
     race_approvals()
+    race_growth()
     total_ms = fill_firings()
     reprice_while_the_team_works()
     fill_allowances(total_ms)
     fill_quotas()
+    change_plans_with_full_quotas()
     use_full_records(total_ms)
     fly_every_required_maneuver()
     replace_an_allowance_with_the_largest()
