@@ -124,7 +124,21 @@ pub fn Budget.can_afford(self, id: Int) -> Bool {
 // Whether an approval still stands after its maneuver has been changed. If the commitments weren't
 // covered before, they needn't be now, but they mustn't be further from it.
 pub fn keeps_approval(before: Budget, after: Budget) -> Bool {
+  claim result == (after.shortfall_mg() <= before.shortfall_mg())
+
+  // No change takes the commitments from covered to uncovered.
+  claim if before.plan.is_covered(before.plan.committed()) {
+    result == after.plan.is_covered(after.plan.committed())
+  }
+
   after.margin().pessimistic_mg >= min(before.margin().pessimistic_mg, 0)
+}
+
+// How much more the pessimistic estimate would have to leave, to cover the commitments.
+spec fn Budget.shortfall_mg(self) -> Int {
+  flown = @plan.burns.map(burn => burn.standing is :required | :approved)
+  left_mg = @plan.left_after(:pessimistic, flown, @plan.burns.size)
+  max(@plan.set_aside.pessimistic_mg + @plan.reserve_mg - left_mg, 0)
 }
 
 // A required or approved maneuver, with its expected cost.

@@ -81,6 +81,11 @@ claim before access.maneuver_to_approve inside db.change {
     and not access.allowances_to_void called
 }
 
+// Only one route changes a maneuver's time or size, and never one that it found flown or canceled.
+claim before access.maneuver_to_replan(_, id) inside replanning.change_plan {
+  last maneuvers.find(_, id) returned some(found) and found.status is not :flown | :canceled
+}
+
 fn add_routes(edit router: http.Router<Text>) {
   accounts.add_routes(edit router)
   craft.add_routes(edit router)

@@ -17,6 +17,16 @@ pub fn add_routes(edit router: http.Router<Text>) {
 data NewPlan is Json { planned_at: Time, delta_v_mm_per_s: DeltaV }
 
 fn change_plan(user: MaybeStaff<Text>, edit tx: Tx, id: Int, new: NewPlan) {
+  // An approved request is only changed if it passes the check, and no other maneuver is put to it.
+  claim if succeeds {
+    last maneuvers.find(_, id) returned some(found)
+      and (not is_approved_request(found) or save_approved(_, _, id, new) returned _)
+  }
+
+  claim before save_approved {
+    last maneuvers.find(_, id) returned some(found) and is_approved_request(found)
+  }
+
   access.take_turn(edit tx)
   maneuver = error.found(maneuvers.find(edit tx, id))
   if not maneuvers.may_alter(user, maneuver) {
@@ -33,8 +43,24 @@ fn change_plan(user: MaybeStaff<Text>, edit tx: Tx, id: Int, new: NewPlan) {
   }
 }
 
+spec fn is_approved_request(maneuver: maneuvers.Maneuver) -> Bool {
+  maneuver.kind is :optional and maneuver.status is :approved
+}
+
 // Without this check, a small maneuver could be approved and then made any size.
 fn save_approved(user: MaybeStaff<Text>, edit tx: Tx, id: Int, new: NewPlan) {
+  // The check compares a budget from before the write with one from after it.
+  claim before save { budget.load_at returned _ }
+  claim before budget.keeps_approval(earlier, later) {
+    budget.load_at.calls.size == 2
+      and budget.load_at returned earlier
+      and last budget.load_at returned later
+      and save returned _
+      and after save returned _ { budget.load_at returned later }
+  }
+
+  claim if succeeds { last budget.keeps_approval returned true }
+
   now = Clock.now()  // Both budgets are for this moment, so that only the change sets them apart.
   before = budget.load_at(edit tx, now)
   save(user, edit tx, id, new)
