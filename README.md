@@ -50,6 +50,7 @@ Anyone who's signed in may read everything. An engineer may do all that a scient
 | `GET /craft`, `/thrusters`, `/calibrations`, `/firings`, `/estimates`, `/maneuvers`, `/maneuvers/:id` | | The records. Each calibration has its `impact`. A long list has a `next`, to send as `?after=` |
 | `GET /allowances` | | All of them, by `starts_at`, each with its `impact` |
 | `POST /maneuvers` | scientist | Proposes one. Only a manager may give the `kind` "required" |
+| `PUT /maneuvers/:id/plan` | scientist | Takes `planned_at` and `delta_v_mm_per_s`, to move or resize their own proposal. A manager may change any that's still to be flown |
 | `DELETE /maneuvers/:id` | scientist | Cancels their own proposal. A manager may cancel any that hasn't been flown |
 | `POST /thrusters`, `/calibrations`, `/estimates`, `/allowances` | engineer | Adds one |
 | `POST /firings` | engineer | Records up to 1,000, or none if one is refused. A firing's `maneuver_id` says which maneuver it completed. If it used too little for that, the refusal is 409, with the `code` "short_burn" |
@@ -61,7 +62,7 @@ Anyone who's signed in may read everything. An engineer may do all that a scient
 | `PUT`, `DELETE /maneuvers/:id/approval` | manager | Approves, or withdraws that. A refusal is 409, with the `code` "unaffordable" |
 | `POST /accounts`, `/accounts/:id/token` | manager | Adds `{"name": "ann", "role": "scientist"}`, and gives them a token in place of their last. The first manager's is only replaced by changing ADMIN_TOKEN |
 
-Calibrations and firings can be filtered by `?thruster_id=`, firings by `?maneuver_id=`, and maneuvers by `?status=`. A change that's sent again with the same Idempotency-Key header is made once. The quotas are 100 thrusters, 100 allowances, 20,000 tank estimates, and 1,000 open maneuvers of each kind, and src/units.stet has each figure's range. With those full and 200,000 firings, the budget takes a second or two, adding an allowance twice that, and repricing every firing about a minute. A calibration that reprices few may still take five, if it's dated before them all. Changes to the records take turns, so others wait for that, for up to two minutes. Each holds a database connection meanwhile, so if a dozen or more pile up, reading the budget waits too.
+Calibrations and firings can be filtered by `?thruster_id=`, firings by `?maneuver_id=`, and maneuvers by `?status=`. A change that's sent again with the same Idempotency-Key header is made once. The quotas are 100 thrusters, 100 allowances, 20,000 tank estimates, and 1,000 open maneuvers of each kind, and src/units.stet has each figure's range. With those full and 200,000 firings, the budget takes a second or two, adding an allowance or changing an approved request twice that, and repricing every firing about a minute. A calibration that reprices few may still take five, if it's dated before them all. Changes to the records take turns, so others wait for that, for up to two minutes. Each holds a database connection meanwhile, so if a dozen or more pile up, reading the budget waits too.
 
 ## Routine use
 
@@ -82,6 +83,22 @@ An allowance sets propellant aside for what a thruster spends every day. To go o
     api /budget  # 6,995,000 and 8,394,000
 
 **`logged_until` is taken on trust.** Nothing checks that the earlier firings have all been entered. If some are missing, the budget shows more than there is, until they're entered or it's moved back. Time passing frees nothing, since telemetry comes late, so even an allowance that's over counts until it's logged.
+
+## Changing a maneuver
+
+A maneuver can be moved or resized where it stands, and keeps its id, its status and its place in the queue. To go on with the flyby, which is approved but no longer fits:
+
+    api /maneuvers/2/plan -X PUT --json '{"planned_at": "2030-07-01T00:00:00Z",
+      "delta_v_mm_per_s": 30000}'
+    api /budget  # It fits again.
+
+    # This is refused as "unaffordable", and changes nothing.
+    api /maneuvers/2/plan -X PUT --json '{"planned_at": "2030-07-01T00:00:00Z",
+      "delta_v_mm_per_s": 60000}'
+
+**An approved request can't outgrow the budget.** Its change is refused if it leaves the pessimistic margin below zero and lower than it was. To make such a change, withdraw the approval first. A proposal or a required maneuver may be made any size, even if approved requests then don't fit.
+
+A flown or canceled maneuver is 409 "closed", and a time at which its thruster has no calibration is 409 "not_calibrated". `GET /maneuvers` is paged by time, so one that's moved between two pages can be missed, or listed twice.
 
 ## Completing a maneuver
 
@@ -108,6 +125,7 @@ A proof can't see what a SQL statement does. So each of these is about the rows 
 - **No short burn completes a maneuver.** The check refuses firings exactly when they name a required or approved maneuver, and use less than 90% of its expected cost. `POST /firings` only succeeds if the firings in its reply pass that for every such maneuver, on a budget that was loaded before any was saved, or if the database said that they name no such maneuver. That answer, and that `GET /budget` shows the same cost, are only tested.
 - **The check for approval,** which the route calls, passes exactly when the pessimistic estimate covers that maneuver, every required and approved one, every allowance and the reserve. If it passes, the route goes on to approve the maneuver, and if not, the request fails.
 - **No route skips that check.** One function gives a statement the right to approve a maneuver. It's only called once the check has passed for that maneuver, on a budget that was loaded in the same transaction and since any other approval. That transaction has written nothing else that the budget depends on. That other statements can't approve is checked on every write.
+- **A change of plan is no way around it.** The route only changes an approved request if a budget from before the write and one from after it pass a check, and puts no other maneuver to that check. If the commitments were covered, it passes exactly when they still are, and if not, exactly when they're no further from it. No other route gets the right to change a time or a size, and this one never does for a maneuver that it found flown or canceled. That the write saves the figures that were sent, that the budget then has the maneuver once at those figures, and that a refusal undoes the write, are only tested.
 - **Changes take turns.** A change asks for its turn before it writes any of the mission's records, and reads none before that. That the database's lock then keeps the others out is only tested.
 - **The reserve.** A plan that's covered never dips into it, at any point, if the tank holds at least the pessimistic estimate and no burn, or stretch of routine use before or after one, is worse than its worst case. A stretch's worst case is what the pessimistic outlook sets aside for it.
 - **Which requests fit.** Those that fit are covered all together, with every required maneuver and allowance. While the commitments are covered they all fit, and a proposal fits exactly when it's covered along with them and the proposals of higher priority that fit. Once they aren't, no proposal fits, and the approved requests are served in the same way after the required ones. Every request is ranked once, by priority and then by age. Putting these answers in the reply is only tested.
@@ -120,6 +138,7 @@ These aren't proved, but a request that would break one fails and changes nothin
 - It also checks that a firing's end matches its duration, and that a thruster's firings don't overlap.
 - It checks that a thruster's allowances don't overlap either, and that each is logged to a time within its span.
 - Each of the service's writes to a maneuver, other than the approval above, is refused if it would approve an optional one. That doesn't bind someone who writes to the database directly.
+- A change of plan only reaches that one maneuver, while it's still to be flown, and is refused if it would alter more than its time and size. The service's other writes are refused if they'd alter either.
 - `GET /propellant` adds up the recorded and the worst-case use twice, by thruster and between estimates, and fails if the totals differ. The budget uses the second sum without comparing them.
 
 ## What's only tested

@@ -7,6 +7,7 @@
 // What must never happen, and what stops it (NOTES.md has the rules in full):
 // - A maneuver is approved that isn't covered. The claims below put plan's proved check before each
 //   approval, and changes take turns, so what it read is still true at the commit.
+//   An approved one that's moved or resized is checked again, in replanning.stet.
 // - A firing is charged twice. The database refuses one that overlaps another, and a maneuver's
 //   planned cost is dropped by the very row that records its firing. A routine firing's row
 //   replaces its share of an allowance in the same way.
