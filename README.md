@@ -62,7 +62,7 @@ Anyone who's signed in may read everything. An engineer may do all that a scient
 | `PUT`, `DELETE /maneuvers/:id/approval` | manager | Approves, or withdraws that. A refusal is 409, with the `code` "unaffordable" |
 | `POST /accounts`, `/accounts/:id/token` | manager | Adds `{"name": "ann", "role": "scientist"}`, and gives them a token in place of their last. The first manager's is only replaced by changing ADMIN_TOKEN |
 
-Calibrations and firings can be filtered by `?thruster_id=`, firings by `?maneuver_id=`, and maneuvers by `?status=`. A change that's sent again with the same Idempotency-Key header is made once. The quotas are 100 thrusters, 100 allowances, 20,000 tank estimates, and 1,000 open maneuvers of each kind, and src/units.stet has each figure's range. With those full and 200,000 firings, the budget takes a second or two, adding an allowance or changing an approved request twice that, and repricing every firing about a minute. A calibration that reprices few may still take five, if it's dated before them all. Changes to the records take turns, so others wait for that, for up to two minutes. Each holds a database connection meanwhile, so if a dozen or more pile up, reading the budget waits too.
+Calibrations and firings can be filtered by `?thruster_id=`, firings by `?maneuver_id=`, and maneuvers by `?status=`. A change that's sent again with the same Idempotency-Key header is made once. The quotas are 100 thrusters, 100 allowances, 20,000 tank estimates, and 1,000 open maneuvers of each kind, and src/units.stet has each figure's range. With those full and 200,000 firings, the budget takes a second or two, adding an allowance or changing an approved request twice that, and repricing every firing about a minute. A calibration that reprices few may still take five seconds, if it's dated before them all. Changes to the records take turns, so others wait for that, for up to two minutes. Each holds a database connection meanwhile, so if a dozen or more pile up, reading the budget waits too.
 
 ## Routine use
 
@@ -110,25 +110,32 @@ The rule has two limits. Up to a tenth of a maneuver may go unflown. And only en
 
 ## What's proved
 
-A proof can't see what a SQL statement does. So each of these is about the rows that were read, and says where it stops.
+Three gaps are shared by the rules below:
+
+- A proof can't see what a SQL statement does, so each rule is about the rows that were read.
+- The range of what's left and the budget are proved separately. Handing that range to the budget, and putting either in a reply, are only tested.
+- The maneuvers' order in time is only tested. So is the share of the craft's mass that each burns, both expected and at worst, which comes from its calibration and the rocket equation.
+
+A plan is *covered* if the pessimistic estimate pays for its maneuvers at their worst, every allowance and the reserve. The *commitments* are the required and approved maneuvers.
 
 - **A firing's use.** Given its thruster's calibrations in order, each microsecond is charged at the last that had begun. The use is the nearest milligram to that sum, and its bounds are the closest that hold. That they're the right calibrations, in the right order, is checked by the database.
 - **The total.** The use that's reported is exactly the sum of the thrusters' own. Until there's a tank estimate, it and the expected propellant add up to the load. Adding up the firings themselves is done in SQL, and is checked and tested.
-- **What's left.** If the load, the use and the tank estimates are within their uncertainties, the true amount is in the range, and no estimate is said to disagree. While none disagrees, the range is inside the one that the load and the firings give alone. Which firings come before each estimate or are under way, and how much an estimate narrows the range, are only tested.
-- **Estimates that disagree.** Whatever estimates are entered, the pessimistic figure is never more than the most that the load allows, or that any one estimate allows, less the use since. An estimate that's wholly above the range doesn't raise it, and one that's wholly below lowers it to its own low end. That it then stays down through later estimates, beyond those two limits, is only tested.
-- **The expected figure.** Whatever estimates are entered, it's within the range, and never more than the most that the load and the firings allow. That no estimate raises it from the first that disagrees on is proved of each step, given that it's in dispute, and only tested of a whole mission.
-- **What's set aside.** Given the use of an allowance's routine firings and when the latest ended, it sets aside just what NOTES.md says, and never less by a later time. The plan counts all of that, for every allowance that was read. Finding those firings and adding them up, which is done in SQL, and putting the figures in the reply are only tested.
-- **A routine firing is charged once.** If an allowance's firings have kept within its rate, they and what it still sets aside add up to what it would set aside without them.
+- **What's left.** If every firing has been entered, and the load, the use and the tank estimates are within their uncertainties, the true amount is in the range, and no estimate is said to disagree. While none disagrees, the range is inside the one that the load and the firings give alone. Which firings come before each estimate or are under way, and how much an estimate narrows the range, are only tested.
+- **Estimates that disagree.** Whatever estimates are entered, the pessimistic figure is never more than the load and the firings allow. Nor should it be more than any one estimate allows, less the use since. An estimate that's wholly above the range doesn't raise it, and one that's wholly below lowers it to the estimate's low end. **Those rules for a single estimate are only proved if no firing was under way when it was taken.** One that's taken during a firing can be too low by as much as that firing used, and still be neither reported nor heeded (see REVIEWS.md). That the figure stays down through later estimates is only tested.
+- **The expected figure.** Whatever estimates are entered, it's within the range, and never more than the load and the firings allow. That no estimate raises it, from the first that disagrees on, is only tested.
+- **What's set aside.** Given the use of an allowance's routine firings and when the latest ended, it sets aside just what NOTES.md says, and never less by a later time. The plan counts all of that, for every allowance that was read. Finding those firings and adding them up are only tested.
+- **A routine firing is charged once.** If an allowance's firings have kept within its rate, their recorded use and what it still sets aside add up to what it would set aside without them.
 - **Time to come keeps its rate.** An allowance sets aside its full rate for all the time that's after both `logged_until` and its latest routine firing. Each stretch of that time gets its own share, less under a milligram of rounding. The route never logs an allowance to a future time. That a new one is logged to its start, and that a firing can't end in the future, are only tested.
-- **Prices.** Each maneuver is priced at the mass that's left after the ones flown before it and what's set aside by its planned time, rounded up. The share of that mass that it burns comes from the rocket equation in floats. That, the choice of its calibration and exhaust speed, that the reply takes just the required and approved ones as flown, and the maneuvers' order in time are only tested.
+- **Prices.** Each maneuver costs its share of the craft's mass, rounded up. That mass is what's left after the maneuvers before it, and after what's set aside by its planned time. That `GET /budget` counts just the commitments among those earlier maneuvers is only tested.
 - **A firing replaces its planned cost.** The budget plans each open maneuver that was read once, and none that's flown or canceled. If the next burn is flown and takes just its price from the tank, the plan leaves what it did before, and if it takes less, at least as much. That a maneuver reads as flown exactly when a firing names it, and burns that are flown out of order, are only tested.
-- **No short burn completes a maneuver.** The check refuses firings exactly when they name a required or approved maneuver, and use less than 90% of its expected cost. `POST /firings` only succeeds if the firings in its reply pass that for every such maneuver, on a budget that was loaded before any was saved, or if the database said that they name no such maneuver. That answer, and that `GET /budget` shows the same cost, are only tested.
+- **No short burn completes a maneuver.** Firings are refused as a short burn exactly when they name a commitment, and together use less than 90% of its expected cost. `POST /firings` checks that against the budget from before it saved any, unless the database says that they name no commitment. The database's answer, and that `GET /budget` shows the same cost, are only tested.
 - **The check for approval,** which the route calls, passes exactly when the pessimistic estimate covers that maneuver, every required and approved one, every allowance and the reserve. If it passes, the route goes on to approve the maneuver, and if not, the request fails.
-- **No route skips that check.** One function gives a statement the right to approve a maneuver. It's only called once the check has passed for that maneuver, on a budget that was loaded in the same transaction and since any other approval. That transaction has written nothing else that the budget depends on. That other statements can't approve is checked on every write.
-- **A change of plan is no way around it.** The route only changes an approved request if a budget from before the write and one from after it pass a check, and puts no other maneuver to that check. If the commitments were covered, it passes exactly when they still are, and if not, exactly when they're no further from it. No other route gets the right to change a time or a size, and this one never does for a maneuver that it found flown or canceled. That the write saves the figures that were sent, that the budget then has the maneuver once at those figures, and that a refusal undoes the write, are only tested.
+- **No route skips that check.** The right to approve a maneuver is only given once the check has passed for it, on a budget that was loaded in the same transaction and since any other approval. Until then, that transaction has written nothing else that the budget depends on. That nothing approves without that right is checked on every write.
+- **Changing an approved request is checked.** It only succeeds if it passes a check that compares two budgets, and no other maneuver is put to that check. If the commitments are covered in the first, it passes exactly when they are in the second. If they aren't, it passes exactly when the shortfall is no larger. That these are the budgets without and with the change is only tested, as is that a refusal changes nothing.
+- **A flown or canceled maneuver isn't moved or resized.** Only `PUT /maneuvers/:id/plan` gets the right to change a time or a size, and never for a maneuver that it found flown or canceled. That it saves the figures that were sent, and that the budget then has the maneuver once at those figures, are only tested.
 - **Changes take turns.** A change asks for its turn before it writes any of the mission's records, and reads none before that. That the database's lock then keeps the others out is only tested.
 - **The reserve.** A plan that's covered never dips into it, at any point, if the tank holds at least the pessimistic estimate and no burn, or stretch of routine use before or after one, is worse than its worst case. A stretch's worst case is what the pessimistic outlook sets aside for it.
-- **Which requests fit.** Those that fit are covered all together, with every required maneuver and allowance. While the commitments are covered they all fit, and a proposal fits exactly when it's covered along with them and the proposals of higher priority that fit. Once they aren't, no proposal fits, and the approved requests are served in the same way after the required ones. Every request is ranked once, by priority and then by age. Putting these answers in the reply is only tested.
+- **Which requests fit.** Those that fit are covered all together, with every required maneuver and allowance. While the commitments are covered they all fit, and a proposal fits exactly when it's covered along with them and the proposals of higher priority that fit. Once they aren't, no proposal fits, and the approved requests are served in the same way after the required ones. Every request is ranked once, by priority and then by age.
 
 ## What's checked as it runs
 
