@@ -165,6 +165,13 @@ pub fn set_up_mission(proposed_delta_v: Int = 150_000) {
   _ = propose_at("2030-01-01T00:00:00Z", 1, proposed_delta_v)
 }
 
+// Thruster 1 uses exactly 2 mg a millisecond, at exactly 2,200 m/s. Maneuver 1 is required.
+pub fn set_up_exact_mission(load_uncertainty: Int = kg) {
+  _ = set_craft(uncertainty: load_uncertainty)
+  _ = calibrate(add_thruster(), midnight("2026-01-01"), 2_000_000, exhaust: 2200)
+  _ = propose_at(midnight("2031-01-01"), 1, 100_000, kind: "required")
+}
+
 pub const noon: Str = "2026-03-01T12:00:00Z"
 
 pub fn midnight(date: Str) -> Text { "{date}T00:00:00.000Z" }

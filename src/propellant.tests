@@ -1,7 +1,7 @@
 import server/scenarios
 import ./helpers {
-  add_thruster, calibrate, estimate, fire, join, manager, kg, second, set_craft, set_up_mission,
-  with_server,
+  add_thruster, approve, calibrate, estimate, fire, join, manager, kg, midnight, noon, propose_at,
+  second, set_craft, set_up_exact_mission, set_up_mission, with_server,
 }
 
 with scenarios
@@ -94,6 +94,52 @@ test "a mistyped estimate doesn't raise the expected figure, or a maneuver's exp
     expect left() == [99_000_000, 99_300_000, 99_600_000]
     _ = estimate("2026-02-04T00:00:00Z", 20 * kg, kg)
     expect left() == [19_000_000, 59_300_000, 99_600_000] and disagreeing() == "[1,4]"
+  })
+}
+
+fn used_mg() -> Int { manager().get("/propellant").int_at("used_mg") }
+
+// In the exact mission, this uses 20 kg.
+fn fire_at_noon() { expect fire(1, noon, 10_000_000).status() == 201 }
+
+const one_second_in: Str = "2026-03-01T12:00:01Z"
+const halfway: Str = "2026-03-01T13:23:20Z"
+
+test "a low estimate that's taken during a firing is listed, and holds up an approval" {
+  with_server(() => {
+    set_up_exact_mission()
+    fire_at_noon()
+    _ = propose_at(midnight("2030-01-01"), 1, 55_000)
+    _ = estimate(one_second_in, 85 * kg, kg)
+    expect left() is [64_002_000, _, 81_000_000] and disagreeing() == "[1]"
+    expect approve(2).text_at("code") == "unaffordable" and used_mg() == 20 * kg
+
+    _ = manager().delete("/estimates/1")
+    _ = estimate(halfway, 81 * kg, kg)
+    expect left() is [70_000_000, _, 81_000_000] and disagreeing() == "[2]"
+    expect used_mg() == 20 * kg
+  })
+}
+
+test "a close estimate that's taken during a firing narrows the range as much as any other" {
+  with_server(() => {
+    set_up_exact_mission(load_uncertainty: 5 * kg)
+    fire_at_noon()
+    _ = estimate(one_second_in, 100 * kg, 100_000)
+    expect left() == [79_902_000, 80_002_000, 80_102_000] and disagreeing() == "[]"
+  })
+}
+
+test "an estimate that's taken during a firing leaves each part its own calibration" {
+  with_server(() => {
+    set_up_exact_mission()
+    fire_at_noon()
+    _ = estimate(halfway, 90 * kg, 100_000)
+    expect left() == [79_900_000, 80_000_000, 80_100_000] and disagreeing() == "[]"
+
+    _ = calibrate(1, halfway, 1_000_000, 20_000, exhaust: 2200)
+    expect left() == [84_800_000, 85_000_000, 85_200_000] and disagreeing() == "[]"
+    expect used_mg() == 15 * kg
   })
 }
 
