@@ -208,3 +208,111 @@ test "honest figures never put the truth outside the range" (
     expect manager().get("/propellant").json_at("disagreeing_estimates") == "[]"
   })
 }
+
+// An estimate may be right, a milligram out, or far out.
+type Miss = Int where 0 <= it <= 6
+type Doubt = Int where 0 <= it <= 3
+data AnyEstimate { at: Second, miss: Miss, doubt: Doubt }
+type AnyEstimates = List<AnyEstimate> where 1 <= it.size <= 5
+
+fn doubt_mg(doubt: Doubt) -> Int { [0, 1, 300, 3000][doubt] }
+
+// Each second of a firing ends in a fraction of a milligram, so its parts have to be rounded.
+data Mission { load_doubt: Doubt, flow_doubt: Doubt, firings: TrueFirings, changes: FlowChanges }
+
+const loaded_mg = 100_000
+
+fn flow_ug(grams: Grams) -> Int { grams * 1_000_900 }
+
+// What the flow may be out by, in micrograms a second.
+fn Mission.error_ug(self) -> Int { doubt_mg(@flow_doubt) }
+
+// A firing, with the micrograms that it used in each of its seconds.
+data Burned { start: Int, ug: List<Int> }
+
+fn Mission.enter(self) -> List<Burned> {
+  _ = set_craft(loaded: loaded_mg, uncertainty: doubt_mg(@load_doubt))
+  var burned = List<Burned>()
+  for is_second in [false, true] {
+    thruster = add_thruster("{is_second}")
+    _ = calibrate(thruster, flow: flow_ug(1), flow_uncertainty: @error_ug())
+    own = @changes.filter(each => each.is_second_thruster == is_second).sorted_by(each => each.at)
+    for change in own {
+      _ = calibrate(thruster, second(change.at), flow_ug(change.grams), @error_ug())
+    }
+
+    var start = 0
+    for firing in @firings.filter(each => each.is_second_thruster == is_second) {
+      start += firing.pause
+      expect fire(thruster, second(start), firing.seconds * 1000).status() == 201
+      ug = List.filled_by(firing.seconds, n => {
+        flow_ug(own.last_where(change => change.at <= start + n)?.grams else 1)
+      })
+
+      burned.push(Burned { start, ug })
+      start += firing.seconds
+    }
+  }
+
+  burned
+}
+
+// What it used from that second on, if the flow was out by `error_ug`.
+fn Burned.ug_since(self, at: Int, error_ug: Int = 0) -> Int {
+  @ug[(at - @start).clamp(0, @ug.size)..].sum(each => each + error_ug)
+}
+
+// What the tank holds at that second, if the load and the flows are exact.
+fn level_ug(burned: [Burned], at: Int) -> Int {
+  1000 * loaded_mg - burned.sum(each => each.ug_since(0) - each.ug_since(at))
+}
+
+// The load or an estimate.
+data Record { at: Int, amount_mg: Int, uncertainty_mg: Int }
+
+fn Mission.load(self) -> Record {
+  Record { at: 0, amount_mg: loaded_mg, uncertainty_mg: doubt_mg(@load_doubt) }
+}
+
+fn AnyEstimate.enter(self, burned: [Burned]) -> Record {
+  amount_mg = level_ug(burned, @at) / 1000 + [0, 1, -1, 500, -500, 5000, -5000][@miss]
+  expect estimate(second(@at), amount_mg, doubt_mg(@doubt)).status() == 201
+  Record { at: @at, amount_mg, uncertainty_mg: doubt_mg(@doubt) }
+}
+
+// The most that can be left now, if this record is right.
+fn Record.most_left(self, mission: Mission, burned: [Burned]) -> Int {
+  @amount_mg + @uncertainty_mg - burned.sum(each => each.ug_since(@at, -mission.error_ug()) / 1000)
+}
+
+test "the pessimistic figure is never more than any record allows, right or wrong" (
+  mission: Mission,
+  estimates: AnyEstimates,
+) {
+  with_server(() => {
+    burned = mission.enter()
+    var records: List<Record> = [mission.load()]
+    for each in estimates {
+      records.push(each.enter(burned))
+      for record in records { expect left()[0] <= record.most_left(mission, burned) }
+      expect left()[1] <= mission.load().most_left(mission, burned)
+    }
+  })
+}
+
+type Times = List<Second> where 1 <= it.size <= 4
+
+test "rounding the parts of a firing never puts the truth outside the range, or widens it" (
+  mission: Mission,
+  times: Times,
+) {
+  with_server(() => {
+    burned = mission.enter()
+    alone = left()
+    for at in times { _ = estimate(second(at), level_ug(burned, at) / 1000, 1) }
+
+    range = left()
+    expect 1000 * range[0] <= level_ug(burned, 99) <= 1000 * range[2] and disagreeing() == "[]"
+    expect alone[0] <= range[0] and range[2] <= alone[2]
+  })
+}
