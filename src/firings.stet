@@ -84,7 +84,7 @@ fn add_all(engineer: Engineer, edit tx: Tx, new: NewFirings) -> Created<Recorded
 
   var firings = List<Firing>()
   for at, firing in new.firings {
-    used = flow.used(rates[firing.thruster_id], firing.started_at, firing.duration_ms)
+    used = flow.used(rates[firing.thruster_id], firing.started_at, firing.ended_at())
     firings.push(add(engineer, edit tx, firing, in_force[at], used))
   }
 
@@ -168,7 +168,7 @@ fn void(engineer: Engineer, edit tx: Tx, id: Int) {
     """)
 }
 
-data Timed is Row { id: Int, started_at: Moment, ended_at: Moment, duration_ms: BurnTime }
+data Timed is Row { id: Int, started_at: Moment, ended_at: Moment }
 
 // Reprices the firings that a new calibration covers any part of, a few thousand at a time.
 pub fn reprice(engineer: Engineer, edit tx: Tx, calibration: Calibration, until: Moment?) {
@@ -182,7 +182,7 @@ pub fn reprice(engineer: Engineer, edit tx: Tx, calibration: Calibration, until:
 
   loop {
     covered = tx.all<Timed>("""
-      select id, started_at, ended_at, duration_ms from {access.firings()}
+      select id, started_at, ended_at from {access.firings()}
       where thruster_id = {calibration.thruster_id} and ended_at > {calibration.effective_from}
         and started_at >= {from} and started_at < coalesce({until}::timestamptz, 'infinity')
       order by started_at limit 2000
@@ -206,7 +206,7 @@ fn save_prices(
   sorted_by_id: [Timed],
 ) {
   ids = sorted_by_id.map(firing => firing.id)
-  used = sorted_by_id.map(firing => flow.used(rates, firing.started_at, firing.duration_ms))
+  used = sorted_by_id.map(firing => flow.used(rates, firing.started_at, firing.ended_at))
   tx.execute("""
     update {access.firings_for(engineer)} set
       calibration_id = case when started_at < {calibration.effective_from}

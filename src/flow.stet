@@ -1,6 +1,6 @@
-// How much propellant a firing used.
+// How much propellant a firing used, or a part of one.
 import sql { Row }
-import ./units { Amount, BurnTime, Flow }
+import ./units { Amount, Flow }
 
 // Micrograms a second, times microseconds, is picograms.
 const pg_per_mg = 1_000_000_000
@@ -37,14 +37,14 @@ spec fn picograms(rates: [Rate], figure: Figure, from_us: Int, until_us: Int) ->
   flow_at(rates, figure, from_us) + picograms(rates, figure, from_us + 1, until_us)
 }
 
-// Charges each part of a firing at the rate in force during it, and rounds once. The rates are in
-// order of time, and of two with the same time the last wins.
-pub fn used(rates: [Rate], started_at: Moment, duration: BurnTime) -> Amount {
-  require rates.first() is some(first) and first.effective_from <= started_at
+// Charges each microsecond between two times at the rate in force during it, and rounds once. The
+// rates are in order of time, and of two with the same time the last wins.
+pub fn used(rates: [Rate], from: Moment, until: Moment) -> Amount {
+  require rates.first() is some(first) and first.effective_from <= from <= until
 
   // The record is the nearest milligram, and the bounds are the closest ones that hold.
-  spec from_us = started_at.micros()
-  spec until_us = from_us + 1000 * duration
+  spec from_us = from.micros()
+  spec until_us = until.micros()
   claim -500_000_000
     < result.best_mg * 1_000_000_000 - picograms(rates, :best, from_us, until_us)
     <= 500_000_000
@@ -56,16 +56,17 @@ pub fn used(rates: [Rate], started_at: Moment, duration: BurnTime) -> Amount {
     < 1_000_000_000
 
   // No firing is free in the worst case, however short, and none puts propellant back.
-  claim if rates.all(rate => rate.flow_ug_per_s > 0) { result.high_mg >= 1 }
+  claim if from < until and rates.all(rate => rate.flow_ug_per_s > 0) { result.high_mg >= 1 }
   claim result.low_mg >= 0
 
-  // It goes back from the firing's end, until none of it is left to charge.
-  var uncharged_us = 1000 * duration, pg: i128 = 0, uncertainty_pg: i128 = 0
+  // It goes back from the end, until none of it is left to charge.
+  duration_us = until.micros() - from.micros()
+  var uncharged_us = duration_us, pg: i128 = 0, uncertainty_pg: i128 = 0
   for at, rate in reverse rates {
     // What's been charged, and what the earlier rates charge for the rest, make up the whole.
     spec rest_us = from_us + uncharged_us
 
-    invariant 0 <= uncharged_us <= 1000 * duration and 0 <= uncertainty_pg <= pg
+    invariant 0 <= uncharged_us <= duration_us and 0 <= uncertainty_pg <= pg
     invariant if at == 0 { uncharged_us == 0 }
     invariant picograms(rates, :low, from_us, until_us)
       == pg - uncertainty_pg + picograms(rates[..at], :low, from_us, rest_us)
@@ -73,13 +74,13 @@ pub fn used(rates: [Rate], started_at: Moment, duration: BurnTime) -> Amount {
       == pg + picograms(rates[..at], :best, from_us, rest_us)
     invariant picograms(rates, :high, from_us, until_us)
       == pg + uncertainty_pg + picograms(rates[..at], :high, from_us, rest_us)
-    invariant if rates.all(each => each.flow_ug_per_s > 0) { pg >= 1000 * duration - uncharged_us }
+    invariant if rates.all(each => each.flow_ug_per_s > 0) { pg >= duration_us - uncharged_us }
 
     proof last_rate_takes_over(rates[..at + 1], :low, from_us, from_us + uncharged_us)
     proof last_rate_takes_over(rates[..at + 1], :best, from_us, from_us + uncharged_us)
     proof last_rate_takes_over(rates[..at + 1], :high, from_us, from_us + uncharged_us)
 
-    begins_us = max(rate.effective_from.micros() - started_at.micros(), 0)
+    begins_us = max(rate.effective_from.micros() - from.micros(), 0)
     if begins_us >= uncharged_us { continue }
 
     part_us = i128(uncharged_us - begins_us)

@@ -6,8 +6,8 @@ fn rate(from_us: Int, flow: Flow, uncertainty: Flow = 0) -> Rate {
   }
 }
 
-fn mg(rates: [Rate], duration: BurnTime) -> (Int, Int, Int) {
-  amount = used(rates, Moment.epoch(), duration)
+fn mg(rates: [Rate], ms: Int) -> (Int, Int, Int) {
+  amount = used(rates, Moment.epoch(), Moment.epoch() + ms * 1ms)
   (amount.low_mg, amount.best_mg, amount.high_mg)
 }
 
@@ -22,3 +22,7 @@ expect mg([rate(-5, 1), rate(1000, 1_000_000_000)], 1) == (0, 0, 1)
 
 // A correction replaces the rate that has the same time.
 expect mg([rate(0, 2_000_000), rate(500, 900_000_000), rate(500, 4_000_000)], 1) == (3, 3, 3)
+
+// A part of a firing may be a microsecond long, or empty.
+expect used([rate(0, 1_000_000_000)], Moment.epoch() + 7us, Moment.epoch() + 8us).best_mg == 1
+expect mg([rate(0, 1_000_000_000)], 0) == (0, 0, 0)
