@@ -19,7 +19,8 @@
    force during that part, and the thrusters' use adds up exactly to the total.
 4. If every figure that was entered is within its uncertainty, the tank holds no less than the
    pessimistic estimate, even where a calibration begins during a firing. Even if some are wrong,
-   that's never more than the load and the firings allow, or than any tank estimate does.
+   that's never more than the load and the firings allow, or than any tank estimate does, even one
+   that was taken during a firing.
 5. The requests that are shown to fit can all be flown together, and none takes the place of a
    request of higher priority, unless the manager has approved it.
 6. Only engineers and the manager enter measurements and allowances, and only the manager approves a
@@ -63,10 +64,14 @@
   for several maneuvers, the message gives the one that's planned first.
 - A deleted firing or tank estimate stays in the database, but no longer counts. If no other firing
   names its maneuver, that maneuver is planned again.
-- A tank estimate already includes the firings that had ended when it was taken. A firing that was
-  under way is charged after it in full, which errs on the safe side.
+- A tank estimate includes the firings that had ended when it was taken, and what each that was under
+  way had burned by then. Only the rest is charged after it. Each part goes by the calibrations in
+  force during it, and is rounded as a firing is. Recorded use doesn't change.
+- What a record leaves now goes by its own use since, in which a firing is cut at most once. So
+  rounding the parts never widens the range beyond what any record gives alone, while they all agree.
 - An estimate disagrees if it's outside the range that the records before it give, which an earlier
-  one may have widened. So deleting one that's reported can bring another to light.
+  one may have widened. So deleting one that's reported can bring another to light. One that only fits
+  by the rounding of several parts disagrees too, if what it leaves now is outside what they leave.
 - When an estimate disagrees, the range grows to cover both it and the other records. Until it's
   deleted, or they're corrected to agree with it, no later estimate raises the pessimistic figure. Good
   estimates don't outvote a stray one, so a low one holds up approvals however many follow.

@@ -118,10 +118,10 @@ Three gaps are shared by the rules below:
 
 A plan is *covered* if the pessimistic estimate pays for its maneuvers at their worst, every allowance and the reserve. The *commitments* are the required and approved maneuvers.
 
-- **A firing's use.** Given its thruster's calibrations in order, each microsecond is charged at the last that had begun. The use is the nearest milligram to that sum, and its bounds are the closest that hold. That they're the right calibrations, in the right order, is checked by the database.
+- **A firing's use,** or that of any part of one. Given its thruster's calibrations in order, each microsecond is charged at the last that had begun. The use is the nearest milligram to that sum, and its bounds are the closest that hold. That they're the right calibrations, in the right order, is checked by the database for a whole firing, and only tested for a part.
 - **The total.** The use that's reported is exactly the sum of the thrusters' own. Until there's a tank estimate, it and the expected propellant add up to the load. Adding up the firings themselves is done in SQL, and is checked and tested.
-- **What's left.** If every firing has been entered, and the load, the use and the tank estimates are within their uncertainties, the true amount is in the range, and no estimate is said to disagree. While none disagrees, the range is inside the one that the load and the firings give alone. Which firings come before each estimate or are under way, and how much an estimate narrows the range, are only tested.
-- **Estimates that disagree.** Whatever estimates are entered, the pessimistic figure is never more than the load and the firings allow. Nor should it be more than any one estimate allows, less the use since. An estimate that's wholly above the range doesn't raise it, and one that's wholly below lowers it to the estimate's low end. **Those rules for a single estimate are only proved if no firing was under way when it was taken.** One that's taken during a firing can be too low by as much as that firing used, and still be neither reported nor heeded (see REVIEWS.md). That the figure stays down through later estimates is only tested.
+- **What's left.** If every firing has been entered, and the load, the use and the tank estimates are within their uncertainties, the true amount is in the range, and no estimate is said to disagree. While none disagrees, the range is inside the one that the load gives alone, and each that an estimate does. Working out the use before and since each estimate, including how a firing that was under way is shared between them, is only tested.
+- **Estimates that disagree.** Whatever estimates are entered, the pessimistic figure is never more than the load or any one estimate allows, less the use since.
 - **The expected figure.** Whatever estimates are entered, it's within the range, and never more than the load and the firings allow. That no estimate raises it, from the first that disagrees on, is only tested.
 - **What's set aside.** Given the use of an allowance's routine firings and when the latest ended, it sets aside just what NOTES.md says, and never less by a later time. The plan counts all of that, for every allowance that was read. Finding those firings and adding them up are only tested.
 - **A routine firing is charged once.** If an allowance's firings have kept within its rate, their recorded use and what it still sets aside add up to what it would set aside without them.

@@ -2,119 +2,117 @@
 // hard bound, so what's left is a range, and its low end is the pessimistic estimate.
 import ./units { Amount }
 
-// What an independent estimate says that the tank held.
-pub data Reading { id: Int, low_mg: Int, high_mg: Int } where low_mg <= high_mg
-
-pub type Event = used(Amount) | measured(Reading)
-
-pub fn Event.use(self) -> Amount {
-  match self {
-    :used(used) => used
-    :measured(_) => Amount { low_mg: 0, best_mg: 0, high_mg: 0 }
-  }
+// An independent estimate. It may cut a firing into parts that are each rounded, so the use since
+// one reading needn't be quite the sum of the uses before the later ones.
+pub data Reading {
+  id: Int,
+  held: Amount,         // what it says that the tank held
+  used_before: Amount,  // since the reading before it, or the load
+  used_since: Amount,   // from then until now
 }
 
-// `disagreeing` has the ids of the readings that the events before them can't explain.
+// `disagreeing` has the ids of the readings that the records before them can't explain.
 pub data Ledger { left: Amount, disagreeing: List<Int> }
 
-// Whether the tank could really have held `levels[i]` before event i, and the last level after them
-// all, with every figure inside its uncertainty.
-pub spec fn is_possible(loaded: Amount, events: [Event], levels: [Int]) -> Bool {
-  levels.size == events.size + 1
-    and loaded.low_mg <= levels[0] <= loaded.high_mg
-    and every i in 0..events.size { explains(events[i], levels[i], levels[i + 1]) }
+// Whether the tank could really have held `levels[0]` when it was loaded, `levels[i + 1]` at
+// reading i and `now` after all of the use, with every figure inside its uncertainty.
+pub spec fn is_possible(
+  loaded: Amount,
+  used: Amount,
+  readings: [Reading],
+  levels: [Int],
+  now: Int,
+) -> Bool {
+  levels.size == readings.size + 1
+    and is_within(levels[0], loaded)
+    and is_within(levels[0] - now, used)
+    and every i, reading in readings {
+      is_within(levels[i + 1], reading.held)
+        and is_within(levels[i] - levels[i + 1], reading.used_before)
+        and is_within(levels[i + 1] - now, reading.used_since)
+    }
 }
 
-spec fn explains(event: Event, before: Int, after: Int) -> Bool {
-  match event {
-    :used(used) => used.low_mg <= before - after <= used.high_mg
-    :measured(reading) => before == after and reading.low_mg <= after <= reading.high_mg
-  }
-}
+spec fn is_within(mg: Int, range: Amount) -> Bool { range.low_mg <= mg <= range.high_mg }
 
-// Whether `left` is exactly the load less all of the use.
-pub spec fn is_remainder(left: Amount, loaded: Amount, events: [Event]) -> Bool {
-  left.low_mg == least_left(loaded, events)
-    and left.best_mg == loaded.best_mg - events.sum(event => event.use().best_mg)
-    and left.high_mg == most_left(loaded, events)
-}
+// What one record says is left, going by it alone and the use since.
+spec fn least_left(held: Amount, used: Amount) -> Int { held.low_mg - used.high_mg }
+spec fn likely_left(held: Amount, used: Amount) -> Int { held.best_mg - used.best_mg }
+spec fn most_left(held: Amount, used: Amount) -> Int { held.high_mg - used.low_mg }
 
-pub spec fn least_left(loaded: Amount, events: [Event]) -> Int {
-  loaded.low_mg - events.sum(event => event.use().high_mg)
-}
-
-pub spec fn most_left(loaded: Amount, events: [Event]) -> Int {
-  loaded.high_mg - events.sum(event => event.use().low_mg)
-}
-
-// Whether any reading, less the use since it was taken, says that there's less than this left.
-pub spec fn is_above_a_reading(level: Int, events: [Event]) -> Bool {
-  any at, event in events {
-    event is :measured(reading)
-      and level > reading.high_mg - events[at..].sum(later => later.use().low_mg)
-  }
-}
-
-pub spec fn count_readings(events: [Event]) -> Int { events.count(event => event is :measured(_)) }
-
-// The events are in order of time.
-pub fn reconstruct(loaded: Amount, events: [Event]) -> Ledger {
+// `used` is all of the use since the load, and the readings are in order of time.
+pub fn reconstruct(loaded: Amount, used: Amount, readings: [Reading]) -> Ledger {
   // If the figures are honest, the truth is in the range, and no reading is said to disagree.
-  claim every levels: [Int] {
-    if is_possible(loaded, events, levels) {
-      result.left.low_mg <= levels[events.size] <= result.left.high_mg
-        and result.disagreeing.is_empty()
+  claim every levels: [Int], now: Int {
+    if is_possible(loaded, used, readings, levels, now) {
+      is_within(now, result.left) and result.disagreeing.is_empty()
     }
   }
 
   // Honest or not, no record says that there's less than the pessimistic estimate.
-  claim result.left.low_mg <= most_left(loaded, events)
-  claim not is_above_a_reading(result.left.low_mg, events)
+  claim result.left.low_mg <= most_left(loaded, used)
+  claim every each in readings { result.left.low_mg <= most_left(each.held, each.used_since) }
 
   // Nor is more expected than the load and the use allow.
-  claim result.left.best_mg <= most_left(loaded, events)
+  claim result.left.best_mg <= most_left(loaded, used)
 
   // Until there's a reading, every milligram is accounted for.
-  claim if events.all(event => event is :used(_)) { is_remainder(result.left, loaded, events) }
-
-  // While no reading disagrees, the range is inside the one that the load and the use give alone.
-  claim if result.disagreeing.is_empty() {
-    result.left.low_mg >= least_left(loaded, events)
-      and result.left.high_mg <= most_left(loaded, events)
+  claim if readings.is_empty() {
+    result.left.low_mg == least_left(loaded, used)
+      and result.left.best_mg == likely_left(loaded, used)
+      and result.left.high_mg == most_left(loaded, used)
   }
+
+  // While no reading disagrees, the range is inside the one that each record gives alone.
+  claim if result.disagreeing.is_empty() { is_inside_each(result.left, loaded, used, readings) }
 
   // If they all disagree, they don't raise the pessimistic estimate.
-  claim if result.disagreeing.size == count_readings(events) {
-    result.left.low_mg <= least_left(loaded, events)
+  claim if result.disagreeing.size == readings.size {
+    result.left.low_mg <= least_left(loaded, used)
   }
 
-  var left = loaded, disagreeing = List<Int>()
-  for at, event in events {
-    // With honest figures, the range holds the true level at every step.
-    invariant every levels: [Int] {
-      if is_possible(loaded, events, levels) {
-        left.low_mg <= levels[at] <= left.high_mg and disagreeing.is_empty()
+  // The records so far give a range for the time of the latest reading, and one for now.
+  var then = loaded, left = after_use(loaded, used), disagreeing = List<Int>()
+  for at, reading in readings {
+    // With honest figures, each holds the true level.
+    invariant every levels: [Int], now: Int {
+      if is_possible(loaded, used, readings, levels, now) {
+        is_within(levels[at], then) and is_within(now, left) and disagreeing.is_empty()
       }
     }
 
-    // Each reading caps the whole range until one disagrees, and from then on just its low end.
-    invariant not is_above_a_reading(
-      if disagreeing.is_empty() { left.high_mg } else { left.low_mg },
-      events[..at],
-    )
+    invariant if disagreeing.is_empty() { is_inside_each(left, loaded, used, readings[..at]) }
+    invariant every each in readings[..at] { left.low_mg <= most_left(each.held, each.used_since) }
+    invariant disagreeing.size <= at
 
-    invariant disagreeing.size <= count_readings(events[..at])
+    // Ranges that overlap at the time still do now, unless that was only by rounding.
+    then = after_use(then, reading.used_before)
+    alone = after_use(reading.held, reading.used_since)
+    agrees = overlap(then, reading.held) and overlap(left, alone)
+    if not agrees { disagreeing.push(reading.id) }
 
-    match event {
-      :used(used) => left = after_use(left, used)
-      :measured(reading) => {
-        if not agrees(left, reading) { disagreeing.push(reading.id) }
-        left = after_reading(left, reading, is_in_dispute: not disagreeing.is_empty())
-      }
+    is_in_dispute = not disagreeing.is_empty()
+    then = after_reading(then, reading.held, agrees, is_in_dispute)
+    range = after_reading(left, alone, agrees, is_in_dispute)
+
+    // Rounding may also carry the middle of the one just outside the other.
+    best_mg = (then.best_mg - reading.used_since.best_mg).clamp(range.low_mg, range.high_mg)
+    left = Amount {
+      ..range,
+      best_mg: if is_in_dispute { min(best_mg, left.best_mg) } else { best_mg },
     }
   }
 
   Ledger { left, disagreeing }
+}
+
+spec fn is_inside_each(left: Amount, loaded: Amount, used: Amount, readings: [Reading]) -> Bool {
+  is_inside(left, loaded, used)
+    and every each in readings { is_inside(left, each.held, each.used_since) }
+}
+
+spec fn is_inside(left: Amount, held: Amount, used: Amount) -> Bool {
+  least_left(held, used) <= left.low_mg and left.high_mg <= most_left(held, used)
 }
 
 fn after_use(left: Amount, used: Amount) -> Amount {
@@ -125,30 +123,24 @@ fn after_use(left: Amount, used: Amount) -> Amount {
   }
 }
 
-fn agrees(left: Amount, reading: Reading) -> Bool {
-  reading.low_mg <= left.high_mg and left.low_mg <= reading.high_mg
-}
+fn overlap(a: Amount, b: Amount) -> Bool { a.low_mg <= b.high_mg and b.low_mg <= a.high_mg }
 
 // If the two agree, the truth is in both. If not, one is wrong, and it could be either. From then
 // on the range is in dispute, and to agree with it doesn't show that its low end was the wrong one.
-fn after_reading(left: Amount, reading: Reading, is_in_dispute: Bool) -> Amount {
-  // A reading that's wholly above the range doesn't itself raise the pessimistic estimate, and one
-  // that's wholly below it is never ignored.
-  claim if reading.low_mg > left.high_mg { result.low_mg == left.low_mg }
-  claim if reading.high_mg < left.low_mg { result.low_mg == reading.low_mg }
-  claim if is_in_dispute {
-    result.low_mg <= left.low_mg and result.best_mg <= left.best_mg
-  }
+fn after_reading(range: Amount, held: Amount, agrees: Bool, is_in_dispute: Bool) -> Amount {
+  require not agrees or overlap(range, held)
 
-  (low_mg, high_mg) = if not agrees(left, reading) {
-    (min(left.low_mg, reading.low_mg), max(left.high_mg, reading.high_mg))
+  // A reading that disagrees doesn't itself raise the low end, and is never ignored.
+  claim if not agrees { result.low_mg == min(range.low_mg, held.low_mg) }
+  claim if is_in_dispute { result.low_mg <= range.low_mg }
+
+  (low_mg, high_mg) = if not agrees {
+    (min(range.low_mg, held.low_mg), max(range.high_mg, held.high_mg))
   } else if is_in_dispute {
-    (left.low_mg, min(left.high_mg, reading.high_mg))
+    (range.low_mg, min(range.high_mg, held.high_mg))
   } else {
-    (max(left.low_mg, reading.low_mg), min(left.high_mg, reading.high_mg))
+    (max(range.low_mg, held.low_mg), min(range.high_mg, held.high_mg))
   }
 
-  middle_mg = low_mg + (high_mg - low_mg) / 2
-  best_mg = if is_in_dispute { min(middle_mg, left.best_mg) } else { middle_mg }
-  Amount { low_mg, best_mg, high_mg }
+  Amount { low_mg, best_mg: low_mg + (high_mg - low_mg) / 2, high_mg }
 }

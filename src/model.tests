@@ -93,44 +93,63 @@ fn Model.in_force(self, thruster: Int, at: Int) -> Calibration {
     else panic("both are calibrated from the start")
 }
 
-// The least, the recorded and the most that it used.
-fn Model.used(self, firing: Firing) -> (Int, Int, Int) {
-  each_second = List.filled_by(firing.seconds, n => @in_force(firing.thruster, firing.at + n))
-  (ug, error) = (each_second.sum(each => each.flow_ug()), flow_uncertainty * firing.seconds)
+// The least, the recorded and the most that it used between those times.
+fn Model.used(self, firing: Firing, from: Int = 0, until: Int = 99) -> (Int, Int, Int) {
+  seconds = List.filled_by(firing.seconds, n => firing.at + n).filter(at => from <= at < until)
+  ug = seconds.sum(at => @in_force(firing.thruster, at).flow_ug())
+  error = flow_uncertainty * seconds.size
   ((ug - error) / 1000, (ug + 500) / 1000, (ug + error + 999) / 1000)
+}
+
+data Range { low: Int, best: Int, high: Int }
+
+fn around(amount: Int, uncertainty: Int) -> Range {
+  Range { low: amount - uncertainty, best: amount, high: amount + uncertainty }
+}
+
+// What's left of it after all of the use between those times.
+fn Model.less_use(self, range: Range, from: Int, until: Int = 99) -> Range {
+  parts = @firings.map(each => @used(each.1, from, until))
+  Range {
+    low: range.low - parts.sum(part => part.2),
+    best: range.best - parts.sum(part => part.1),
+    high: range.high - parts.sum(part => part.0),
+  }
+}
+
+fn Range.is_apart_from(self, other: Range) -> Bool { @high < other.low or other.high < @low }
+
+fn Range.joined(self, other: Range, is_apart: Bool, is_in_dispute: Bool) -> Range {
+  ends = [@low, @high, other.low, other.high].sorted()
+  low = if is_apart { ends[0] } else if is_in_dispute { @low } else { ends[1] }
+  high = if is_apart { ends[3] } else { ends[2] }
+  Range { low, best: (low + high).floor_div(2), high }
 }
 
 data Tank { low: Int, best: Int, high: Int, disagreeing: List<Int> }
 
-// Goes through the mission a second at a time.
+// Goes from each estimate to the next.
 fn Model.tank(self) -> Tank {
-  var best = @craft.loaded_mg(), disagreeing = List<Int>()
-  var low = best - @craft.uncertainty_mg(), high = best + @craft.uncertainty_mg()
-  for now in 0..20 {
-    var under_way = 0
-    for (_, firing) in @firings {
-      (least, recorded, most) = @used(firing)
-      if firing.at < now < firing.at + firing.seconds { under_way += most }
-      if firing.at + firing.seconds != now { continue }
-      low -= most
-      best -= recorded
-      high -= least
-    }
+  var then = around(@craft.loaded_mg(), @craft.uncertainty_mg()), since = 0
+  var now = @less_use(then, 0), disagreeing = List<Int>()
+  for (id, reading) in @estimates.sorted_by(each => each.1.at) {
+    said = around(reading.amount_mg(), reading.uncertainty_mg())
+    then = @less_use(then, since, reading.at)
+    since = reading.at
 
-    for (id, reading) in @estimates.filter(each => each.1.at == now) {
-      from = reading.amount_mg() - reading.uncertainty_mg()
-      to = reading.amount_mg() + reading.uncertainty_mg() + under_way
-      ends = [low, high, from, to].sorted()
-      is_apart = to < low or high < from
-      if is_apart { disagreeing.push(id) }
-      low = if is_apart { ends[0] } else if disagreeing.is_empty() { ends[1] } else { low }
-      high = if is_apart { ends[3] } else { ends[2] }
-      middle = (low + high).floor_div(2)
-      if disagreeing.is_empty() or middle < best { best = middle }
+    alone = @less_use(said, since)
+    is_apart = then.is_apart_from(said) or now.is_apart_from(alone)
+    if is_apart { disagreeing.push(id) }
+    then = then.joined(said, is_apart, not disagreeing.is_empty())
+    ends = now.joined(alone, is_apart, not disagreeing.is_empty())
+    middle = @less_use(then, since).best.clamp(ends.low, ends.high)
+    now = Range {
+      ..ends,
+      best: if disagreeing.is_empty() { middle } else { min(middle, now.best) },
     }
   }
 
-  Tank { low, best, high, disagreeing }
+  Tank { low: now.low, best: now.best, high: now.high, disagreeing }
 }
 
 fn Model.is_flown(self, id: Int) -> Bool { @firings.any(((_, firing)) => firing.maneuver == id) }
@@ -488,6 +507,25 @@ test "the server agrees with plain lists through an eventful mission" {
     :set_craft(Craft { dry: 2, loaded: 3, uncertainty: 1, reserve: 7 }),
     // This puts both required maneuvers at risk.
     :calibrate(Calibration { thruster: 2, from: :june(2), flow: 1, exhaust: 1 }),
+  ]))
+}
+
+// Few generated estimates are taken during a firing. The first three here agree, and the rest
+// don't.
+test "the server agrees with plain lists about estimates that are taken during firings" {
+  with_server(() => compare_after_each([
+    :fire(Firing { thruster: 1, at: 1, seconds: 4, maneuver: none }),
+    :estimate(Estimate { at: 2, amount: 8, uncertainty: 1 }),
+    :estimate(Estimate { at: 4, amount: 6, uncertainty: 2 }),
+    :fire(Firing { thruster: 2, at: 3, seconds: 4, maneuver: none }),
+    :fire(Firing { thruster: 1, at: 5, seconds: 2, maneuver: none }),
+    :calibrate(Calibration { thruster: 2, from: :february(5), flow: 2, exhaust: 2 }),
+    :estimate(Estimate { at: 5, amount: 6, uncertainty: 1 }),
+    :estimate(Estimate { at: 6, amount: 9, uncertainty: 1 }),
+    :estimate(Estimate { at: 4, amount: 0, uncertainty: 3 }),
+    :estimate(Estimate { at: 7, amount: 3, uncertainty: 4 }),
+    :delete_firing(1),
+    :delete_estimate(1),
   ]))
 }
 

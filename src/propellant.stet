@@ -6,8 +6,10 @@ import server/http { SignedIn }
 import server/row
 import server/verbs { Verbs }
 import ./access
+import ./calibrations
 import ./craft { Craft }
-import ./ledger { Event, Ledger, Reading }
+import ./flow { Rate }
+import ./ledger { Ledger, Reading }
 import ./units { Amount, Mass }
 
 pub fn add_routes(edit router: http.Router<Text>) { router.query("GET /propellant", show) }
@@ -30,26 +32,23 @@ fn show(_: SignedIn<Text>, edit tx: Tx) -> Report {
     group by thruster.id, name order by thruster.id
     """)
 
-  report(figures, load_events(edit tx), thrusters)
+  report(figures, load_history(edit tx), thrusters)
 }
 
-fn report(figures: Craft, events: [Event], take thrusters: List<ThrusterUse>) -> Report {
-  // One statement adds up the firings by thruster, and others by when they ended. So this fails if
+fn report(figures: Craft, history: History, take thrusters: List<ThrusterUse>) -> Report {
+  // One statement adds up the firings by thruster, and others by when they began. So this fails if
   // either has left a firing out, or counted it twice.
-  require thrusters.sum(thruster => thruster.used.best_mg)
-    == events.sum(event => event.use().best_mg)
-  require thrusters.sum(thruster => thruster.used.high_mg)
-    == events.sum(event => event.use().high_mg)
+  require thrusters.sum(thruster => thruster.used.best_mg) == history.used.best_mg
+  require thrusters.sum(thruster => thruster.used.high_mg) == history.used.high_mg
 
   // Use sums exactly across thrusters, and with what's left makes the load until there's an
   // estimate.
   claim result.thrusters == thrusters
   claim result.used_mg == result.thrusters.sum(thruster => thruster.used.best_mg)
-  claim if events.all(event => event is :used(_)) {
-    result.left.best_mg + result.used_mg == figures.loaded_mg
-  }
+  claim if history.readings.is_empty() { result.left.best_mg + result.used_mg == figures.loaded_mg }
 
-  Ledger { left, disagreeing } = ledger.reconstruct(figures.loaded(), events)
+  Ledger { left, disagreeing } =
+    ledger.reconstruct(figures.loaded(), history.used, history.readings)
   Report {
     left,
     uncertainty_mg: max(left.best_mg - left.low_mg, left.high_mg - left.best_mg),
@@ -66,66 +65,108 @@ const total_use: Sql = """
   coalesce(sum(high_mg), 0)::bigint as high_mg
   """
 
-// A tank estimate, with the use of the firings that had ended since the estimate before it.
+pub fn reconstruct(edit tx: Tx, figures: Craft) -> Ledger {
+  history = load_history(edit tx)
+  ledger.reconstruct(figures.loaded(), history.used, history.readings)
+}
+
+// All of the recorded use, and the tank estimates in order of time.
+data History { used: Amount, readings: List<Reading> }
+
+// A tank estimate, with the recorded use of the firings that began since the estimate before it.
 data Checkpoint is Row {
   id: Int,
   measured_at: Moment,
   amount_mg: Mass,
   uncertainty_mg: Mass,
-  used_before: Amount,
-  under_way_mg: Size,  // the most that the firings that were under way can have used
+  begun: Amount,
+  under_way: List<Int>,  // the ids of those that hadn't ended
 }
 
 fn load_checkpoints(edit tx: Tx) -> List<Checkpoint> {
   tx.all<Checkpoint>("""
-    select id, measured_at, amount_mg, uncertainty_mg, ended.*,
-      (sum(begun.high_mg - ended.high_mg) over (order by measured_at, id))::bigint as under_way_mg
+    select id, measured_at, amount_mg, uncertainty_mg, begun.*
     from (
       select *, lag(measured_at, 1, '-infinity') over (order by measured_at, id) as since
       from {access.estimates()}) as taken,
     lateral (
-      select {total_use} from {access.firings()}
-      where started_at >= taken.since and started_at < taken.measured_at) as begun,
-    lateral (
-      select {total_use} from {access.firings()}
-      where ended_at > taken.since and ended_at <= taken.measured_at) as ended
+      select {total_use},
+        coalesce(array_agg(firing.id) filter (where ended_at > taken.measured_at), '\{}') as under_way
+      from {access.firings()}
+      where started_at >= taken.since and started_at < taken.measured_at) as begun
     order by measured_at, id
     """)
 }
 
-// A firing that was under way is charged in full after the reading. So the reading has to stand for
-// what the tank held without it, which may be that much more.
-fn Checkpoint.reading(self) -> Reading {
+fn Checkpoint.held(self) -> Amount {
+  claim result.best_mg == @amount_mg
   claim every truth: Int {
-    if (truth - @amount_mg).abs() <= @uncertainty_mg {
-      result.low_mg <= truth and truth + @under_way_mg <= result.high_mg
-    }
+    (result.low_mg <= truth <= result.high_mg) == ((truth - @amount_mg).abs() <= @uncertainty_mg)
   }
 
-  Reading {
-    id: @id,
+  Amount {
     low_mg: @amount_mg - @uncertainty_mg,
-    high_mg: @amount_mg + @uncertainty_mg + @under_way_mg,
+    best_mg: @amount_mg,
+    high_mg: @amount_mg + @uncertainty_mg,
   }
 }
 
-pub fn reconstruct(edit tx: Tx, figures: Craft) -> Ledger {
-  ledger.reconstruct(figures.loaded(), load_events(edit tx))
-}
+// A firing that was under way when a tank estimate was taken.
+data CutFiring is Row { thruster_id: Int, started_at: Moment, ended_at: Moment, used: Amount }
 
-fn load_events(edit tx: Tx) -> List<Event> {
+fn load_history(edit tx: Tx) -> History {
   checkpoints = load_checkpoints(edit tx)
-  used_since = row.required(tx.one<Amount>("""
+  var used = row.required(tx.one<Amount>("""
     select {total_use} from {access.firings()}
-    where ended_at > coalesce({checkpoints.last()?.measured_at}::timestamptz, '-infinity')
+    where started_at >= coalesce({checkpoints.last()?.measured_at}::timestamptz, '-infinity')
     """))
 
-  var events = List<Event>()
-  for checkpoint in checkpoints {
-    events.push(:used(checkpoint.used_before))
-    events.push(:measured(checkpoint.reading()))
+  // At first, each firing counts in full at the time that it began.
+  var readings = List<Reading>()
+  for each in reverse checkpoints {
+    readings.push(Reading {
+      id: each.id,
+      held: each.held(),
+      used_before: each.begun,
+      used_since: used,
+    })
+
+    used = used.plus(each.begun)
   }
 
-  events.push(:used(used_since))
-  events
+  readings.reverse()
+  cut = tx.all<CutFiring>("""
+    select thruster_id, started_at, ended_at, low_mg, best_mg, high_mg from {access.firings()}
+    where id = any({checkpoints.flat_map(each => each.under_way)}) order by thruster_id, started_at
+    """)
+  times = checkpoints.map(each => each.measured_at)
+  for own in cut.chunks_by(firing => firing.thruster_id) {
+    (first, last) = (own[0], own[own.size - 1])
+    rates = calibrations.rates(edit tx, first.thruster_id, first.started_at, last.ended_at)
+    for firing in own { share_out(edit readings, times, firing, rates) }
+  }
+
+  History { used, readings }
+}
+
+// Gives each reading that was taken during the firing what it had burned by then, and leaves the
+// rest to be charged after it. `times` says when each was taken.
+fn share_out(edit readings: [Reading], times: [Moment], firing: CutFiring, rates: [Rate]) {
+  first = times.partition_point(time => time <= firing.started_at)
+  readings[first].used_before = readings[first].used_before.without(firing.used)
+
+  var from = firing.started_at
+  for at in first..readings.size {
+    until = min(times[at], firing.ended_at)
+    readings[at].used_before = readings[at].used_before.plus(part(rates, from, until))
+    if until == firing.ended_at { return }
+
+    readings[at].used_since = readings[at].used_since.plus(part(rates, until, firing.ended_at))
+    from = until
+  }
+}
+
+// Leaves out the later rates, since flow.used would go through them all.
+fn part(rates: [Rate], from: Moment, until: Moment) -> Amount {
+  flow.used(rates[..rates.partition_point(rate => rate.effective_from < until)], from, until)
 }

@@ -55,12 +55,12 @@ test "a tank estimate includes the firings before it, whenever they're entered" 
   })
 }
 
-test "an estimate that's taken during a firing allows for any part of it" {
+test "an estimate that's taken during a firing includes what had burned by then" {
   with_server(() => {
     _ = fire(set_up(), second(0), 4000)
     _ = estimate(second(1), 9500, 0)
     _ = estimate(second(3), 7500, 0)
-    expect left() == [5500, 6250, 7000]
+    expect left() == [6500, 6500, 6500]
     expect manager().get("/propellant").json_at("disagreeing_estimates") == "[]"
   })
 }
@@ -140,6 +140,16 @@ test "an estimate that's taken during a firing leaves each part its own calibrat
     _ = calibrate(1, halfway, 1_000_000, 20_000, exhaust: 2200)
     expect left() == [84_800_000, 85_000_000, 85_200_000] and disagreeing() == "[]"
     expect used_mg() == 15 * kg
+  })
+}
+
+test "each part of a firing is timed to the microsecond, and rounded outward" {
+  with_server(() => {
+    thruster = set_up()
+    _ = calibrate(thruster, second(0), flow: 1_000_000_000, flow_uncertainty: 1)
+    _ = fire(thruster, second(0), 2)
+    _ = estimate("2027-02-01T00:00:00.000001Z", 9999, 0)
+    expect left() == [7999, 8000, 8001] and used_mg() == 2000
   })
 }
 

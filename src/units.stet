@@ -29,3 +29,20 @@ pub type BurnTime = Int where 1 <= it <= 2_592_000_000
 // An amount of propellant that's only known to be within bounds.
 pub data Amount is Json, Row { low_mg: Int, best_mg: Int, high_mg: Int }
   where low_mg <= best_mg <= high_mg
+
+pub fn Amount.plus(self, other: Amount) -> Amount {
+  Amount {
+    low_mg: @low_mg + other.low_mg,
+    best_mg: @best_mg + other.best_mg,
+    high_mg: @high_mg + other.high_mg,
+  }
+}
+
+// Takes back one of the amounts that were added up to make this one.
+pub fn Amount.without(self, part: Amount) -> Amount {
+  Amount {
+    low_mg: @low_mg - part.low_mg,
+    best_mg: @best_mg - part.best_mg,
+    high_mg: @high_mg - part.high_mg,
+  }
+}

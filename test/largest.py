@@ -183,7 +183,8 @@ def fill_allowances(total_ms):
 
 def fill_quotas():
     for n in range(ESTIMATES):
-        call("POST", "/estimates", VAGUE_ESTIMATE | {"measured_at": second(n * FIRINGS // ESTIMATES)})
+        during_a_firing = second(n * FIRINGS // ESTIMATES + 0.0005)
+        call("POST", "/estimates", VAGUE_ESTIMATE | {"measured_at": during_a_firing})
     status, _ = send("POST", "/estimates", VAGUE_ESTIMATE | {"measured_at": second(0)})
     assert status == (409 if ESTIMATES == 20_000 else 201)
 
@@ -232,6 +233,19 @@ def use_full_records(total_ms):
     for path in ["/firings?limit=1000", "/estimates", "/calibrations", "/maneuvers?status=flown",
                  "/allowances"]:
         timed("GET", path)
+
+
+def fire_every_thruster_through_every_estimate():
+    """At 1 mg a millisecond. That overdraws the tank, so the later estimates disagree."""
+    before = call("GET", "/propellant")["left"]["low_mg"]
+    firings = [dict(thruster_id=thruster, started_at=second(0), duration_ms=1000 * FIRINGS)
+               for thruster in range(2, 101)]
+    added = call("POST", "/firings", dict(firings=firings))["firings"]
+    report = timed("GET", "/propellant")
+    assert report["left"]["low_mg"] <= before - 99_000 * FIRINGS and report["disagreeing_estimates"]
+    assert timed("GET", "/budget")["left"] == report["left"]
+    for firing in added:
+        call("DELETE", f"/firings/{firing['id']}")
 
 
 def fly_every_required_maneuver():
@@ -291,6 +305,7 @@ try:
     fill_quotas()
     change_plans_with_full_quotas()
     use_full_records(total_ms)
+    fire_every_thruster_through_every_estimate()
     fly_every_required_maneuver()
     replace_an_allowance_with_the_largest()
     use_largest_figures()
