@@ -97,6 +97,52 @@ test "a mistyped estimate doesn't raise the expected figure, or a maneuver's exp
   })
 }
 
+fn february(day: Int) -> Text { midnight("2026-02-0{day}") }
+
+test "an older estimate that's mistyped doesn't get a refused maneuver approved" {
+  with_server(() => {
+    set_up_exact_mission(load_uncertainty: 5 * kg)
+    _ = propose_at(midnight("2030-01-01"), 1, 85_000)
+    _ = estimate(february(2), 100 * kg, kg)
+    _ = estimate(february(3), 90 * kg, 6 * kg)
+    expect left() == [84 * kg, 90 * kg, 101 * kg] and disagreeing() == "[2]"
+
+    _ = estimate(february(1), 1000 * kg, kg)
+    expect left() == [84 * kg, 90 * kg, 96 * kg] and disagreeing() == "[3]"
+    expect approve(2).text_at("code") == "unaffordable"
+
+    for id in [2, 3] { _ = manager().delete("/estimates/{id}") }
+    expect left() == [99 * kg, 100 * kg, 101 * kg] and approve(2).status() == 204
+    expect manager().get("/budget").int_at("margin.pessimistic_mg") == 8_428_326
+  })
+}
+
+test "of two low estimates, the looser sets the figures, whichever comes first" {
+  (loose_day, close_day, is_loose_first) = each((3, 1, true), (3, 3, true), (3, 3, false))
+  with_server(() => {
+    set_up_exact_mission()
+    entries = [(loose_day, 85, 10), (close_day, 94, 1)]
+    for n in if is_loose_first { [0, 1] } else { [1, 0] } {
+      (day, amount, uncertainty) = entries[n]
+      _ = estimate(february(day), amount * kg, uncertainty * kg)
+    }
+
+    expect left() == [75 * kg, 85 * kg, 95 * kg]
+    fire_at_noon()
+    expect left() == [55 * kg, 65 * kg, 75 * kg]
+  })
+}
+
+test "an older estimate that's mistyped doesn't hide a leak" {
+  with_server(() => {
+    set_up_exact_mission()
+    _ = estimate(february(3), 20 * kg, kg)
+    expect left() is [19_000_000, 20_000_000, _]
+    _ = estimate(february(1), 1000 * kg, kg)
+    expect left() is [19_000_000, 20_000_000, _]
+  })
+}
+
 fn used_mg() -> Int { manager().get("/propellant").int_at("used_mg") }
 
 // In the exact mission, this uses 20 kg.
