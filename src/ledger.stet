@@ -106,6 +106,18 @@ pub fn reconstruct(loaded: Amount, used: Amount, readings: [Reading]) -> Ledger 
   Ledger { left, disagreeing }
 }
 
+// The harm that a wrong record could do. With more readings, at any times, the pessimistic estimate
+// is no higher if any of them disagrees.
+pub proof fn dispute_never_raises(loaded: Amount, used: Amount, fewer: [Reading], more: [Reading]) {
+  require every each in fewer {
+    any same in more { same.held == each.held and same.used_since == each.used_since }
+  }
+
+  spec before = reconstruct(loaded, used, fewer)
+  spec after = reconstruct(loaded, used, more)
+  claim if not after.disagreeing.is_empty() { after.left.low_mg <= before.left.low_mg }
+}
+
 spec fn is_inside_each(left: Amount, loaded: Amount, used: Amount, readings: [Reading]) -> Bool {
   is_inside(left, loaded, used)
     and every each in readings { is_inside(left, each.held, each.used_since) }

@@ -356,6 +356,20 @@ test "the pessimistic figure is never more than any record allows, right or wron
   })
 }
 
+test "adding an estimate never raises the pessimistic figure if any then disagrees" (
+  mission: Mission,
+  estimates: AnyEstimates,
+) {
+  with_server(() => {
+    burned = mission.enter()
+    for each in estimates {
+      before = left()[0]
+      _ = each.enter(burned)
+      expect disagreeing() == "[]" or left()[0] <= before
+    }
+  })
+}
+
 type Times = List<Second> where 1 <= it.size <= 4
 
 test "rounding the parts of a firing never puts the truth outside the range, or widens it" (
