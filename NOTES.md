@@ -38,6 +38,8 @@
 12. A changed maneuver is in the budget once, at its new figures.
 13. A maneuver that's been flown or canceled never changes its time or size, even when people act at
     the same moment.
+14. Adding a tank estimate never raises the pessimistic figure if any then disagrees, whatever their
+    dates.
 
 ## Other rules
 
@@ -72,12 +74,15 @@
 - An estimate disagrees if it's outside the range that the records before it give, which an earlier
   one may have widened. So deleting one that's reported can bring another to light. One that only fits
   by the rounding of several parts disagrees too, if what it leaves now is outside what they leave.
-- When an estimate disagrees, the range grows to cover both it and the other records. Until it's
-  deleted, or they're corrected to agree with it, no later estimate raises the pessimistic figure. Good
-  estimates don't outvote a stray one, so a low one holds up approvals however many follow.
-- The expected propellant is the load less the recorded use, until there's a tank estimate. Each
-  estimate moves it to the middle of the range. But from the first that disagrees on, it only moves
-  there if that's lower.
+- When an estimate disagrees, the range that later ones are compared with grows to cover both it and
+  the other records, and from then on its low end isn't raised. Its high end, less the least use
+  since, is the one that's reported.
+- While any estimate disagrees, the load and every estimate are each taken alone, listed or not. The
+  pessimistic figure is the lowest of their low ends, each less the worst-case use since. The expected
+  figure is the lowest of their amounts, each less the use since. Good estimates don't outvote a stray
+  one, so a low one holds up approvals however many follow.
+- The expected propellant is the load less the recorded use, until there's a tank estimate. While they
+  all agree, it's the middle of the range at the latest, less the use since, and kept within the range.
 - Figures go below zero if the records or the plan use more than there is.
 - A maneuver is priced at the mass that's left after the required and approved maneuvers before it
   and what's set aside by its planned time, with the calibration in force then. Costs are rounded up.

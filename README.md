@@ -64,6 +64,14 @@ Anyone who's signed in may read everything. An engineer may do all that a scient
 
 Calibrations and firings can be filtered by `?thruster_id=`, firings by `?maneuver_id=`, and maneuvers by `?status=`. A change that's sent again with the same Idempotency-Key header is made once. The quotas are 100 thrusters, 100 allowances, 20,000 tank estimates, and 1,000 open maneuvers of each kind, and src/units.stet has each figure's range. With those full and 200,000 firings, the budget takes a second or two, adding an allowance or changing an approved request twice that, and repricing every firing about a minute. A calibration that reprices few may still take five seconds, if it's dated before them all. Changes to the records take turns, so others wait for that, for up to two minutes. Each holds a database connection meanwhile, so if a dozen or more pile up, reading the budget waits too.
 
+## Tank estimates
+
+An estimate narrows the range of what's left, if it agrees with the records before it. One that's taken during a firing includes what that had burned by then, and only the rest is charged after it.
+
+`GET /propellant` lists the estimates that disagree. Nothing says which record is wrong, so while any is listed, the load and every estimate are each taken alone. The pessimistic figure is the lowest of their low ends, and the expected figure the lowest of their amounts, each less the use since.
+
+**A loose estimate may then set the figures, until the disagreement is cleared,** even if it isn't listed itself. One of 50 ± 50 kg leaves a pessimistic figure of nothing. To clear the disagreement, delete the estimate that's wrong, or correct the other records.
+
 ## Routine use
 
 An allowance sets propellant aside for what a thruster spends every day. To go on from the example above:
@@ -121,8 +129,8 @@ A plan is *covered* if the pessimistic estimate pays for its maneuvers at their 
 - **A firing's use,** or that of any part of one. Given its thruster's calibrations in order, each microsecond is charged at the last that had begun. The use is the nearest milligram to that sum, and its bounds are the closest that hold. That they're the right calibrations, in the right order, is checked by the database for a whole firing, and only tested for a part.
 - **The total.** The use that's reported is exactly the sum of the thrusters' own. Until there's a tank estimate, it and the expected propellant add up to the load. Adding up the firings themselves is done in SQL, and is checked and tested.
 - **What's left.** If every firing has been entered, and the load, the use and the tank estimates are within their uncertainties, the true amount is in the range, and no estimate is said to disagree. While none disagrees, the range is inside the one that the load gives alone, and each that an estimate does. Working out the use before and since each estimate, including how a firing that was under way is shared between them, is only tested.
-- **Estimates that disagree.** Whatever estimates are entered, the pessimistic figure is never more than the load or any one estimate allows, less the use since.
-- **The expected figure.** Whatever estimates are entered, it's within the range, and never more than the load and the firings allow. That no estimate raises it, from the first that disagrees on, is only tested.
+- **Estimates that disagree.** Whatever estimates are entered, the pessimistic figure is never more than the load or any one estimate allows, less the use since. While any disagrees, the pessimistic and the expected figure are exactly the lowest that those records give alone. So adding estimates never raises the pessimistic figure if any then disagrees, given that it doesn't change the use since the others, which is only tested. Which estimates are listed, and the high end while any is, are only tested.
+- **The expected figure.** Whatever estimates are entered, it's within the range, and never more than the load and the firings allow. Where it lies in the range while the estimates agree is only tested.
 - **What's set aside.** Given the use of an allowance's routine firings and when the latest ended, it sets aside just what NOTES.md says, and never less by a later time. The plan counts all of that, for every allowance that was read. Finding those firings and adding them up are only tested.
 - **A routine firing is charged once.** If an allowance's firings have kept within its rate, their recorded use and what it still sets aside add up to what it would set aside without them.
 - **Time to come keeps its rate.** An allowance sets aside its full rate for all the time that's after both `logged_until` and its latest routine firing. Each stretch of that time gets its own share, less under a milligram of rounding. The route never logs an allowance to a future time. That a new one is logged to its start, and that a firing can't end in the future, are only tested.

@@ -66,13 +66,14 @@ pub fn reconstruct(loaded: Amount, used: Amount, readings: [Reading]) -> Ledger 
   // While no reading disagrees, the range is inside the one that each record gives alone.
   claim if result.disagreeing.is_empty() { is_inside_each(result.left, loaded, used, readings) }
 
-  // If they all disagree, they don't raise the pessimistic estimate.
-  claim if result.disagreeing.size == readings.size {
-    result.left.low_mg <= least_left(loaded, used)
-  }
+  // Once one does, each record is taken alone, and the lowest figures count.
+  claim if not result.disagreeing.is_empty() { is_lowest(result.left, loaded, used, readings) }
+
+  // Either way, the pessimistic estimate is no lower than some record's.
+  claim reaches_a_low_end(result.left, loaded, used, readings)
 
   // The records so far give a range for the time of the latest reading, and one for now.
-  var then = loaded, left = after_use(loaded, used), disagreeing = List<Int>()
+  var then = loaded, left = after_use(loaded, used), lowest = left, disagreeing = List<Int>()
   for at, reading in readings {
     // With honest figures, each holds the true level.
     invariant every levels: [Int], now: Int {
@@ -82,8 +83,11 @@ pub fn reconstruct(loaded: Amount, used: Amount, readings: [Reading]) -> Ledger 
     }
 
     invariant if disagreeing.is_empty() { is_inside_each(left, loaded, used, readings[..at]) }
-    invariant every each in readings[..at] { left.low_mg <= most_left(each.held, each.used_since) }
-    invariant disagreeing.size <= at
+    invariant is_lowest(lowest, loaded, used, readings[..at])
+    invariant lowest.low_mg <= left.low_mg and lowest.high_mg <= left.high_mg
+    invariant if not disagreeing.is_empty() {
+      left.low_mg == lowest.low_mg and left.best_mg == lowest.best_mg
+    }
 
     // Ranges that overlap at the time still do now, unless that was only by rounding.
     then = after_use(then, reading.used_before)
@@ -94,12 +98,13 @@ pub fn reconstruct(loaded: Amount, used: Amount, readings: [Reading]) -> Ledger 
     is_in_dispute = not disagreeing.is_empty()
     then = after_reading(then, reading.held, agrees, is_in_dispute)
     range = after_reading(left, alone, agrees, is_in_dispute)
-
-    // Rounding may also carry the middle of the one just outside the other.
-    best_mg = (then.best_mg - reading.used_since.best_mg).clamp(range.low_mg, range.high_mg)
-    left = Amount {
-      ..range,
-      best_mg: if is_in_dispute { min(best_mg, left.best_mg) } else { best_mg },
+    lowest = lower_of(lowest, alone)
+    left = if is_in_dispute {
+      Amount { ..lowest, high_mg: range.high_mg }
+    } else {
+      // The middle of the range at the time, less the use since, may be rounded to just outside.
+      best_mg = then.best_mg - reading.used_since.best_mg
+      Amount { ..range, best_mg: best_mg.clamp(range.low_mg, range.high_mg) }
     }
   }
 
@@ -110,12 +115,32 @@ pub fn reconstruct(loaded: Amount, used: Amount, readings: [Reading]) -> Ledger 
 // is no higher if any of them disagrees.
 pub proof fn dispute_never_raises(loaded: Amount, used: Amount, fewer: [Reading], more: [Reading]) {
   require every each in fewer {
-    any same in more { same.held == each.held and same.used_since == each.used_since }
+    any same in more {
+      same.held == each.held and same.used_since == each.used_since
+    }
   }
 
   spec before = reconstruct(loaded, used, fewer)
   spec after = reconstruct(loaded, used, more)
   claim if not after.disagreeing.is_empty() { after.left.low_mg <= before.left.low_mg }
+}
+
+// Whether its low end is the lowest of the records' own, and so is its best figure.
+spec fn is_lowest(left: Amount, loaded: Amount, used: Amount, readings: [Reading]) -> Bool {
+  is_no_higher(left, loaded, used)
+    and readings.all(each => is_no_higher(left, each.held, each.used_since))
+    and reaches_a_low_end(left, loaded, used, readings)
+    and (left.best_mg == likely_left(loaded, used)
+      or any each in readings { left.best_mg == likely_left(each.held, each.used_since) })
+}
+
+spec fn is_no_higher(left: Amount, held: Amount, used: Amount) -> Bool {
+  left.low_mg <= least_left(held, used) and left.best_mg <= likely_left(held, used)
+}
+
+spec fn reaches_a_low_end(left: Amount, loaded: Amount, used: Amount, readings: [Reading]) -> Bool {
+  left.low_mg >= least_left(loaded, used)
+    or any each in readings { left.low_mg >= least_left(each.held, each.used_since) }
 }
 
 spec fn is_inside_each(left: Amount, loaded: Amount, used: Amount, readings: [Reading]) -> Bool {
@@ -132,6 +157,14 @@ fn after_use(left: Amount, used: Amount) -> Amount {
     low_mg: left.low_mg - used.high_mg,
     best_mg: left.best_mg - used.best_mg,
     high_mg: left.high_mg - used.low_mg,
+  }
+}
+
+fn lower_of(a: Amount, b: Amount) -> Amount {
+  Amount {
+    low_mg: min(a.low_mg, b.low_mg),
+    best_mg: min(a.best_mg, b.best_mg),
+    high_mg: min(a.high_mg, b.high_mg),
   }
 }
 

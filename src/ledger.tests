@@ -40,15 +40,15 @@ test "a loose reading during a firing changes nothing, though its parts are roun
 test "a reading disagrees if it only fits by the rounding of several parts" {
   (exact, third) = (amount(1000, 1000, 1000), amount(0, 1, 1))
   readings = [measured(0, 2000, third, amount(1, 2, 2)), measured(1000, 1000, third, third)]
-  ledger = reconstruct(exact, amount(2, 3, 3), readings)
-  expect ledger.disagreeing == [7] and ledger.left.low_mg == 997
+  expect reconstruct(exact, amount(2, 3, 3), readings)
+    == Ledger { left: amount(-2, 997, 1000), disagreeing: [7] }
 }
 
 test "a reading that disagrees widens the range, and is reported" {
   expect reconstruct(loaded, nothing, [measured(1011, 1100)])
     == Ledger { left: amount(990, 1000, 1100), disagreeing: [7] }
   expect reconstruct(loaded, nothing, [measured(500, 600)])
-    == Ledger { left: amount(500, 755, 1010), disagreeing: [7] }
+    == Ledger { left: amount(500, 550, 1010), disagreeing: [7] }
 }
 
 test "once a reading has disagreed, later ones don't raise the pessimistic estimate" {
@@ -63,11 +63,18 @@ test "once a reading has disagreed, later ones don't raise the pessimistic estim
 
 test "a reading that's too low counts whether it comes before or after one that agrees" {
   (agreeing, too_low) = (measured(1000, 1005), measured(500, 520))
-  expect reconstruct(loaded, nothing, [agreeing, too_low]).left == amount(500, 752, 1005)
-  expect reconstruct(loaded, nothing, [too_low, agreeing]).left == amount(500, 752, 1005)
+  expect reconstruct(loaded, nothing, [agreeing, too_low]).left == amount(500, 510, 1005)
+  expect reconstruct(loaded, nothing, [too_low, agreeing]).left == amount(500, 510, 1005)
 }
 
 test "once a reading has disagreed, one that agrees doesn't raise the expected figure" {
   ledger = reconstruct(loaded, nothing, [measured(1200, 1220), measured(1100, 1120)])
   expect ledger == Ledger { left: amount(990, 1000, 1120), disagreeing: [7] }
+}
+
+test "a loose reading that isn't listed sets the figures once another disagrees" {
+  (loose, too_high) = (measured(0, 1200), measured(1200, 1220))
+  expect reconstruct(loaded, nothing, [loose]).left == loaded
+  expect reconstruct(loaded, nothing, [loose, too_high])
+    == Ledger { left: amount(0, 600, 1220), disagreeing: [7] }
 }

@@ -131,25 +131,31 @@ data Tank { low: Int, best: Int, high: Int, disagreeing: List<Int> }
 // Goes from each estimate to the next.
 fn Model.tank(self) -> Tank {
   var then = around(@craft.loaded_mg(), @craft.uncertainty_mg()), since = 0
-  var now = @less_use(then, 0), disagreeing = List<Int>()
+  var now = @less_use(then, 0), each_alone: List<Range> = [now], disagreeing = List<Int>()
   for (id, reading) in @estimates.sorted_by(each => each.1.at) {
     said = around(reading.amount_mg(), reading.uncertainty_mg())
     then = @less_use(then, since, reading.at)
     since = reading.at
 
     alone = @less_use(said, since)
+    each_alone.push(alone)
     is_apart = then.is_apart_from(said) or now.is_apart_from(alone)
     if is_apart { disagreeing.push(id) }
     then = then.joined(said, is_apart, not disagreeing.is_empty())
-    ends = now.joined(alone, is_apart, not disagreeing.is_empty())
-    middle = @less_use(then, since).best.clamp(ends.low, ends.high)
-    now = Range {
-      ..ends,
-      best: if disagreeing.is_empty() { middle } else { min(middle, now.best) },
-    }
+    now = now.joined(alone, is_apart, not disagreeing.is_empty())
   }
 
-  Tank { low: now.low, best: now.best, high: now.high, disagreeing }
+  if disagreeing.is_empty() {
+    best = @less_use(then, since).best.clamp(now.low, now.high)
+    return Tank { low: now.low, best, high: now.high, disagreeing }
+  }
+
+  Tank {
+    low: each_alone.map(each => each.low).sorted()[0],
+    best: each_alone.map(each => each.best).sorted()[0],
+    high: now.high,
+    disagreeing,
+  }
 }
 
 fn Model.is_flown(self, id: Int) -> Bool { @firings.any(((_, firing)) => firing.maneuver == id) }

@@ -91,9 +91,9 @@ test "a mistyped estimate doesn't raise the expected figure, or a maneuver's exp
     }
 
     _ = estimate("2026-02-03T00:00:00Z", 99_500_000, 100_000)
-    expect left() == [99_000_000, 99_300_000, 99_600_000]
+    expect left() == [99_000_000, 99_500_000, 99_600_000]
     _ = estimate("2026-02-04T00:00:00Z", 20 * kg, kg)
-    expect left() == [19_000_000, 59_300_000, 99_600_000] and disagreeing() == "[1,4]"
+    expect left() == [19_000_000, 20_000_000, 99_600_000] and disagreeing() == "[1,4]"
   })
 }
 
@@ -157,12 +157,12 @@ test "a low estimate that's taken during a firing is listed, and holds up an app
     fire_at_noon()
     _ = propose_at(midnight("2030-01-01"), 1, 55_000)
     _ = estimate(one_second_in, 85 * kg, kg)
-    expect left() is [64_002_000, _, 81_000_000] and disagreeing() == "[1]"
+    expect left() == [64_002_000, 65_002_000, 81_000_000] and disagreeing() == "[1]"
     expect approve(2).text_at("code") == "unaffordable" and used_mg() == 20 * kg
 
     _ = manager().delete("/estimates/1")
     _ = estimate(halfway, 81 * kg, kg)
-    expect left() is [70_000_000, _, 81_000_000] and disagreeing() == "[2]"
+    expect left() == [70_000_000, 71_000_000, 81_000_000] and disagreeing() == "[2]"
     expect used_mg() == 20 * kg
   })
 }

@@ -182,9 +182,10 @@ def fill_allowances(total_ms):
 
 
 def fill_quotas():
+    """The first estimate is taken before any firing, and each of the others during one."""
     for n in range(ESTIMATES):
-        during_a_firing = second(n * FIRINGS // ESTIMATES + 0.0005)
-        call("POST", "/estimates", VAGUE_ESTIMATE | {"measured_at": during_a_firing})
+        measured_at = second(n * FIRINGS // ESTIMATES - 0.9995)
+        call("POST", "/estimates", VAGUE_ESTIMATE | {"measured_at": measured_at})
     status, _ = send("POST", "/estimates", VAGUE_ESTIMATE | {"measured_at": second(0)})
     assert status == (409 if ESTIMATES == 20_000 else 201)
 
@@ -237,12 +238,14 @@ def use_full_records(total_ms):
 
 def fire_every_thruster_through_every_estimate():
     """At 1 mg a millisecond. That overdraws the tank, so the later estimates disagree."""
-    before = call("GET", "/propellant")["left"]["low_mg"]
     firings = [dict(thruster_id=thruster, started_at=second(0), duration_ms=1000 * FIRINGS)
                for thruster in range(2, 101)]
     added = call("POST", "/firings", dict(firings=firings))["firings"]
     report = timed("GET", "/propellant")
-    assert report["left"]["low_mg"] <= before - 99_000 * FIRINGS and report["disagreeing_estimates"]
+    assert report["disagreeing_estimates"]
+
+    # The first estimate allows an empty tank, at a time when nothing had been used.
+    assert report["left"]["low_mg"] == -report["used_mg"]
     assert timed("GET", "/budget")["left"] == report["left"]
     for firing in added:
         call("DELETE", f"/firings/{firing['id']}")
