@@ -1,7 +1,7 @@
 import server/scenarios { Reply }
 import ./helpers {
-  add_thruster, amount_at, approve, calibrate, fire, join, kg, manager, noon, propose, second,
-  set_craft, set_up_mission, status_of, with_server,
+  add_thruster, amount_at, approve, calibrate, fire, join, kg, manager, midnight, noon, propose,
+  propose_at, second, set_craft, set_up_exact_mission, set_up_mission, status_of, with_server,
 }
 
 with scenarios
@@ -65,6 +65,53 @@ test "the manager sees which maneuvers a new calibration puts at risk" {
     expect calibrate(thruster, flow: 4_000_000).json_at("impact.put_at_risk")
       == "[{required},{first}]"
     expect calibrate(thruster).json_at("impact.put_at_risk") == "[]"
+  })
+}
+
+fn margin() -> Int { manager().get("/budget").int_at("margin.pessimistic_mg") }
+
+fn listed_ids() -> List<Int> {
+  reply = manager().get("/calibrations")
+  List.filled_by(reply.int_at("items.size"), n => reply.int_at("items.{n}.id"))
+}
+
+fn is_in_use(id: Int) -> Bool {
+  reply = manager().delete("/calibrations/{id}")
+  reply.status() == 409 and reply.text_at("code") == "in_use"
+}
+
+test "an engineer takes back a misdated calibration, and the one that it hid then counts" {
+  with_server(() => {
+    set_up_exact_mission()
+    (eve, sam) = (join("eve", "engineer"), join("sam", "scientist"))
+    _ = propose_at(midnight("2030-01-01"), 1, 90_000)
+    for date in ["2029-12-01", "2026-12-01"] {
+      _ = calibrate(1, midnight(date), 2_000_000, exhaust: 2200)
+    }
+
+    weaker = calibrate(1, midnight("2027-01-05"), 2_000_000, exhaust: 1800)
+    expect approve(2).status() == 204 and margin() == 6_343_359
+
+    expect sam.delete("/calibrations/2").status() == 403
+    expect [2, 2, 99].map(id => eve.delete("/calibrations/{id}").status()) == [204, 404, 404]
+    expect listed_ids() == [4, 3, 1] and margin() == -11_075_344 and status_of(2) == "approved"
+    expect manager().get("/budget").json_at("requests.0.fits") == "false"
+    expect manager().get("/calibrations").json_at("items.0") == weaker.body
+    expect is_in_use(4)
+  })
+}
+
+test "a thruster's earliest calibration can't be taken back" {
+  with_server(() => {
+    set_up_exact_mission()
+    thruster = add_thruster("new")
+    first = calibrate(thruster, midnight("2029-12-01")).int_at("id")
+    expect is_in_use(first)
+    _ = calibrate(thruster, "2029-12-01T00:00:00.000001Z")
+    expect is_in_use(first)
+
+    other = calibrate(thruster, midnight(each("2029-12-01", "2029-11-30"))).int_at("id")
+    expect manager().delete("/calibrations/{first}").status() == 204 and is_in_use(other)
   })
 }
 
