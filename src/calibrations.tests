@@ -1,7 +1,9 @@
-import server/scenarios { Reply }
+import tasks
+import server/scenarios { Reply, move_clock }
 import ./helpers {
-  add_thruster, amount_at, approve, calibrate, fire, join, kg, manager, midnight, noon, propose,
-  propose_at, second, set_craft, set_up_exact_mission, set_up_mission, status_of, with_server,
+  add_thruster, amount_at, approve, calibrate, estimate, fire, join, kg, manager, midnight, noon,
+  propose, propose_at, second, set_craft, set_up_exact_mission, set_up_mission, status_of,
+  with_server,
 }
 
 with scenarios
@@ -112,6 +114,39 @@ test "a thruster's earliest calibration can't be taken back" {
 
     other = calibrate(thruster, midnight(each("2029-12-01", "2029-11-30"))).int_at("id")
     expect manager().delete("/calibrations/{first}").status() == 204 and is_in_use(other)
+  })
+}
+
+// The mistake is dated a minute into a firing that's still to come.
+test "a calibration that's taken back prices nothing, even once its time has come" {
+  with_server(() => {
+    set_up_exact_mission()
+    _ = calibrate(1, "2027-04-01T00:01:00Z", 9_000_000, exhaust: 1000)
+    expect manager().delete("/calibrations/2").status() == 204
+    move_clock(40 * 24h)
+
+    expect fire(1, midnight("2027-04-01"), 120_000).int_at("firings.0.used.best_mg") == 240_000
+    expect fire(1, midnight("2027-04-02"), 1000).int_at("firings.0.calibration_id") == 1
+    _ = estimate("2027-04-01T00:00:30Z", 100 * kg, 0)
+    expect manager().get("/propellant").int_at("left.low_mg") == 100 * kg - 182_000
+
+    // Nor does it stop an earlier one from repricing the firings after it.
+    expect calibrate(1, midnight("2027-03-15"), 1_000_000).status() == 201
+    expect manager().get("/propellant").int_at("used_mg") == 121_000
+  })
+}
+
+test "when a thruster's two calibrations are taken back at once, one stays for its maneuver" {
+  with_server(() => {
+    _ = set_craft()
+    thruster = add_thruster()
+    ids = [1, 2].map(_ => calibrate(thruster, midnight("2027-05-01")).int_at("id"))
+    _ = propose(thruster, 1000)
+    statuses = simulate(
+      only: [],
+      () => tasks.map_index(2, i => manager().delete("/calibrations/{ids[i]}").status()),
+    )
+    expect statuses.sorted() == [204, 409] and manager().get("/budget").status() == 200
   })
 }
 

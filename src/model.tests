@@ -55,6 +55,7 @@ const exhaust_uncertainty = 50
 type Action =
   | set_craft(Craft)
   | calibrate(Calibration)
+  | delete_calibration(Small)
   | fire(Firing)
   | delete_firing(Small)
   | estimate(Estimate)
@@ -75,11 +76,11 @@ type Actions = List<Action> where it.size <= 24
 type Decision = proposed | approved | canceled
 data Allowed { id: Int, allowance: Allowance, logged_until: Int }
 
-// A maneuver's id is its position, counting from 1. Each firing and estimate is kept with its id.
+// A maneuver's id is its position, counting from 1. The other records are kept with their ids.
 data Model {
   now: Int = march,
   craft: Craft = Craft { dry: 3, loaded: 2, uncertainty: 3, reserve: 4 },
-  calibrations: List<Calibration> = [],
+  calibrations: List<(Int, Calibration)> = [],
   firings: List<(Int, Firing)> = [],
   estimates: List<(Int, Estimate)> = [],
   maneuvers: List<(Maneuver, Decision)> = [],
@@ -88,7 +89,9 @@ data Model {
 }
 
 fn Model.in_force(self, thruster: Int, at: Int) -> Calibration {
-  candidates = @calibrations.filter(each => each.thruster == thruster and each.from.seconds() <= at)
+  candidates = @calibrations
+    .map(each => each.1)
+    .filter(each => each.thruster == thruster and each.from.seconds() <= at)
   candidates.sorted_by(each => each.from.seconds()).last()
     else panic("both are calibrated from the start")
 }
@@ -256,8 +259,23 @@ fn Model.add_calibration(edit self, new: Calibration) {
     exhaust_uncertainty,
   )
   before = self
-  @calibrations.push(new)
+  @calibrations.push((reply.int_at("id"), new))
   @compare_impact(before, reply)
+}
+
+// It counts back from the newest.
+fn Model.delete_calibration(edit self, n: Small) {
+  var others = copy @calibrations
+  (id, gone) = others.remove(others.size - 1 - (n - 1) % others.size)
+  has_stand_in = others.any(((_, other)) => {
+    other.thruster == gone.thruster and other.from.seconds() <= gone.from.seconds()
+  })
+
+  may_go = gone.from.seconds() > @now and has_stand_in
+  expect manager().delete("/calibrations/{id}").status() == if may_go { 204 } else { 409 }
+  if may_go { @calibrations = others }
+  expect ints_at(manager().get("/calibrations"), "items", ".id")
+    == @calibrations.map(each => each.0).reversed()
 }
 
 fn Model.compare_impact(self, before: Model, reply: Reply) {
@@ -355,6 +373,7 @@ fn Model.act(edit self, action: Action) {
       @craft = new
     }
     :calibrate(new) => @add_calibration(new)
+    :delete_calibration(n) => @delete_calibration(n)
     :fire(new) => @record(new)
     :delete_firing(n) => if n <= @firings.size {
       expect manager().delete("/firings/{@firings.remove(n - 1).0}").status() == 204
@@ -532,6 +551,22 @@ test "the server agrees with plain lists about estimates that are taken during f
     :estimate(Estimate { at: 7, amount: 3, uncertainty: 4 }),
     :delete_firing(1),
     :delete_estimate(1),
+  ]))
+}
+
+test "the server agrees with plain lists as calibrations are taken back" {
+  with_server(() => compare_after_each([
+    :approve(1),
+    :approve(3),
+    :calibrate(Calibration { thruster: 1, from: :february(5), flow: 1, exhaust: 1 }),
+    :delete_calibration(1),
+    :delete_calibration(2),
+    :calibrate(Calibration { thruster: 1, from: :june(2), flow: 1, exhaust: 4 }),
+    :calibrate(Calibration { thruster: 1, from: :june(2), flow: 1, exhaust: 2 }),
+    :delete_calibration(1),
+    :wait_until_june(2),
+    :delete_calibration(1),
+    :wait_until_june(4),
   ]))
 }
 
