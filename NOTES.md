@@ -48,6 +48,9 @@
   craft at once. A team that wants three sigma enters three sigma as each uncertainty.
 - A calibration is in force from its `effective_from` until the thruster's next one. Of two with the
   same time, the one entered last wins, which is how a wrong one is corrected.
+- A calibration can be deleted while its `effective_from` is in the future, if its thruster has another
+  that isn't deleted and is dated no later. It stays in the database, but no longer counts or is listed.
+  No impact is saved for that, so only the budget shows an approval that it leaves uncovered.
 - A calibration that's dated in the past reprices the firings that it covers any part of, and its
   impact includes that. A firing's `calibration_id` is the one in force when it began.
 - A calibration or an allowance puts a maneuver at risk if it fitted just before and doesn't just

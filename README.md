@@ -37,7 +37,7 @@ It serves http://127.0.0.1:8080, unless HOST or PORT is set. ADMIN_TOKEN signs i
       "flow_ug_per_s": 2000000, "flow_uncertainty_ug_per_s": 40000,
       "exhaust_m_per_s": 2000, "exhaust_uncertainty_m_per_s": 30}'
 
-To upgrade, stop every old copy first. The new build brings the stored firings' figures up to date as it starts, and a build from before allowances won't start after that, since it would ignore them.
+To upgrade, stop every old copy first. The new build brings the stored firings' figures up to date as it starts, and a build from before calibrations could be deleted won't start after that, since it would go on using them.
 
 ## Routes
 
@@ -55,6 +55,7 @@ Anyone who's signed in may read everything. An engineer may do all that a scient
 | `POST /thrusters`, `/calibrations`, `/estimates`, `/allowances` | engineer | Adds one |
 | `POST /firings` | engineer | Records up to 1,000, or none if one is refused. A firing's `maneuver_id` says which maneuver it completed. If it used too little for that, the refusal is 409, with the `code` "short_burn" |
 | `DELETE /firings/:id`, `/estimates/:id` | engineer | Takes back a mistake |
+| `DELETE /calibrations/:id` | engineer | Takes back one that's dated in the future. It's 409 "in_use" if its time has come, or its thruster has no other dated at or before it. Approvals don't lapse, so look at the budget afterwards |
 | `PUT /allowances/:id/logged` | engineer | Takes `{"until": time}`, to say that all earlier firings have been entered |
 | `DELETE /allowances/:id` | manager | Stops it counting or being listed |
 | `PUT /craft` | manager | Sets the dry mass, the load and the reserve |
@@ -149,7 +150,7 @@ A plan is *covered* if the pessimistic estimate pays for its maneuvers at their 
 
 These aren't proved, but a request that would break one fails and changes nothing.
 
-- At every commit, the database checks that each firing's use and bounds are those of the calibrations in force during it, and that it names the one in force when it began, unless it's been deleted. So a calibration can't be saved without repricing the firings that it covers any part of.
+- At every commit, the database checks that each firing's use and bounds are those of the calibrations in force during it, and that it names the one in force when it began, unless it's been deleted. So a calibration can't be saved without repricing the firings that it covers any part of, and a deleted one prices none.
 - It also checks that a firing's end matches its duration, and that a thruster's firings don't overlap.
 - It checks that a thruster's allowances don't overlap either, and that each is logged to a time within its span.
 - Each of the service's writes to a maneuver, other than the approval above, is refused if it would approve an optional one. That doesn't bind someone who writes to the database directly.
@@ -158,6 +159,6 @@ These aren't proved, but a request that would break one fails and changes nothin
 
 ## What's only tested
 
-Besides what's named above: which maneuvers a calibration or an allowance puts at risk, who may do what, and callers who act at the same time or retry.
+Besides what's named above: which maneuvers a calibration or an allowance puts at risk, which calibrations may be deleted, who may do what, and callers who act at the same time or retry.
 
 src/model.tests runs generated missions on the server and on plain lists, and compares the propellant and the whole budget after each step. src/propellant.tests follows a real tank, to see that the truth stays in the range. test/largest.py races two copies of the built program, reprices while every kind of write goes on, and fills its quotas, and slow/long_mission.sh does so with 200,000 firings.

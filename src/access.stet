@@ -88,11 +88,16 @@ pub Thrusters is row_ids.Table {
 pub fn thrusters() -> Rows<Thrusters> { Thrusters.rows().read_only() }
 pub fn thrusters_for(_: Engineer) -> Writable<Thrusters, Everyone> { Thrusters.rows() }
 
+// No statement reaches a calibration that has been voided.
 pub type Calibrations {}
 Calibrations is tables.Shared { name = "calibration" }
 
-pub fn calibrations() -> Rows<Calibrations> { Calibrations.rows().read_only() }
-pub fn calibrations_for(_: Engineer) -> Writable<Calibrations, Everyone> { Calibrations.rows() }
+fn live_calibrations() -> Writable<Calibrations, Everyone> {
+  Calibrations.rows().where("voided_by is null")
+}
+
+pub fn calibrations() -> Rows<Calibrations> { live_calibrations().read_only() }
+pub fn calibrations_for(_: Engineer) -> Writable<Calibrations, Everyone> { live_calibrations() }
 
 // No statement reaches a firing that has been voided.
 pub type Firings {}

@@ -1,5 +1,5 @@
-// A calibration says how a thruster performs, from a given time on. None is ever changed or
-// deleted. A later one takes its place.
+// A calibration says how a thruster performs, from a given time on. None is ever changed, and
+// only one that's still to come can be taken back. Otherwise a later one takes its place.
 import error
 import format { Flat }
 import json { Json }
@@ -18,6 +18,7 @@ import ./units { ExhaustSpeed, Flow, Time }
 
 pub fn add_routes(edit router: http.Router<Text>) {
   router.read("GET /calibrations", list)
+  router.change("DELETE /calibrations/:id", void)
 
   // One that's dated far back reprices all of its thruster's firings since.
   router.with(http.Options { time_limit: 10m, cpu: 30s }, slow => {
@@ -141,5 +142,31 @@ fn superseded_at(edit tx: Tx, calibration: Calibration) -> Moment? {
     select effective_from from {access.calibrations()}
     where thruster_id = {calibration.thruster_id} and effective_from > {calibration.effective_from}
     order by effective_from limit 1
+    """)
+}
+
+// For one that was a mistake. Its row is kept, with who voided it.
+fn void(engineer: Engineer, edit tx: Tx, id: Int) {
+  access.take_turn(edit tx)
+  calibration = error.found(tx.find<Calibration>(access.calibrations(), id))
+
+  // Every firing has ended by now, so one that's still to come has priced none.
+  if calibration.effective_from <= Clock.now() {
+    fail error.conflict("That calibration's time has come.", code: "in_use")
+  }
+
+  stand_in = tx.one<Int>("""
+    select id from {access.calibrations()}
+    where thruster_id = {calibration.thruster_id} and effective_from <= {calibration.effective_from}
+      and id <> {id}
+    limit 1
+    """)
+  if stand_in is none {
+    fail error.conflict("Its thruster has no other calibration by that time.", code: "in_use")
+  }
+
+  tx.must_change("""
+    update {access.calibrations_for(engineer)} set voided_by = {access.account_id(engineer.caller)}
+    where id = {id}
     """)
 }

@@ -117,6 +117,18 @@ test "a thruster's earliest calibration can't be taken back" {
   })
 }
 
+test "a calibration can be taken back until its time, and not from then on" {
+  with_server(() => {
+    set_up_exact_mission()
+    soon = Clock.now() + 1h
+    ids = [1, 2].map(_ => calibrate(1, "{soon}").int_at("id"))
+    move_clock(soon - Clock.now() - 1s)
+    expect manager().delete("/calibrations/{ids[0]}").status() == 204
+    move_clock(soon - Clock.now())
+    expect is_in_use(ids[1])
+  })
+}
+
 // The mistake is dated a minute into a firing that's still to come.
 test "a calibration that's taken back prices nothing, even once its time has come" {
   with_server(() => {

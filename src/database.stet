@@ -243,5 +243,36 @@ pub Migrations is db.Schema {
           margin_after_mg bigint not null)
         """,
     ),
+    // An older build would go on using a calibration that's been voided.
+    db.step("void_calibration", "alter table calibration add voided_by bigint references account")
+      .block_rollback(),
+    // The rule for a firing's use is the same, but leaves those out.
+    db_rules.drop("firing_matches_its_calibrations"),
+    db_rules.always(
+      "firing_matches_its_live_calibrations",
+      "firing",
+      """
+        voided_by is not null or (
+          select opening.id = firing.calibration_id and (
+            select firing.best_mg * 1000 - sum(part.flow * part.seconds) between -499.999999 and 500
+              and sum((part.flow - part.uncertainty) * part.seconds) - firing.low_mg * 1000
+                between 0 and 999.999999
+              and sum((part.flow + part.uncertainty) * part.seconds) - firing.high_mg * 1000
+                between -999.999999 and 0
+            from (
+              select flow_ug_per_s as flow, flow_uncertainty_ug_per_s as uncertainty,
+                extract(epoch from
+                  lead(effective_from, 1, firing.ended_at) over (order by effective_from, id)
+                    - greatest(effective_from, firing.started_at)) as seconds
+              from calibration
+              where calibration.thruster_id = firing.thruster_id and calibration.voided_by is null
+                and (effective_from, id) >= (opening.effective_from, opening.id)
+                and effective_from < firing.ended_at) as part)
+          from calibration as opening
+          where opening.thruster_id = firing.thruster_id and opening.voided_by is null
+            and opening.effective_from <= firing.started_at
+          order by opening.effective_from desc, opening.id desc limit 1)
+        """,
+    ),
   ]
 }

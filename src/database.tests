@@ -45,6 +45,7 @@ test "the database refuses a firing whose use isn't that of the calibrations in 
       "update calibration set flow_uncertainty_ug_per_s = 501, flow_ug_per_s = 1501",
       "update calibration set flow_uncertainty_ug_per_s = 499, flow_ug_per_s = 1499",
       "update calibration set effective_from = now()",
+      "update calibration set voided_by = 1 where id = 2",
       """
         insert into calibration
         select 9, 1, (select started_at from firing), 3000, 0, 2000, 0, 1
@@ -59,7 +60,7 @@ test "the database refuses a firing whose use isn't that of the calibrations in 
         """,
     ]
     for slip in slips {
-      expect refusal(slip).contains("firing_matches_its_calibrations")
+      expect refusal(slip).contains("firing_matches_its_live_calibrations")
     }
 
     expect manager().get("/firings").body == saved
@@ -141,5 +142,17 @@ test "a maneuver that an older build stored can be changed" {
   test_db.run(main.main, Migrations.steps[..13], inserts: [older_records, maneuver], () => {
     expect replan(1, "2031-01-01T00:00:00Z", 2000).status() == 204
     expect manager().get("/budget").int_at("requests.0.delta_v_mm_per_s") == 2000
+  })
+}
+
+test "a calibration that an older build stored can be taken back, and stays in the database" {
+  misdated: Sql = """
+    insert into calibration values (8, 1, '2029-12-01T00:00:00Z', 2000000, 0, 2200, 0, 1);
+    insert into impact values (8, '\{}', 0, 0)
+    """
+  test_db.run(main.main, Migrations.steps[..13], inserts: [older_records, misdated], () => {
+    expect manager().delete("/calibrations/8").status() == 204
+    expect manager().get("/calibrations").int_at("items.0.id") == 7
+    expect test_db.rows("select id from calibration where voided_by = 1").size == 1
   })
 }

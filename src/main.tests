@@ -36,6 +36,11 @@ fn set_up_team(name: Str) -> Customer {
   _ = set_craft(client: boss)
   thruster = add_thruster(name)
   _ = calibrate(thruster, client: engineer)
+  misdated = [2029, 2030].map(year => {
+    calibrate(thruster, midnight("{year}-01-01"), client: engineer).int_at("id")
+  })
+
+  _ = engineer.delete("/calibrations/{misdated[0]}")
   for at in 0..2 {
     _ = fire(thruster, second(at), 1000, engineer)
     _ = estimate(second(at), 100 * kg, kg, engineer)

@@ -94,7 +94,7 @@ fn add(user: MaybeStaff<Text>, edit tx: Tx, new: NewManeuver) -> Created<Maneuve
     fail error.forbidden("Only the manager adds a required maneuver.")
   }
 
-  // No calibration is ever deleted, so a maneuver that can be priced now always can be.
+  // A calibration is only deleted if another is as early, so this can always be priced from now on.
   _ = calibrations.in_force(edit tx, [(new.thruster_id, new.planned_at)])
 
   if row.required(tx.one<Int>("select count(*) from {open()} where kind = {new.kind}"))

@@ -221,7 +221,9 @@ def use_full_records(total_ms):
     # These change few firings, so the database's check of them shouldn't take long.
     extra = dict(thruster_id=1, started_at=second(FIRINGS), duration_ms=1)
     added = timed("POST", "/firings", dict(firings=[extra]))["firings"][0]
-    timed("POST", "/calibrations", calibration(1, 1) | {"effective_from": "2099-01-01T00:00:00Z"})
+    misdated = timed("POST", "/calibrations",
+                     calibration(1, 1) | {"effective_from": "2099-01-01T00:00:00Z"})
+    timed("DELETE", f"/calibrations/{misdated['id']}")
     timed("DELETE", f"/firings/{added['id']}")
 
     # This reprices every firing, and makes one thruster's maneuvers cost 50 times as much.
