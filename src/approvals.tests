@@ -1,8 +1,8 @@
 import tasks
-import server/scenarios
+import server/scenarios { Reply, TestClient }
 import ./helpers {
-  add_thruster, calibrate, estimate, fly, join, kg, manager, propose, second, set_craft, status_of,
-  with_server,
+  add_thruster, approve_figures, calibrate, estimate, fly, join, kg, manager, midnight, propose,
+  propose_at, replan, second, set_craft, set_up_exact_mission, status_of, with_server,
 }
 
 with scenarios
@@ -98,5 +98,74 @@ test "when three are approved at once and only one is affordable, only one is ap
     statuses = simulate(only: [], () => tasks.map_index(3, i => helpers.approve(ids[i]).status()))
     expect statuses.sorted() == [204, 409, 409]
     expect manager().get("/maneuvers?status=approved").int_at("items.size") == 1
+  })
+}
+
+const planned = midnight("2030-01-01")
+
+// Maneuver 2 is 1 m/s, and was proposed by the scientist whom the scene is given.
+fn with_proposal(scene: fn(TestClient)) {
+  with_server(() => {
+    set_up_exact_mission()
+    sam = join("sam", "scientist")
+    _ = propose_at(planned, 1, 1000, client: sam)
+    scene(sam)
+  })
+}
+
+fn margin() -> Int { manager().get("/budget").int_at("margin.pessimistic_mg") }
+
+fn conflict(reply: Reply) -> Text {
+  expect reply.status() == 409
+  reply.text_at("code")
+}
+
+test "an approval that names figures is refused once they're no longer the maneuver's" {
+  with_proposal(sam => {
+    _ = replan(2, planned, 100_000, sam)
+    expect conflict(approve_figures(2, planned, 1000)) == "changed"
+    expect conflict(approve_figures(2, midnight("2030-01-02"), 100_000)) == "changed"
+    expect status_of(2) == "proposed" and margin() == 44_607_473
+
+    expect approve_figures(2, "2030-01-01T01:00:00+01:00", 100_000).status() == 204
+    expect conflict(approve_figures(2, "2030-01-01T00:00:00.000001Z", 100_000)) == "changed"
+    expect status_of(2) == "approved" and margin() == 2_187_615
+
+    _ = manager().delete("/maneuvers/2/approval")
+    _ = replan(2, planned, 200_000, sam)
+    expect conflict(approve_figures(2, planned, 100_000)) == "changed"
+    expect conflict(approve_figures(2, planned, 200_000)) == "unaffordable"
+    expect conflict(helpers.approve(2)) == "unaffordable"
+  })
+}
+
+test "an approval's body has both figures and nothing else, or is refused" {
+  with_proposal(_ => {
+    for body in [
+      `{"planned_at": "2030-01-01T00:00:00Z"}`,
+      `{"delta_v_mm_per_s": 1000}`,
+      `{"planned_at": "2030-01-01T00:00:00Z", "delta_v_mm_per_s": 0}`,
+      `{"planned_at": "2030-01-01T00:00:00Z", "delta_v_mm_per_s": 1000, "thruster_id": 1}`,
+      `{}`,
+      `null`,
+      `yes`,
+      ` `,
+    ] {
+      for id in [2, 99] {
+        expect manager().put("/maneuvers/{id}/approval", body).status() == 400
+      }
+    }
+
+    expect status_of(2) == "proposed"
+  })
+}
+
+test "every other refusal but unaffordable comes before changed" {
+  with_proposal(sam => {
+    expect approve_figures(2, planned, 5, sam).status() == 403
+    expect approve_figures(99, planned, 5).status() == 404
+    expect conflict(approve_figures(1, planned, 5)) == "required"
+    _ = manager().delete("/maneuvers/2")
+    expect conflict(approve_figures(2, planned, 5)) == "closed"
   })
 }

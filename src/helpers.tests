@@ -129,9 +129,12 @@ pub fn prioritize(maneuver: Int, priority: Int, client: TestClient = manager()) 
   client.put("/maneuvers/{maneuver}/priority", json.object().int("priority", priority).finish())
 }
 
+fn plan_json(at: Str, delta_v: Int) -> Text {
+  json.object().text("planned_at", at).int("delta_v_mm_per_s", delta_v).finish()
+}
+
 pub fn replan(maneuver: Int, at: Str, delta_v: Int, client: TestClient = manager()) -> Reply {
-  body = json.object().text("planned_at", at).int("delta_v_mm_per_s", delta_v)
-  client.put("/maneuvers/{maneuver}/plan", body.finish())
+  client.put("/maneuvers/{maneuver}/plan", plan_json(at, delta_v))
 }
 
 pub fn flying_json(maneuver: Int, thruster: Int, at: Str, ms: Int) -> Text {
@@ -151,6 +154,10 @@ pub fn status_of(maneuver: Int) -> Text { manager().get("/maneuvers/{maneuver}")
 
 pub fn approve(maneuver: Int, client: TestClient = manager()) -> Reply {
   client.put("/maneuvers/{maneuver}/approval", "")
+}
+
+pub fn approve_figures(maneuver: Int, at: Str, delta_v: Int, client: TestClient = manager()) -> Reply {
+  client.put("/maneuvers/{maneuver}/approval", plan_json(at, delta_v))
 }
 
 // Thrusters 1 and 2 each use 2 mg a millisecond. Maneuver 1 is required, and is expected to cost
