@@ -5,18 +5,29 @@ import server/http
 import server/verbs { Verbs }
 import ./access { Manager }
 import ./budget
-import ./maneuvers
+import ./maneuvers { Figures }
 
 pub fn add_routes(edit router: http.Router<Text>) {
   router.change("PUT /maneuvers/:id/approval", approve)
   router.change("DELETE /maneuvers/:id/approval", withdraw)
 }
 
-fn approve(manager: Manager, edit tx: Tx, id: Int) {
+// The body is empty, or has the figures that the manager means to approve.
+fn approve(manager: Manager, edit tx: Tx, id: Int, body: http.Body, sent: http.Later<Figures>) {
   // One that's found affordable is never turned down, and no other is said to be approved.
   claim after budget.Budget.can_afford returned true { access.maneuver_to_approve(_, id) called }
   claim if succeeds { last budget.Budget.can_afford(_, id) returned true }
 
+  // An approval that names figures never commits others.
+  claim before access.maneuver_to_approve(_, approved) {
+    body.bytes.is_empty()
+      or (last http.Later<Figures>.read returned named
+        and last maneuvers.open_request(_, approved) returned found
+        and found.planned_at == named.planned_at
+        and found.delta_v_mm_per_s == named.delta_v_mm_per_s)
+  }
+
+  if not body.bytes.is_empty() { _ = sent.read() }
   access.take_turn(edit tx)
   _ = maneuvers.open_request(edit tx, id)
   if not budget.load(edit tx).can_afford(id) {

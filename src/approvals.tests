@@ -169,3 +169,22 @@ test "every other refusal but unaffordable comes before changed" {
     expect conflict(approve_figures(2, planned, 5)) == "closed"
   })
 }
+
+test "an approval that races a change of plan commits the figures that it names, or nothing" {
+  (at, delta_v) = each((planned, 100_000), (midnight("2030-01-02"), 1000))
+  with_proposal(sam => {
+    statuses = simulate(only: [], () => tasks.map_index(2, i => {
+      (if i == 0 {
+        replan(2, at, delta_v, sam)
+      } else {
+        approve_figures(2, planned, 1000)
+      }).status()
+    }))
+
+    saved = manager().get("/maneuvers/2")
+    outcome =
+      (statuses, status_of(2), saved.text_at("planned_at"), saved.int_at("delta_v_mm_per_s"))
+    expect outcome == ([204, 409], "proposed", at, delta_v)
+      or outcome == ([403, 204], "approved", planned, 1000)
+  })
+}

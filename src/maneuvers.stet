@@ -48,6 +48,9 @@ pub data Maneuver is Row {
 
 pub Maneuver is Json { writes_null = true }
 
+// A maneuver's time and size, as a change of plan or an approval gives them.
+pub data Figures is Json { planned_at: Time, delta_v_mm_per_s: DeltaV }
+
 // That a maneuver was flown is never stored. It's read from the firings, so there's no moment at
 // which both a firing and its planned cost are charged, or neither is.
 fn all() -> Rows<Maneuver> {

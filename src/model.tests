@@ -2,8 +2,8 @@
 // model is written from SPEC.md and NOTES.md, and calls nothing of the server's.
 import server/scenarios { Reply, kill, move_clock, start }
 import ./helpers {
-  add_thruster, allow, amount_at, approve, calibrate, estimate, fire, fly, log_until, manager,
-  prioritize, propose, replan, second, set_craft, with_server,
+  add_thruster, allow, amount_at, approve, approve_figures, calibrate, estimate, fire, fly,
+  log_until, manager, prioritize, propose, replan, second, set_craft, with_server,
 }
 
 with scenarios
@@ -64,6 +64,7 @@ type Action =
   | prioritize(id: Small, priority: Small)
   | replan(id: Small, day: Small, delta_v: Small)
   | approve(Small)
+  | approve_figures(id: Small, day: Small?, delta_v: Small?)
   | withdraw(Small)
   | cancel(Small)
   | allow(Allowance)
@@ -364,6 +365,19 @@ fn Model.decide(edit self, id: Small, decision: Decision, status: Int, expected:
   if status == 204 { @maneuvers[id - 1].1 = decision }
 }
 
+// A figure that isn't given is the maneuver's own.
+fn Model.approve_figures(edit self, id: Small, day: Small?, delta_v: Small?) {
+  own = @maneuvers.get(id - 1)?.0 else return
+  named = Maneuver { ..own, day: day else own.day, delta_v: delta_v else own.delta_v }
+  reply = approve_figures(id, second(june(named.day)), named.delta_v_mm())
+  expected = @refusal(id) else if named == own and @margin(also: [id]) >= 0 { 204 } else { 409 }
+  if expected == 409 and @refusal(id) is none {
+    expect reply.text_at("code") == if named == own { "unaffordable" } else { "changed" }
+  }
+
+  @decide(id, :approved, reply.status(), expected)
+}
+
 fn Model.act(edit self, action: Action) {
   match action {
     :set_craft(new) => {
@@ -402,6 +416,7 @@ fn Model.act(edit self, action: Action) {
       expected = @refusal(id) else if @margin(also: [id]) >= 0 { 204 } else { 409 }
       @decide(id, :approved, approve(id).status(), expected)
     }
+    :approve_figures(id, day, delta_v) => @approve_figures(id, day, delta_v)
     :withdraw(id) => {
       expected = @refusal(id) else 204
       @decide(id, :proposed, manager().delete("/maneuvers/{id}/approval").status(), expected)
@@ -611,8 +626,11 @@ test "the server agrees with plain lists as maneuvers are moved and resized" {
     :replan(id: 4, day: 1, delta_v: 1),
     :replan(id: 1, day: 4, delta_v: 1),
     :replan(id: 3, day: 1, delta_v: 1),
+    :approve_figures(id: 1, day: 2, delta_v: none),
+    :approve_figures(id: 1, day: 4, delta_v: 1),
     :approve(1),
     :approve(3),
+    :approve_figures(id: 3, day: none, delta_v: 2),
     :replan(id: 1, day: 1, delta_v: 2),
     :replan(id: 1, day: 3, delta_v: 4),
     :replan(id: 3, day: 3, delta_v: 4),

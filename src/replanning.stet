@@ -1,22 +1,18 @@
 // A maneuver is moved or resized where it stands, so it keeps its id and its place in the queue.
 import error
-import json { Json }
 import server/db { Tx }
 import server/http { MaybeStaff }
 import server/verbs { Verbs }
 import ./access
 import ./budget
 import ./calibrations
-import ./maneuvers
-import ./units { DeltaV, Time }
+import ./maneuvers { Figures }
 
 pub fn add_routes(edit router: http.Router<Text>) {
   router.change("PUT /maneuvers/:id/plan", change_plan)
 }
 
-data NewPlan is Json { planned_at: Time, delta_v_mm_per_s: DeltaV }
-
-fn change_plan(user: MaybeStaff<Text>, edit tx: Tx, id: Int, new: NewPlan) {
+fn change_plan(user: MaybeStaff<Text>, edit tx: Tx, id: Int, new: Figures) {
   // An approved request is only changed if it passes the check, and no other maneuver is put to it.
   claim if succeeds {
     last maneuvers.find(_, id) returned some(found)
@@ -48,7 +44,7 @@ spec fn is_approved_request(maneuver: maneuvers.Maneuver) -> Bool {
 }
 
 // Without this check, a small maneuver could be approved and then made any size.
-fn save_approved(user: MaybeStaff<Text>, edit tx: Tx, id: Int, new: NewPlan) {
+fn save_approved(user: MaybeStaff<Text>, edit tx: Tx, id: Int, new: Figures) {
   // The check compares a budget from before the write with one from after it.
   claim before save { budget.load_at returned _ }
   claim before budget.keeps_approval(earlier, later) {
@@ -72,7 +68,7 @@ fn save_approved(user: MaybeStaff<Text>, edit tx: Tx, id: Int, new: NewPlan) {
   }
 }
 
-fn save(user: MaybeStaff<Text>, edit tx: Tx, id: Int, new: NewPlan) {
+fn save(user: MaybeStaff<Text>, edit tx: Tx, id: Int, new: Figures) {
   tx.must_change("""
     update {access.maneuver_to_replan(user, id)}
     set planned_at = {new.planned_at}, delta_v_mm_per_s = {new.delta_v_mm_per_s}
