@@ -40,6 +40,7 @@
     the same moment.
 14. Adding a tank estimate never raises the pessimistic figure if any then disagrees, whatever their
     dates.
+15. An approval that names figures never commits others, even when people act at the same moment.
 
 ## Other rules
 
@@ -99,6 +100,9 @@
 - Approved requests are served before proposed ones, whatever their priority. A request that
   doesn't fit is skipped, so a cheaper one below it may still fit.
 - The manager may approve out of priority order, as long as rule 1 holds.
+- An approval is refused for the first of these that applies: 403, 400, 404, `required`, `closed`,
+  `changed` and `unaffordable`. Its figures are compared as instants and sizes, even if it's already
+  approved. Only a body of no bytes names none, so `{}` and `null` are 400.
 - An approval doesn't lapse when it's no longer covered, since its commands may already be on the
   craft. The maneuver is still charged, the budget shows that it doesn't fit, and nothing more can be
   approved until the commitments are covered again, as when the manager withdraws enough approvals.

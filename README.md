@@ -29,7 +29,8 @@ It serves http://127.0.0.1:8080, unless HOST or PORT is set. ADMIN_TOKEN signs i
       "planned_at": "2031-01-01T00:00:00Z", "delta_v_mm_per_s": 100000}'
     api /maneuvers --json '{"name": "plume flyby", "thruster_id": 1,
       "planned_at": "2030-06-01T00:00:00Z", "delta_v_mm_per_s": 60000}'
-    api /maneuvers/2/approval -X PUT
+    api /maneuvers/2/approval -X PUT --json '{"planned_at": "2030-06-01T00:00:00Z",
+      "delta_v_mm_per_s": 60000}'
     api /budget
 
     # The thruster is weaker than was thought, so this replies with "put_at_risk":[2].
@@ -60,7 +61,7 @@ Anyone who's signed in may read everything. An engineer may do all that a scient
 | `DELETE /allowances/:id` | manager | Stops it counting or being listed |
 | `PUT /craft` | manager | Sets the dry mass, the load and the reserve |
 | `PUT /maneuvers/:id/priority` | manager | Takes `{"priority": 1}` |
-| `PUT`, `DELETE /maneuvers/:id/approval` | manager | Approves, or withdraws that. A refusal is 409, with the `code` "unaffordable" |
+| `PUT`, `DELETE /maneuvers/:id/approval` | manager | Approves, or withdraws that. Send the `planned_at` and `delta_v_mm_per_s` that you read, and it's 409 "changed" if they aren't the maneuver's. With no body, it approves whatever they now are. One that isn't covered is 409 "unaffordable" |
 | `POST /accounts`, `/accounts/:id/token` | manager | Adds `{"name": "ann", "role": "scientist"}`, and gives them a token in place of their last. The first manager's is only replaced by changing ADMIN_TOKEN |
 
 Calibrations and firings can be filtered by `?thruster_id=`, firings by `?maneuver_id=`, and maneuvers by `?status=`. A change that's sent again with the same Idempotency-Key header is made once. The quotas are 100 thrusters, 100 allowances, 20,000 tank estimates, and 1,000 open maneuvers of each kind, and src/units.stet has each figure's range. With those full and 200,000 firings, the budget takes a second or two, adding an allowance or changing an approved request twice that, and repricing every firing about a minute. A calibration that reprices few may still take five seconds, if it's dated before them all. Changes to the records take turns, so others wait for that, for up to two minutes. Each holds a database connection meanwhile, so if a dozen or more pile up, reading the budget waits too.
@@ -139,6 +140,7 @@ A plan is *covered* if the pessimistic estimate pays for its maneuvers at their 
 - **A firing replaces its planned cost.** The budget plans each open maneuver that was read once, and none that's flown or canceled. If the next burn is flown and takes just its price from the tank, the plan leaves what it did before, and if it takes less, at least as much. That a maneuver reads as flown exactly when a firing names it, and burns that are flown out of order, are only tested.
 - **No short burn completes a maneuver.** Firings are refused as a short burn exactly when they name a commitment, and together use less than 90% of its expected cost. `POST /firings` checks that against the budget from before it saved any, unless the database says that they name no commitment. The database's answer, and that `GET /budget` shows the same cost, are only tested.
 - **The check for approval,** which the route calls, passes exactly when the pessimistic estimate covers that maneuver, every required and approved one, every allowance and the reserve. If it passes, the route goes on to approve the maneuver, and if not, the request fails.
+- **An approval that names figures never commits others.** If the request has a body, the route only gets the right to approve a maneuver that it found with just that time and size. That the right figures are accepted is only tested.
 - **No route skips that check.** The right to approve a maneuver is only given once the check has passed for it, on a budget that was loaded in the same transaction and since any other approval. Until then, that transaction has written nothing else that the budget depends on. That nothing approves without that right is checked on every write.
 - **Changing an approved request is checked.** It only succeeds if it passes a check that compares two budgets, and no other maneuver is put to that check. If the commitments are covered in the first, it passes exactly when they are in the second. If they aren't, it passes exactly when the shortfall is no larger. That these are the budgets without and with the change is only tested, as is that a refusal changes nothing.
 - **A flown or canceled maneuver isn't moved or resized.** Only `PUT /maneuvers/:id/plan` gets the right to change a time or a size, and never for a maneuver that it found flown or canceled. That it saves the figures that were sent, and that the budget then has the maneuver once at those figures, are only tested.

@@ -5,7 +5,7 @@ import server/http
 import server/verbs { Verbs }
 import ./access { Manager }
 import ./budget
-import ./maneuvers { Figures }
+import ./maneuvers { Figures, Maneuver }
 
 pub fn add_routes(edit router: http.Router<Text>) {
   router.change("PUT /maneuvers/:id/approval", approve)
@@ -27,9 +27,13 @@ fn approve(manager: Manager, edit tx: Tx, id: Int, body: http.Body, sent: http.L
         and found.delta_v_mm_per_s == named.delta_v_mm_per_s)
   }
 
-  if not body.bytes.is_empty() { _ = sent.read() }
+  seen = if body.bytes.is_empty() { none } else { some(sent.read()) }
   access.take_turn(edit tx)
-  _ = maneuvers.open_request(edit tx, id)
+  Maneuver { planned_at, delta_v_mm_per_s, .. } = maneuvers.open_request(edit tx, id)
+  if seen is some(figures) and figures != (Figures { planned_at, delta_v_mm_per_s }) {
+    fail error.conflict("Those aren't that maneuver's time and size.", code: "changed")
+  }
+
   if not budget.load(edit tx).can_afford(id) {
     fail error.conflict(
       "The pessimistic estimate wouldn't cover this, the other commitments and the reserve.",

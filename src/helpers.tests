@@ -156,7 +156,12 @@ pub fn approve(maneuver: Int, client: TestClient = manager()) -> Reply {
   client.put("/maneuvers/{maneuver}/approval", "")
 }
 
-pub fn approve_figures(maneuver: Int, at: Str, delta_v: Int, client: TestClient = manager()) -> Reply {
+pub fn approve_figures(
+  maneuver: Int,
+  at: Str,
+  delta_v: Int,
+  client: TestClient = manager(),
+) -> Reply {
   client.put("/maneuvers/{maneuver}/approval", plan_json(at, delta_v))
 }
 

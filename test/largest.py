@@ -216,7 +216,7 @@ def use_full_records(total_ms):
     assert timed("GET", "/propellant")["left"]["low_mg"] == 100 * KG - total_ms
     requests = timed("GET", "/budget")["requests"]
     assert len(requests) == 1000 and all(request["fits"] for request in requests)
-    timed("PUT", f"/maneuvers/{requests[0]['id']}/approval")
+    timed("PUT", f"/maneuvers/{requests[0]['id']}/approval", plan(50))
 
     # These change few firings, so the database's check of them shouldn't take long.
     extra = dict(thruster_id=1, started_at=second(FIRINGS), duration_ms=1)
