@@ -2,7 +2,7 @@ import tasks
 import server/scenarios { Reply, TestClient }
 import ./helpers {
   add_thruster, allow, approve, calibrate, fly, join, kg, manager, midnight, prioritize, propose_at,
-  replan, set_craft, status_of, with_server,
+  replan, set_craft, set_up_exact_mission, status_of, with_server,
 }
 
 with scenarios
@@ -222,6 +222,38 @@ test "an approved maneuver that's no longer covered may be kept or made cheaper,
     expect replan(2, new_year(2030), 50_000).status() == 204 and margins().1 < 0
     expect status_of(2) == "approved"
     expect refusal(replan(2, new_year(2030), 60_000)) == (409, "unaffordable")
+  })
+}
+
+// Maneuver 2 is approved, and is 1 m/s in 2030.
+fn with_small_approval(scene: fn()) {
+  with_server(() => {
+    set_up_exact_mission()
+    _ = propose_at(new_year(2030), 1, 1000)
+    expect approve(2).status() == 204
+    scene()
+  })
+}
+
+test "an approved request can't grow while a mistyped maneuver takes everything" {
+  with_small_approval(() => {
+    expect replan(1, new_year(2031), 100_000_000).status() == 204 and margins().1 == -910 * kg
+    expect refusal(replan(2, new_year(2030), 200_000)) == (409, "unaffordable")
+    expect replan(2, new_year(2030), 1000).status() == 204
+
+    _ = calibrate(1, midnight("2030-06-01"), 2_000_000, exhaust: 2000)
+    expect refusal(replan(2, midnight("2030-07-01"), 1000)) == (409, "unaffordable")
+    _ = replan(1, new_year(2031), 100_000)
+    expect replan(2, midnight("2030-07-01"), 1000).status() == 204
+  })
+}
+
+// At 1 m/s of exhaust, either size burns the whole craft, to the nearest part of a share.
+test "nor can it while a mistyped calibration makes it take everything itself" {
+  with_small_approval(() => {
+    expect replan(2, new_year(2030), 50_000).status() == 204
+    _ = calibrate(1, new_year(2029), 2_000_000, exhaust: 1)
+    expect refusal(replan(2, new_year(2030), 200_000)) == (409, "unaffordable")
   })
 }
 
