@@ -340,6 +340,12 @@ fn Model.record(edit self, new: Firing) {
   }
 }
 
+fn Model.worst_share(self, id: Int) -> F64 {
+  maneuver = @maneuver(id)
+  exhaust = @in_force(maneuver.thruster, max(june(maneuver.day), @now)).exhaust_m()
+  1.0 - (-F64(maneuver.delta_v_mm()) / F64(1000 * (exhaust - exhaust_uncertainty))).exp()
+}
+
 fn Model.change_plan(edit self, id: Small, day: Small, delta_v: Small) {
   reply = replan(id, second(june(day)), delta_v * 30_000)
   if id > @maneuvers.size {
@@ -351,7 +357,8 @@ fn Model.change_plan(edit self, id: Small, day: Small, delta_v: Small) {
   changed.maneuvers[id - 1].0 = Maneuver { ..@maneuver(id), day, delta_v }
   is_closed = not (@open(:approved) + @open(:proposed)).has(id)
   is_approved_request = @ranked(@open(:approved)).has(id)
-  if is_closed or (is_approved_request and changed.margin() < 0 and changed.margin() < @margin()) {
+  is_worse = changed.margin() < @margin() or changed.worst_share(id) > @worst_share(id)
+  if is_closed or (is_approved_request and changed.margin() < 0 and is_worse) {
     expect reply.status() == 409
     expect reply.text_at("code") == if is_closed { "closed" } else { "unaffordable" }
   } else {

@@ -257,6 +257,35 @@ test "nor can it while a mistyped calibration makes it take everything itself" {
   })
 }
 
+// A figure may have up to three digits too many, or too few.
+type Digits = Int where 0 <= it <= 3
+data Change { is_later: Bool, size: Digits }
+type Changes = List<Change> where 1 <= it.size <= 4
+
+// The required maneuver is 100 m/s, and the exhaust is 2,200 m/s, and later 2,000.
+fn enter_figures(too_large: Digits, too_weak: Digits) {
+  _ = replan(1, new_year(2031), 100_000 * 10.pow(too_large))
+  for (from, exhaust) in [(2026, 2200), (2032, 2000)] {
+    _ = calibrate(1, new_year(from), 2_000_000, exhaust: exhaust / 10.pow(too_weak))
+  }
+}
+
+test "whatever's changed while figures are mistyped, the approval is covered once they're mended" (
+  too_large: Digits,
+  too_weak: Digits,
+  changes: Changes,
+) {
+  with_small_approval(() => {
+    enter_figures(too_large, too_weak)
+    for change in changes {
+      _ = replan(2, new_year(if change.is_later { 2033 } else { 2030 }), 200 * 10.pow(change.size))
+    }
+
+    enter_figures(0, 0)
+    expect margins().1 >= 0 and status_of(2) == "approved"
+  })
+}
+
 // Sends both requests at the same moment, in each order that the simulation finds.
 fn race(first: fn() -> Reply, second: fn() -> Reply) -> List<Int> {
   simulate(
