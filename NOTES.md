@@ -2,10 +2,11 @@
 
 ## Open questions
 
-- **May the manager change an approved optional maneuver so that it isn't covered?** The ticket lets
-  them change any that's still to be flown, and it keeps its status. But a small maneuver could then be
-  approved and made any size, which would break rule 1. So for now that change is refused, as
-  `unaffordable`. They can withdraw the approval first, which keeps the id and the priority.
+- **Should an uncovered approval be allowed to grow as it moves to a stronger calibration?** For now it
+  may, if its share of the craft's mass doesn't rise and the margin doesn't fall, as the ticket says.
+  But the calibration that it leaves may be the mistake. With one mistyped as 1 m/s, an approved 1 m/s
+  can be moved past it and made 200 m/s, and is then approved without cover. Refusing any larger size
+  while the margin is below zero would close that.
 
 ## What must always hold
 
@@ -106,9 +107,11 @@
 - An approval doesn't lapse when it's no longer covered, since its commands may already be on the
   craft. The maneuver is still charged, the budget shows that it doesn't fit, and nothing more can be
   approved until the commitments are covered again, as when the manager withdraws enough approvals.
-- A change to an approved optional maneuver is refused if it leaves the pessimistic margin both below
-  zero and lower than it was. So one that's no longer covered may still be made cheaper, or sent as it
-  is. A proposal or a required maneuver is changed whether or not it's affordable.
+- A change to an approved optional maneuver is refused if it leaves the pessimistic margin below zero,
+  and either lowers that margin or raises the share of the craft's mass that it burns at worst. Shares
+  are compared exactly, as its size over the lowest exhaust speed of the calibration that prices it. So
+  one that's no longer covered may still be made cheaper, or sent as it is. A proposal or a required
+  maneuver is changed whether or not it's affordable.
 - A change of plan is refused for the first of these that applies: 400, 404, 403, `closed`,
   `not_calibrated` and `unaffordable`. Whoever proposed a maneuver that's since been flown or canceled
   gets `closed`, even if it had been approved.

@@ -106,7 +106,7 @@ A maneuver can be moved or resized where it stands, and keeps its id, its status
     api /maneuvers/2/plan -X PUT --json '{"planned_at": "2030-07-01T00:00:00Z",
       "delta_v_mm_per_s": 60000}'
 
-**An approved request can't outgrow the budget.** Its change is refused if it leaves the pessimistic margin below zero and lower than it was. To make such a change, withdraw the approval first. A proposal or a required maneuver may be made any size, even if approved requests then don't fit.
+**An approved request can't outgrow the budget.** Its change is refused if it leaves the pessimistic margin below zero, and either lowers that margin or raises the share of the craft's mass that the request burns at worst, by its size or by its calibration. To make such a change, withdraw the approval first. A proposal or a required maneuver may be made any size, even if approved requests then don't fit.
 
 A flown or canceled maneuver is 409 "closed", and a time at which its thruster has no calibration is 409 "not_calibrated". `GET /maneuvers` is paged by time, so one that's moved between two pages can be missed, or listed twice.
 
@@ -142,7 +142,7 @@ A plan is *covered* if the pessimistic estimate pays for its maneuvers at their 
 - **The check for approval,** which the route calls, passes exactly when the pessimistic estimate covers that maneuver, every required and approved one, every allowance and the reserve. If it passes, the route goes on to approve the maneuver, and if not, the request fails.
 - **An approval that names figures never commits others.** If the request has a body, the route only gets the right to approve a maneuver that it found with just that time and size. That the right figures are accepted is only tested.
 - **No route skips that check.** The right to approve a maneuver is only given once the check has passed for it, on a budget that was loaded in the same transaction and since any other approval. Until then, that transaction has written nothing else that the budget depends on. That nothing approves without that right is checked on every write.
-- **Changing an approved request is checked.** It only succeeds if it passes a check that compares two budgets, and no other maneuver is put to that check. If the commitments are covered in the first, it passes exactly when they are in the second. If they aren't, it passes exactly when the shortfall is no larger. That these are the budgets without and with the change is only tested, as is that a refusal changes nothing.
+- **Changing an approved request is checked.** It only succeeds if it passes a check that compares two budgets, and no other maneuver is put to that check. If the commitments are covered in the first, it passes exactly when they are in the second. If they aren't, it passes exactly when the second has no shortfall, or one that's no larger while the request burns no larger a share. That these are the budgets without and with the change is only tested, as are finding the request's size and exhaust speed in each, and that a refusal changes nothing.
 - **A flown or canceled maneuver isn't moved or resized.** Only `PUT /maneuvers/:id/plan` gets the right to change a time or a size, and never for a maneuver that it found flown or canceled. That it saves the figures that were sent, and that the budget then has the maneuver once at those figures, are only tested.
 - **Changes take turns.** A change asks for its turn before it writes any of the mission's records, and reads none before that. That the database's lock then keeps the others out is only tested.
 - **The reserve.** A plan that's covered never dips into it, at any point, if the tank holds at least the pessimistic estimate and no burn, or stretch of routine use before or after one, is worse than its worst case. A stretch's worst case is what the pessimistic outlook sets aside for it.

@@ -13,13 +13,17 @@ import ./plan { Burn, Outlook, Plan, Price, SetAside, Standing }
 import ./propellant
 import ./rocket
 import ./routine { Routine }
-import ./units { Amount, Time }
+import ./units { Amount, DeltaV, ExhaustSpeed, Time }
 
 pub fn add_routes(edit router: http.Router<Text>) { router.query("GET /budget", show) }
 
-// The plan has a burn for each maneuver, at the same position.
-pub type Budget { maneuvers: List<Maneuver>, routines: List<Routine>, plan: Plan }
-  where maneuvers.size == plan.burns.size
+// Each maneuver has the calibration that prices it and a burn in the plan, at the same position.
+pub type Budget {
+  maneuvers: List<Maneuver>,
+  calibrations: List<Calibration>,
+  routines: List<Routine>,
+  plan: Plan,
+} where maneuvers.size == calibrations.size == plan.burns.size
   // Nothing is set aside for a maneuver that's been flown or canceled.
   claim every maneuver in @maneuvers { maneuver.status is not :flown | :canceled }
 
@@ -79,6 +83,7 @@ fn Budget.new(
   open = calibrated.filter(each => each.0.status is :proposed | :approved)
   Budget {
     maneuvers: open.map(each => each.0),
+    calibrations: open.map(each => each.1),
     routines,
     plan: Plan {
       dry_mg: figures.dry_mass_mg,
@@ -98,11 +103,11 @@ spec fn is_due(set_aside: SetAside, routines: [Routine], by: Time) -> Bool {
 fn burn_for(maneuver: Maneuver, calibration: Calibration, routines: [Routine]) -> Burn {
   claim is_due(result.set_aside, routines, maneuver.planned_at)
 
-  (delta_v, exhaust) = (maneuver.delta_v_mm_per_s, calibration.exhaust_m_per_s)
+  delta_v = maneuver.delta_v_mm_per_s
   Burn {
     standing: standing_of(maneuver),
-    expected: rocket.share_burned(delta_v, exhaust),
-    worst: rocket.share_burned(delta_v, exhaust - calibration.exhaust_uncertainty_m_per_s),
+    expected: rocket.share_burned(delta_v, calibration.exhaust_m_per_s),
+    worst: rocket.share_burned(delta_v, calibration.lowest_exhaust()),
     set_aside: routine.total(routines.map(each => each.set_aside(maneuver.planned_at))),
   }
 }
@@ -117,21 +122,36 @@ pub fn Budget.can_afford(self, id: Int) -> Bool {
     maneuver.id.value == id and result == @plan.is_covered(@plan.committed_and(at))
   }
 
-  at = @maneuvers.find_where(maneuver => maneuver.id.value == id) else panic("it isn't open")
-  @plan.can_approve(at)
+  @plan.can_approve(@position(id))
+}
+
+fn Budget.position(self, id: Int) -> Size {
+  @maneuvers.find_where(maneuver => maneuver.id.value == id) else panic("it isn't open")
+}
+
+// The maneuver's size, and the lowest exhaust speed that it may be flown at.
+fn Budget.worst_case(self, id: Int) -> (DeltaV, ExhaustSpeed) {
+  at = @position(id)
+  (@maneuvers[at].delta_v_mm_per_s, @calibrations[at].lowest_exhaust())
 }
 
 // Whether an approval still stands after its maneuver has been changed. If the commitments weren't
-// covered before, they needn't be now, but they mustn't be further from it.
-pub fn keeps_approval(before: Budget, after: Budget) -> Bool {
-  claim result == (after.shortfall_mg() <= before.shortfall_mg())
+// covered before, they needn't be now, but they mustn't be further from it. Nor may the maneuver
+// burn more, which the margin doesn't show once the plan takes the whole craft.
+pub fn keeps_approval(before: Budget, after: Budget, id: Int) -> Bool {
+  spec has_grown = rocket.burns_more(after.worst_case(id), before.worst_case(id))
+  claim result
+    == (after.shortfall_mg() == 0
+      or (after.shortfall_mg() <= before.shortfall_mg() and not has_grown))
 
   // No change takes the commitments from covered to uncovered.
   claim if before.plan.is_covered(before.plan.committed()) {
     result == after.plan.is_covered(after.plan.committed())
   }
 
-  after.margin().pessimistic_mg >= min(before.margin().pessimistic_mg, 0)
+  burns_more = rocket.burns_more(after.worst_case(id), before.worst_case(id))
+  margin_mg = after.margin().pessimistic_mg
+  margin_mg >= 0 or (margin_mg >= before.margin().pessimistic_mg and not burns_more)
 }
 
 // How much more the pessimistic estimate would have to leave, to cover the commitments.

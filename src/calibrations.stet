@@ -46,6 +46,10 @@ pub data Calibration is Json, Row {
   entered_by: Int,
 }
 
+pub fn Calibration.lowest_exhaust(self) -> ExhaustSpeed {
+  @exhaust_m_per_s - @exhaust_uncertainty_m_per_s
+}
+
 data Match is Row { position: Int, calibration: Calibration }
 
 // Returns the calibration that's in force for each thruster at its time, or fails if one has none.

@@ -47,8 +47,9 @@ spec fn is_approved_request(maneuver: maneuvers.Maneuver) -> Bool {
 fn save_approved(user: MaybeStaff<Text>, edit tx: Tx, id: Int, new: Figures) {
   // The check compares a budget from before the write with one from after it.
   claim before save { budget.load_at returned _ }
-  claim before budget.keeps_approval(earlier, later) {
-    budget.load_at.calls.size == 2
+  claim before budget.keeps_approval(earlier, later, changed) {
+    changed == id
+      and budget.load_at.calls.size == 2
       and budget.load_at returned earlier
       and last budget.load_at returned later
       and save returned _
@@ -60,7 +61,7 @@ fn save_approved(user: MaybeStaff<Text>, edit tx: Tx, id: Int, new: Figures) {
   now = Clock.now()  // Both budgets are for this moment, so that only the change sets them apart.
   before = budget.load_at(edit tx, now)
   save(user, edit tx, id, new)
-  if not budget.keeps_approval(before, budget.load_at(edit tx, now)) {
+  if not budget.keeps_approval(before, budget.load_at(edit tx, now), id) {
     fail error.conflict(
       "The pessimistic estimate wouldn't cover that change. Withdraw the approval to make it.",
       code: "unaffordable",

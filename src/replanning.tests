@@ -257,6 +257,15 @@ test "nor can it while a mistyped calibration makes it take everything itself" {
   })
 }
 
+test "an uncovered approval may grow where a stronger calibration keeps its worst share the same" {
+  with_small_approval(() => {
+    _ = replan(1, new_year(2031), 100_000_000)
+    _ = calibrate(1, midnight("2030-06-01"), 2_000_000, exhaust: 4500, exhaust_uncertainty: 100)
+    expect refusal(replan(2, midnight("2030-07-01"), 2001)) == (409, "unaffordable")
+    expect replan(2, midnight("2030-07-01"), 2000).status() == 204
+  })
+}
+
 // A figure may have up to three digits too many, or too few.
 type Digits = Int where 0 <= it <= 3
 data Change { is_later: Bool, size: Digits }

@@ -18,6 +18,16 @@ pub fn share_burned(delta_v: DeltaV, exhaust: ExhaustSpeed) -> Share {
   min(parts + margin, whole)
 }
 
+// Whether the first burns a larger share than the second. A share rises with delta_v / exhaust, so
+// this compares those exactly. The shares themselves look the same once they're nearly the whole.
+pub fn burns_more(first: (DeltaV, ExhaustSpeed), second: (DeltaV, ExhaustSpeed)) -> Bool {
+  // Any growth counts, and so does any weakening, however much it burned already.
+  claim if first.1 == second.1 and first.1 > 0 { result == (first.0 > second.0) }
+  claim if first.0 == second.0 { result == (first.1 < second.1) }
+
+  first.0 * second.1 > second.0 * first.1
+}
+
 // That share of the mass, rounded up to a whole milligram.
 pub fn cost(mass_mg: Int, share: Share) -> Int {
   require mass_mg >= 0

@@ -28,3 +28,7 @@ test "a share is never too small, and at most four parts too large" (
   excess = (i128(share_burned(delta_v, speed)) << 30) - precise_share(delta_v, speed)
   expect 0 <= excess <= 4 << 30
 }
+
+// A larger burn at a stronger exhaust may take a larger share, the same or a smaller one.
+expect [1999, 2000, 2001].map(exhaust => burns_more((2000, exhaust), (1000, 1000)))
+  == [true, false, false]
