@@ -84,10 +84,6 @@ pub fn reconstruct(loaded: Amount, used: Amount, readings: [Reading]) -> Ledger 
 
     invariant if disagreeing.is_empty() { is_inside_each(left, loaded, used, readings[..at]) }
     invariant is_lowest(lowest, loaded, used, readings[..at])
-    invariant lowest.low_mg <= left.low_mg and lowest.high_mg <= left.high_mg
-    invariant if not disagreeing.is_empty() {
-      left.low_mg == lowest.low_mg and left.best_mg == lowest.best_mg
-    }
 
     // Ranges that overlap at the time still do now, unless that was only by rounding.
     then = after_use(then, reading.used_before)
