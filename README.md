@@ -72,7 +72,7 @@ An estimate narrows the range of what's left, if it agrees with the records befo
 
 `GET /propellant` lists the estimates that disagree. Nothing says which record is wrong, so while any is listed, the load and every estimate are each taken alone. The pessimistic figure is the lowest of their low ends, and the expected figure the lowest of their amounts, each less the use since.
 
-**A loose estimate may then set the figures, until the disagreement is cleared,** even if it isn't listed itself. One of 50 ± 50 kg leaves a pessimistic figure of nothing. To clear the disagreement, delete the estimate that's wrong, or correct the other records.
+**A loose estimate may then set the figures, until the disagreement is cleared,** even if it isn't listed itself. One of 50 ± 50 kg takes the pessimistic figure to zero, less the use since. To clear the disagreement, delete the estimate that's wrong, or correct the other records.
 
 ## Routine use
 
