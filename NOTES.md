@@ -1,47 +1,37 @@
 # Notes
 
-## Open questions
-
-- **Should an uncovered approval be allowed to grow as it moves to a stronger calibration?** For now it
-  may, if its share of the craft's mass doesn't rise and the margin doesn't fall, as the ticket says.
-  But the calibration that it leaves may be the mistake. With one mistyped as 1 m/s, an approved 1 m/s
-  can be moved past it and made 200 m/s, and is then approved without cover. Refusing any larger size
-  while the margin is below zero would close that.
-
 ## What must always hold
 
+These hold even when people act at the same moment.
+
 1. An optional maneuver is approved only if the pessimistic estimate still covers it, every required
-   maneuver, every other approved one, every allowance and the reserve, even when people act at the
-   same moment. Changing an approved one's time or size is no way around that.
-2. Nothing is charged twice. A completed firing replaces its maneuver's planned cost, a routine firing
+   maneuver, every other approved one, every allowance and the reserve. Changing an approved one's
+   time or size is no way around that. A plan that's covered never dips into the reserve, if the tank
+   holds at least the pessimistic estimate, and no burn or stretch of routine use takes more than its
+   worst case.
+2. An approval that names figures never commits others.
+3. Nothing is charged twice. A completed firing replaces its maneuver's planned cost, a routine firing
    within its allowance replaces what was set aside for it, and a firing that's entered again is
    refused.
-3. Every firing is accounted for, in whole milligrams, with each part of it at the calibration in
+4. Every firing is accounted for, in whole milligrams, with each part of it at the calibration in
    force during that part, and the thrusters' use adds up exactly to the total.
-4. If every figure that was entered is within its uncertainty, the tank holds no less than the
-   pessimistic estimate, even where a calibration begins during a firing. Even if some are wrong,
-   that's never more than the load and the firings allow, or than any tank estimate does, even one
-   that was taken during a firing.
-5. The requests that are shown to fit can all be flown together, and none takes the place of a
+5. If every figure that was entered is within its uncertainty, the tank holds no less than the
+   pessimistic estimate. Whatever tank estimates are entered, and whenever they were taken:
+   - the pessimistic estimate is never more than the load and the firings allow, or than any tank
+     estimate does;
+   - the expected figure is within the range, and never more than the load and the firings allow;
+   - adding an estimate never raises the pessimistic one, if any then disagrees.
+6. The requests that are shown to fit can all be flown together, and none takes the place of a
    request of higher priority, unless the manager has approved it.
-6. Only engineers and the manager enter measurements and allowances, and only the manager approves a
-   maneuver or deletes an allowance.
 7. Entering firings never completes a required or approved maneuver for less than 90% of its expected
    cost.
-8. Whatever estimates are entered, the expected figure is within the range, and never above the most
-   that the load and the firings allow.
-9. A covered plan never dips into the reserve, if the tank holds at least the pessimistic estimate,
-   and no burn or stretch of routine use takes more than its worst case.
-10. Whatever is entered or logged, an allowance sets aside its full rate for the time that's still to
-    come.
-11. A change to a maneuver's plan alters only that maneuver's time and size, and one that's refused
-    alters nothing.
-12. A changed maneuver is in the budget once, at its new figures.
-13. A maneuver that's been flown or canceled never changes its time or size, even when people act at
-    the same moment.
-14. Adding a tank estimate never raises the pessimistic figure if any then disagrees, whatever their
-    dates.
-15. An approval that names figures never commits others, even when people act at the same moment.
+8. Whatever is entered or logged, an allowance sets aside its full rate for the time that's still to
+   come.
+9. A change of plan alters only that maneuver's time and size, and the budget then has it once, at
+   its new figures. A change that's refused alters nothing, and a maneuver that's been flown or
+   canceled is never changed.
+10. Only engineers and the manager enter measurements and allowances, and only the manager approves a
+    maneuver or deletes an allowance.
 
 ## Other rules
 

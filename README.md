@@ -106,7 +106,7 @@ A maneuver can be moved or resized where it stands, and keeps its id, its status
     api /maneuvers/2/plan -X PUT --json '{"planned_at": "2030-07-01T00:00:00Z",
       "delta_v_mm_per_s": 60000}'
 
-**An approved request can't outgrow the budget.** Its change is refused if it leaves the pessimistic margin below zero, and either lowers that margin or raises the share of the craft's mass that the request burns at worst, by its size or by its calibration. To make such a change, withdraw the approval first. One that's uncovered may still grow as it moves to a stronger calibration, which NOTES.md has as an open question. A proposal or a required maneuver may be made any size, even if approved requests then don't fit.
+**An approved request can't outgrow the budget.** Its change is refused if it leaves the pessimistic margin below zero, and either lowers that margin or raises the share of the craft's mass that the request burns at worst, by its size or by its calibration. To make such a change, withdraw the approval first. One that's uncovered may still grow as it moves to a stronger calibration, since the service can't know that the one it leaves is mistyped. A proposal or a required maneuver may be made any size, even if approved requests then don't fit.
 
 A flown or canceled maneuver is 409 "closed", and a time at which its thruster has no calibration is 409 "not_calibrated". `GET /maneuvers` is paged by time, so one that's moved between two pages can be missed, or listed twice.
 

@@ -272,7 +272,7 @@ data Change { is_later: Bool, size: Digits }
 type Changes = List<Change> where 1 <= it.size <= 4
 
 // The required maneuver is 100 m/s, and the exhaust is 2,200 m/s, and later 2,000. Both
-// calibrations are mistyped alike. NOTES.md has an open question about a mistake in just one.
+// calibrations are mistyped alike. README.md has the limit that a mistake in just one meets.
 fn enter_figures(too_large: Digits, too_weak: Digits) {
   _ = replan(1, new_year(2031), 100_000 * 10.pow(too_large))
   for (from, exhaust) in [(2026, 2200), (2032, 2000)] {
