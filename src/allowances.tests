@@ -1,17 +1,11 @@
 import tasks
-import server/scenarios { Reply }
+import server/scenarios
 import ./helpers {
-  add_thruster, allow, approve, join, log_until, manager, midnight, set_up_mission, with_server,
+  add_thruster, allow, approve, join, listed_ids, log_until, manager, midnight, refusal,
+  set_up_mission, with_server,
 }
 
 with scenarios
-
-fn refusal(reply: Reply) -> (Int, Text) { (reply.status(), reply.text_at("code")) }
-
-fn listed_ids() -> List<Int> {
-  reply = manager().get("/allowances")
-  List.filled_by(reply.int_at("items.size"), n => reply.int_at("items.{n}.id"))
-}
 
 test "an engineer adds an allowance, and everyone can read it" {
   with_server(() => {
@@ -39,7 +33,7 @@ test "an allowance needs a thruster, a span, and a rate that's at least its unce
 
     for date in ["2026-01-01", "2025-12-31"] { expect allow(until: midnight(date)).status() == 400 }
     expect refusal(allow(99)) == (400, "unknown_thruster")
-    expect listed_ids().is_empty()
+    expect listed_ids("/allowances").is_empty()
     shortest = allow(1, until: "2026-01-01T00:00:00.000001Z", rate: 1, uncertainty: 0)
     expect shortest.text_at("ends_at") == "2026-01-01T00:00:00.000001Z"
     expect allow(2, rate: 10_000_000, uncertainty: 10_000_000).status() == 201
@@ -55,7 +49,7 @@ test "a thruster's allowances may touch but not overlap, and are listed by their
     _ = allow(1)
     expect refusal(allow(2, "2032-12-31T23:59:59.999999Z", midnight("2034-01-01")))
       == (409, "overlap")
-    expect listed_ids() == [3, 1, 4, 2]
+    expect listed_ids("/allowances") == [3, 1, 4, 2]
   })
 }
 
@@ -65,7 +59,7 @@ test "when two engineers add the same allowance at once, only one gets in" {
     engineers = [join("eve", "engineer"), join("ed", "engineer")]
     statuses =
       simulate(only: [], () => tasks.map_index(2, i => allow(client: engineers[i]).status()))
-    expect statuses.sorted() == [201, 409] and listed_ids().size == 1
+    expect statuses.sorted() == [201, 409] and listed_ids("/allowances").size == 1
   })
 }
 
@@ -76,13 +70,14 @@ test "only the manager deletes an allowance, which makes room for another" {
     _ = allow(client: eve)
     expect eve.delete("/allowances/1").status() == 403
     expect [1, 1, 2].map(id => manager().delete("/allowances/{id}").status()) == [204, 404, 404]
-    expect allow().status() == 201 and listed_ids() == [2]
+    expect allow().status() == 201 and listed_ids("/allowances") == [2]
   })
 }
 
 test "an allowance needs the craft's figures" {
   with_server(() => {
-    expect refusal(allow(add_thruster())) == (409, "no_craft") and listed_ids().is_empty()
+    expect refusal(allow(add_thruster())) == (409, "no_craft")
+      and listed_ids("/allowances").is_empty()
   })
 }
 
@@ -116,7 +111,7 @@ test "a retry adds an allowance once, even if a reply is lost" {
     set_up_mission()
     client = manager().with_header("idempotency-key", "attitude")
     _ = simulate(only: [:lost_reply], () => allow(client: client))
-    expect allow(client: client).status() == 201 and listed_ids().size == 1
+    expect allow(client: client).status() == 201 and listed_ids("/allowances").size == 1
   })
 }
 

@@ -1,8 +1,9 @@
 import tasks
-import server/scenarios { Reply, TestClient }
+import server/scenarios { TestClient }
 import ./helpers {
-  add_thruster, approve_figures, calibrate, estimate, fly, join, kg, manager, midnight, propose,
-  propose_at, replan, second, set_craft, set_up_exact_mission, status_of, with_server,
+  add_thruster, approve_figures, calibrate, estimate, fly, join, kg, manager, margin, midnight,
+  propose, propose_at, refusal, replan, second, set_craft, set_up_exact_mission, status_of,
+  with_server,
 }
 
 with scenarios
@@ -113,29 +114,22 @@ fn with_proposal(scene: fn(TestClient)) {
   })
 }
 
-fn margin() -> Int { manager().get("/budget").int_at("margin.pessimistic_mg") }
-
-fn conflict(reply: Reply) -> Text {
-  expect reply.status() == 409
-  reply.text_at("code")
-}
-
 test "an approval that names figures is refused once they're no longer the maneuver's" {
   with_proposal(sam => {
     _ = replan(2, planned, 100_000, sam)
-    expect conflict(approve_figures(2, planned, 1000)) == "changed"
-    expect conflict(approve_figures(2, midnight("2030-01-02"), 100_000)) == "changed"
+    expect refusal(approve_figures(2, planned, 1000)) == (409, "changed")
+    expect refusal(approve_figures(2, midnight("2030-01-02"), 100_000)) == (409, "changed")
     expect status_of(2) == "proposed" and margin() == 44_607_473
 
     expect approve_figures(2, "2030-01-01T01:00:00+01:00", 100_000).status() == 204
-    expect conflict(approve_figures(2, "2030-01-01T00:00:00.000001Z", 100_000)) == "changed"
+    expect refusal(approve_figures(2, "2030-01-01T00:00:00.000001Z", 100_000)) == (409, "changed")
     expect status_of(2) == "approved" and margin() == 2_187_615
 
     _ = manager().delete("/maneuvers/2/approval")
     _ = replan(2, planned, 200_000, sam)
-    expect conflict(approve_figures(2, planned, 100_000)) == "changed"
-    expect conflict(approve_figures(2, planned, 200_000)) == "unaffordable"
-    expect conflict(helpers.approve(2)) == "unaffordable"
+    expect refusal(approve_figures(2, planned, 100_000)) == (409, "changed")
+    expect refusal(approve_figures(2, planned, 200_000)) == (409, "unaffordable")
+    expect refusal(helpers.approve(2)) == (409, "unaffordable")
   })
 }
 
@@ -164,9 +158,9 @@ test "every other refusal but unaffordable comes before changed" {
   with_proposal(sam => {
     expect approve_figures(2, planned, 5, sam).status() == 403
     expect approve_figures(99, planned, 5).status() == 404
-    expect conflict(approve_figures(1, planned, 5)) == "required"
+    expect refusal(approve_figures(1, planned, 5)) == (409, "required")
     _ = manager().delete("/maneuvers/2")
-    expect conflict(approve_figures(2, planned, 5)) == "closed"
+    expect refusal(approve_figures(2, planned, 5)) == (409, "closed")
   })
 }
 

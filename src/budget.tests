@@ -1,7 +1,7 @@
-import server/scenarios { Reply }
+import server/scenarios
 import ./helpers {
-  add_thruster, calibrate, fly, join, kg, manager, prioritize, propose, second, set_craft,
-  with_server,
+  add_thruster, calibrate, column, fly, get_budget, join, kg, manager, prioritize, propose, second,
+  set_craft, with_server,
 }
 
 with scenarios
@@ -12,10 +12,6 @@ fn set_up() -> Int {
   thruster = add_thruster()
   _ = calibrate(thruster, exhaust: 2000, exhaust_uncertainty: 100)
   thruster
-}
-
-fn column(reply: Reply, list: Str, field: Str) -> Text {
-  List.filled_by(reply.int_at("{list}.size"), n => reply.json_at("{list}.{n}.{field}")).join(" ")
 }
 
 test "each maneuver is priced at the craft's mass at its time" {
@@ -39,7 +35,7 @@ test "a maneuver is priced by the calibration in force at its time" {
     thruster = set_up()
     for day in [1, 2] { _ = propose(thruster, 100_000, day) }
     _ = calibrate(thruster, from: "2027-06-02T00:00:00Z", exhaust: 1900)
-    expect column(manager().get("/budget"), "requests", "expected.cost_mg") == "48770576 51270520"
+    expect column(get_budget(), "requests", "expected.cost_mg") == "48770576 51270520"
   })
 }
 
@@ -54,7 +50,7 @@ test "an overdue maneuver is still charged, by the calibration in force now" {
         """,
     )
     _ = calibrate(thruster, from: second(1), exhaust: 1900)
-    expect manager().get("/budget").int_at("margin.expected_mg") == 90 * kg - 51_270_520
+    expect get_budget().int_at("margin.expected_mg") == 90 * kg - 51_270_520
   })
 }
 
@@ -62,12 +58,12 @@ test "the manager sees which requests fit, in priority order" {
   with_server(() => {
     thruster = set_up()
     ids = [10_000, 100_000, 100_000, 10_000].map(delta_v => propose(thruster, delta_v).int_at("id"))
-    expect column(manager().get("/budget"), "requests", "fits") == "true true false true"
+    expect column(get_budget(), "requests", "fits") == "true true false true"
 
     _ = prioritize(ids[2], 1)
     _ = prioritize(ids[1], 2)
     _ = manager().delete("/maneuvers/{ids[3]}")
-    reply = manager().get("/budget")
+    reply = get_budget()
     expect column(reply, "requests", "id") == "3 2 1"
     expect column(reply, "requests", "fits") == "true false true"
   })
@@ -77,14 +73,14 @@ test "a completed firing replaces its planned cost" {
   with_server(() => {
     thruster = set_up()
     id = propose(thruster, 100_000, kind: "required").int_at("id")
-    planned = manager().get("/budget")
+    planned = get_budget()
 
     firing = fly(id, thruster, second(0), 50 * kg).int_at("firings.0.id")
-    reply = manager().get("/budget")
+    reply = get_budget()
     expect reply.int_at("required.size") == 0
     expect reply.json_at("margin") == `{"expected_mg":40000000,"pessimistic_mg":38000000}`
 
     _ = manager().delete("/firings/{firing}")
-    expect manager().get("/budget").body == planned.body
+    expect get_budget().body == planned.body
   })
 }

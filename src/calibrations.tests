@@ -1,9 +1,9 @@
 import tasks
 import server/scenarios { Reply, move_clock }
 import ./helpers {
-  add_thruster, amount_at, approve, calibrate, estimate, fire, join, kg, manager, midnight, noon,
-  propose, propose_at, second, set_craft, set_up_exact_mission, set_up_mission, status_of,
-  with_server,
+  add_thruster, amount_at, approve, calibrate, estimate, fire, get_budget, join, kg, listed_ids,
+  manager, margin, midnight, noon, propose, propose_at, refusal, second, set_craft,
+  set_up_exact_mission, set_up_mission, status_of, with_server,
 }
 
 with scenarios
@@ -54,8 +54,7 @@ test "the manager sees which maneuvers a new calibration puts at risk" {
     // The past firing used 34 kg, and not 22.
     reply = calibrate(thruster, flow: 1_700_000)
     expect reply.json_at("impact.put_at_risk") == "[{proposal}]"
-    expect reply.int_at("impact.margin_after_mg")
-      == manager().get("/budget").int_at("margin.pessimistic_mg")
+    expect reply.int_at("impact.margin_after_mg") == margin()
 
     // And the thruster is weaker than was thought.
     weaker = calibrate(thruster, flow: 1_700_000, exhaust: 1200)
@@ -70,17 +69,7 @@ test "the manager sees which maneuvers a new calibration puts at risk" {
   })
 }
 
-fn margin() -> Int { manager().get("/budget").int_at("margin.pessimistic_mg") }
-
-fn listed_ids() -> List<Int> {
-  reply = manager().get("/calibrations")
-  List.filled_by(reply.int_at("items.size"), n => reply.int_at("items.{n}.id"))
-}
-
-fn is_in_use(id: Int) -> Bool {
-  reply = manager().delete("/calibrations/{id}")
-  reply.status() == 409 and reply.text_at("code") == "in_use"
-}
+fn take_back(id: Int) -> Reply { manager().delete("/calibrations/{id}") }
 
 test "an engineer takes back a misdated calibration, and the one that it hid then counts" {
   with_server(() => {
@@ -96,10 +85,12 @@ test "an engineer takes back a misdated calibration, and the one that it hid the
 
     expect sam.delete("/calibrations/2").status() == 403
     expect [2, 2, 99].map(id => eve.delete("/calibrations/{id}").status()) == [204, 404, 404]
-    expect listed_ids() == [4, 3, 1] and margin() == -11_075_344 and status_of(2) == "approved"
-    expect manager().get("/budget").json_at("requests.0.fits") == "false"
+    expect listed_ids("/calibrations") == [4, 3, 1]
+      and margin() == -11_075_344
+      and status_of(2) == "approved"
+    expect get_budget().json_at("requests.0.fits") == "false"
     expect manager().get("/calibrations").json_at("items.0") == weaker.body
-    expect is_in_use(4)
+    expect refusal(take_back(4)) == (409, "in_use")
   })
 }
 
@@ -108,12 +99,13 @@ test "a thruster's earliest calibration can't be taken back" {
     set_up_exact_mission()
     thruster = add_thruster("new")
     first = calibrate(thruster, midnight("2029-12-01")).int_at("id")
-    expect is_in_use(first)
+    expect refusal(take_back(first)) == (409, "in_use")
     _ = calibrate(thruster, "2029-12-01T00:00:00.000001Z")
-    expect is_in_use(first)
+    expect refusal(take_back(first)) == (409, "in_use")
 
     other = calibrate(thruster, midnight(each("2029-12-01", "2029-11-30"))).int_at("id")
-    expect manager().delete("/calibrations/{first}").status() == 204 and is_in_use(other)
+    expect take_back(first).status() == 204
+    expect refusal(take_back(other)) == (409, "in_use")
   })
 }
 
@@ -123,9 +115,9 @@ test "a calibration can be taken back until its time, and not from then on" {
     soon = Clock.now() + 1h
     ids = [1, 2].map(_ => calibrate(1, "{soon}").int_at("id"))
     move_clock(soon - Clock.now() - 1s)
-    expect manager().delete("/calibrations/{ids[0]}").status() == 204
+    expect take_back(ids[0]).status() == 204
     move_clock(soon - Clock.now())
-    expect is_in_use(ids[1])
+    expect refusal(take_back(ids[1])) == (409, "in_use")
   })
 }
 
@@ -134,7 +126,7 @@ test "a calibration that's taken back prices nothing, even once its time has com
   with_server(() => {
     set_up_exact_mission()
     _ = calibrate(1, "2027-04-01T00:01:00Z", 9_000_000, exhaust: 1000)
-    expect manager().delete("/calibrations/2").status() == 204
+    expect take_back(2).status() == 204
     move_clock(40 * 24h)
 
     expect fire(1, midnight("2027-04-01"), 120_000).int_at("firings.0.used.best_mg") == 240_000
@@ -154,11 +146,8 @@ test "when a thruster's two calibrations are taken back at once, one stays for i
     thruster = add_thruster()
     ids = [1, 2].map(_ => calibrate(thruster, midnight("2027-05-01")).int_at("id"))
     _ = propose(thruster, 1000)
-    statuses = simulate(
-      only: [],
-      () => tasks.map_index(2, i => manager().delete("/calibrations/{ids[i]}").status()),
-    )
-    expect statuses.sorted() == [204, 409] and manager().get("/budget").status() == 200
+    statuses = simulate(only: [], () => tasks.map_index(2, i => take_back(ids[i]).status()))
+    expect statuses.sorted() == [204, 409] and get_budget().status() == 200
   })
 }
 

@@ -5,7 +5,8 @@ import server/scenarios
 import server/test_db
 import ./main
 import ./helpers {
-  add_thruster, allow, amount_at, calibrate, fire, manager, replan, second, server_keys, set_craft,
+  add_thruster, allow, amount_at, calibrate, fire, get_budget, manager, replan, second, server_keys,
+  set_craft,
 }
 
 with scenarios, Keys, keys.KeyChecks = server_keys()
@@ -25,7 +26,7 @@ fn with_one_firing(scene: fn()) {
   })
 }
 
-fn refusal(statement: sql.Statement) -> Text {
+fn database_error(statement: sql.Statement) -> Text {
   with db.Pool = db.new_pool(), db.Db = test_db.of_scene() {
     db.transaction(tx => tx.execute(statement)) catch e { return "{e.detail()}" }
   }
@@ -60,7 +61,7 @@ test "the database refuses a firing whose use isn't that of the calibrations in 
         """,
     ]
     for slip in slips {
-      expect refusal(slip).contains("firing_matches_its_live_calibrations")
+      expect database_error(slip).contains("firing_matches_its_live_calibrations")
     }
 
     expect manager().get("/firings").body == saved
@@ -71,8 +72,8 @@ test "the database refuses a firing that's saved twice, or ends at the wrong tim
   with_one_firing(() => {
     twice: sql.Statement =
       "insert into firing select 9, 1, started_at, ended_at, 1000, 2, 1, 2, 2, 1 from firing"
-    expect refusal(twice).contains("fires_once_at_a_time")
-    expect refusal("update firing set ended_at = ended_at - interval '1 microsecond'")
+    expect database_error(twice).contains("fires_once_at_a_time")
+    expect database_error("update firing set ended_at = ended_at - interval '1 microsecond'")
       .contains("ends_after_its_duration")
   })
 }
@@ -88,7 +89,7 @@ test "the first manager loses a token that an older build stored, and can't be g
   give_token: Sql = "update account set token_hash = 'stored' where id = 1"
   test_db.run(main.main, Migrations.steps[..12], inserts: [give_token], () => {
     expect test_db.rows("select id from account where token_hash is not null").is_empty()
-    expect refusal("update account set token_hash = 'another'")
+    expect database_error("update account set token_hash = 'another'")
       .contains("admin_has_no_stored_token")
   })
 }
@@ -131,7 +132,7 @@ test "an upgrade reprices the stored firings that a calibration began during" {
 test "a mission that was stored before allowances can have one, which counts its firings" {
   test_db.run(main.main, Migrations.steps[..13], inserts: [older_records], () => {
     expect allow().status() == 201
-    expect manager().get("/budget").int_at("allowances.0.expected_mg") == 10_955_000 - 3002
+    expect get_budget().int_at("allowances.0.expected_mg") == 10_955_000 - 3002
   })
 }
 
@@ -141,7 +142,7 @@ test "a maneuver that an older build stored can be changed" {
     """
   test_db.run(main.main, Migrations.steps[..13], inserts: [older_records, maneuver], () => {
     expect replan(1, "2031-01-01T00:00:00Z", 2000).status() == 204
-    expect manager().get("/budget").int_at("requests.0.delta_v_mm_per_s") == 2000
+    expect get_budget().int_at("requests.0.delta_v_mm_per_s") == 2000
   })
 }
 

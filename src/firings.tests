@@ -1,8 +1,9 @@
 import tasks
 import server/scenarios { Reply }
 import ./helpers {
-  add_thruster, approve, calibrate, fire, fire_all, firing_json, fly, flying_json, join, kg,
-  manager, noon, propose, propose_at, second, set_craft, set_up_mission, status_of, with_server,
+  add_thruster, approve, calibrate, fire, fire_all, firing_json, fly, flying_json, get_budget,
+  ints_at, join, kg, manager, margin, noon, propose, propose_at, refusal, second, set_craft,
+  set_up_mission, status_of, with_server,
 }
 
 with scenarios
@@ -101,10 +102,7 @@ test "a retry doesn't record a firing twice, even if a reply is lost" {
   })
 }
 
-fn recorded_use() -> List<Int> {
-  reply = manager().get("/firings")
-  List.filled_by(reply.int_at("items.size"), n => reply.int_at("items.{n}.used.best_mg"))
-}
+fn recorded_use() -> List<Int> { ints_at(manager().get("/firings"), "items", "used.best_mg") }
 
 test "a calibration that's dated in the past reprices just the firings that it covers" {
   with_server(() => {
@@ -139,15 +137,12 @@ test "a firing that's entered at the same time as its calibration is priced by i
   })
 }
 
-fn is_short_burn(reply: Reply) -> Bool {
-  reply.status() == 409 and reply.text_at("code") == "short_burn"
-}
-
 test "a tiny or aborted firing doesn't free what's set aside for a required maneuver" {
   with_server(() => {
     set_up_mission()
-    expect is_short_burn(fly(1, 2, noon, 1)) and is_short_burn(fly(1, 1, noon, 10_000))
-    expect manager().get("/budget").int_at("margin.pessimistic_mg") == 44_607_473
+    expect refusal(fly(1, 2, noon, 1)) == (409, "short_burn")
+    expect refusal(fly(1, 1, noon, 10_000)) == (409, "short_burn")
+    expect margin() == 44_607_473
     expect approve(2).text_at("code") == "unaffordable"
 
     expect manager().delete("/maneuvers/1").status() == 204
@@ -160,7 +155,7 @@ test "a request's firings have to use 90% of the expected cost together, to the 
     set_up_mission()
     first = flying_json(1, 1, noon, 10_000_000)
     reply = fire_all([copy first, flying_json(1, 2, noon, 9_996_633)])
-    expect is_short_burn(reply) and count_firings() == 0
+    expect refusal(reply) == (409, "short_burn") and count_firings() == 0
     expect ["maneuver 1 ", "39993266 mg", "39993268 mg"].all(part => reply.contains(part))
 
     expect fire_all([copy first, flying_json(1, 2, noon, 9_996_634)]).status() == 201
@@ -174,7 +169,7 @@ test "a short burn for an approved maneuver refuses the whole request" {
     set_up_mission()
     expect approve(propose_at("2030-06-01T00:00:00Z", 1, 10_000).int_at("id")).status() == 204
     both = [flying_json(1, 1, noon, 22_000_000), flying_json(3, 2, noon, 1)]
-    expect is_short_burn(fire_all(both))
+    expect refusal(fire_all(both)) == (409, "short_burn")
     expect [1, 3].all(id => status_of(id) == "approved")
 
     expect manager().delete("/maneuvers/3/approval").status() == 204
@@ -244,7 +239,7 @@ test "firings complete a commitment exactly when they use 90% of what the budget
     }
 
     for at, standing in standings { add_maneuver(standing, day: 9 - at) }
-    before = manager().get("/budget")
+    before = get_budget()
     costs = expected_costs(before)
 
     var firings = List<Text>(), used = Map<Int, Int>()
@@ -260,7 +255,7 @@ test "firings complete a commitment exactly when they use 90% of what the budget
     if used.any(
       (id, mg) => standings[id - 1] is :required | :approved and mg * 10 < costs[id] * 9
     ) {
-      expect is_short_burn(reply) and manager().get("/budget").body == before.body
+      expect refusal(reply) == (409, "short_burn") and get_budget().body == before.body
     } else {
       expect reply.status() == 201 and used.all((id, _) => status_of(id) == "flown")
     }

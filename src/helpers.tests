@@ -8,6 +8,8 @@ import server/test_db
 import ./database
 import ./main
 
+// ## The server and its callers
+
 const admin_token: Str = "the admin's token for tests"
 
 // The test database accepts any client, so its password is empty.
@@ -30,6 +32,8 @@ pub fn join(name: Str, role: Str) -> TestClient {
   id = manager().post("/accounts", body).int_at("id")
   with_token(name, manager().post("/accounts/{id}/token", "").text_at("token"))
 }
+
+// ## Requests
 
 pub const kg = 1_000_000
 
@@ -150,8 +154,6 @@ pub fn fly(maneuver: Int, thruster: Int, at: Str, ms: Int) -> Reply {
   fire_all([flying_json(maneuver, thruster, at, ms)])
 }
 
-pub fn status_of(maneuver: Int) -> Text { manager().get("/maneuvers/{maneuver}").text_at("status") }
-
 pub fn approve(maneuver: Int, client: TestClient = manager()) -> Reply {
   client.put("/maneuvers/{maneuver}/approval", "")
 }
@@ -163,25 +165,6 @@ pub fn approve_figures(
   client: TestClient = manager(),
 ) -> Reply {
   client.put("/maneuvers/{maneuver}/approval", plan_json(at, delta_v))
-}
-
-// Thrusters 1 and 2 each use 2 mg a millisecond. Maneuver 1 is required, and is expected to cost
-// 44,436,964 mg. Maneuver 2 is a proposal that doesn't fit beside it, unless it's made smaller.
-pub fn set_up_mission(proposed_delta_v: Int = 150_000) {
-  _ = set_craft(uncertainty: kg)
-  for name in ["A", "B"] {
-    _ = calibrate(add_thruster(name), "2026-01-01T00:00:00Z", 2_000_000, 40_000, exhaust: 2200)
-  }
-
-  _ = propose_at("2031-01-01T00:00:00Z", 1, 100_000, kind: "required")
-  _ = propose_at("2030-01-01T00:00:00Z", 1, proposed_delta_v)
-}
-
-// Thruster 1 uses exactly 2 mg a millisecond, at exactly 2,200 m/s. Maneuver 1 is required.
-pub fn set_up_exact_mission(load_uncertainty: Int = kg) {
-  _ = set_craft(uncertainty: load_uncertainty)
-  _ = calibrate(add_thruster(), midnight("2026-01-01"), 2_000_000, exhaust: 2200)
-  _ = propose_at(midnight("2031-01-01"), 1, 100_000, kind: "required")
 }
 
 pub const noon: Str = "2026-03-01T12:00:00Z"
@@ -210,7 +193,65 @@ pub fn log_until(allowance: Int, until: Str, client: TestClient = manager()) -> 
   client.put("/allowances/{allowance}/logged", json.object().text("until", until).finish())
 }
 
+// ## Missions
+
+// Thrusters 1 and 2 each use 2 mg a millisecond. Maneuver 1 is required, and is expected to cost
+// 44,436,964 mg. Maneuver 2 is a proposal that doesn't fit beside it, unless it's made smaller.
+pub fn set_up_mission(proposed_delta_v: Int = 150_000) {
+  _ = set_craft(uncertainty: kg)
+  for name in ["A", "B"] {
+    _ = calibrate(add_thruster(name), "2026-01-01T00:00:00Z", 2_000_000, 40_000, exhaust: 2200)
+  }
+
+  _ = propose_at("2031-01-01T00:00:00Z", 1, 100_000, kind: "required")
+  _ = propose_at("2030-01-01T00:00:00Z", 1, proposed_delta_v)
+}
+
+// Thruster 1 uses exactly 2 mg a millisecond, at exactly 2,200 m/s. Maneuver 1 is required.
+pub fn set_up_exact_mission(load_uncertainty: Int = kg) {
+  _ = set_craft(uncertainty: load_uncertainty)
+  _ = calibrate(add_thruster(), midnight("2026-01-01"), 2_000_000, exhaust: 2200)
+  _ = propose_at(midnight("2031-01-01"), 1, 100_000, kind: "required")
+}
+
+// ## Reading replies
+
+pub fn refusal(reply: Reply) -> (Int, Text) { (reply.status(), reply.text_at("code")) }
+
 // Its low, best and high figures.
 pub fn amount_at(reply: Reply, path: Str) -> (Int, Int, Int) {
   (reply.int_at("{path}.low_mg"), reply.int_at("{path}.best_mg"), reply.int_at("{path}.high_mg"))
 }
+
+// The path of each item in a list, or of that field of each.
+fn paths_in(reply: Reply, list: Str, field: Str?) -> List<Text> {
+  List.filled_by(reply.int_at("{list}.size"), n => {
+    if field is some(name) { "{list}.{n}.{name}" } else { "{list}.{n}" }
+  })
+}
+
+pub fn ints_at(reply: Reply, list: Str, field: Str? = none) -> List<Int> {
+  paths_in(reply, list, field).map(path => reply.int_at(path))
+}
+
+// That field of each item as JSON, with spaces between them.
+pub fn column(reply: Reply, list: Str, field: Str) -> Text {
+  paths_in(reply, list, field).map(path => reply.json_at(path)).join(" ")
+}
+
+// ## Reading the mission
+
+pub fn listed_ids(path: Str) -> List<Int> { ints_at(manager().get(path), "items", "id") }
+
+pub fn status_of(maneuver: Int) -> Text { manager().get("/maneuvers/{maneuver}").text_at("status") }
+
+pub fn get_budget() -> Reply { manager().get("/budget") }
+
+// The expected and the pessimistic figure at that path in the budget.
+pub fn outlooks(path: Str) -> (Int, Int) {
+  reply = get_budget()
+  (reply.int_at("{path}.expected_mg"), reply.int_at("{path}.pessimistic_mg"))
+}
+
+// The pessimistic one.
+pub fn margin() -> Int { outlooks("margin").1 }

@@ -5,7 +5,7 @@ import server/scenarios { anonymous }
 import server/test_db
 import ./helpers {
   add_thruster, allow, approve, calibrate, estimate, fire, fly, join, kg, log_until, manager,
-  midnight, prioritize, propose, replan, second, set_craft, with_server,
+  midnight, prioritize, propose, refusal, replan, second, set_craft, with_server,
 }
 
 with scenarios
@@ -23,8 +23,7 @@ test "only the manager hands out tokens, and a new token ends the last one" {
 
 test "the first manager's token is a setting, so no route replaces it" {
   with_server(() => {
-    reply = join("max", "manager").post("/accounts/1/token", "")
-    expect reply.status() == 409 and reply.text_at("code") == "admin_token"
+    expect refusal(join("max", "manager").post("/accounts/1/token", "")) == (409, "admin_token")
   })
 }
 

@@ -3,7 +3,8 @@
 import server/scenarios { Reply, kill, move_clock, start }
 import ./helpers {
   add_thruster, allow, amount_at, approve, approve_figures, calibrate, estimate, fire, fly,
-  log_until, manager, prioritize, propose, replan, second, set_craft, with_server,
+  get_budget, ints_at, log_until, manager, prioritize, propose, replan, second, set_craft,
+  with_server,
 }
 
 with scenarios
@@ -275,7 +276,7 @@ fn Model.delete_calibration(edit self, n: Small) {
   may_go = gone.from.seconds() > @now and has_stand_in
   expect manager().delete("/calibrations/{id}").status() == if may_go { 204 } else { 409 }
   if may_go { @calibrations = others }
-  expect ints_at(manager().get("/calibrations"), "items", ".id")
+  expect ints_at(manager().get("/calibrations"), "items", "id")
     == @calibrations.map(each => each.0).reversed()
 }
 
@@ -450,11 +451,6 @@ fn Model.act(edit self, action: Action) {
   }
 }
 
-// Each item of the list, or that field of each.
-fn ints_at(reply: Reply, list: Str, field: Str = "") -> List<Int> {
-  List.filled_by(reply.int_at("{list}.size"), n => reply.int_at("{list}.{n}{field}"))
-}
-
 fn Model.compare_propellant(self) {
   reply = manager().get("/propellant")
   tank = @tank()
@@ -470,21 +466,21 @@ fn Model.compare_propellant(self) {
 }
 
 fn Model.compare_budget(self) {
-  reply = manager().get("/budget")
+  reply = get_budget()
   (tank, fitting) = (@tank(), @fitting())
   expect amount_at(reply, "left") == (tank.low, tank.best, tank.high)
   expect reply.int_at("reserve_mg") == @craft.reserve_mg()
 
   allowances = @allowances.sorted_by(each => each.allowance.from.seconds())
-  expect ints_at(reply, "allowances", ".id") == allowances.map(each => each.id)
+  expect ints_at(reply, "allowances", "id") == allowances.map(each => each.id)
   for outlook in Outlook.all {
-    expect ints_at(reply, "allowances", ".{outlook.name}_mg")
+    expect ints_at(reply, "allowances", "{outlook.name}_mg")
       == allowances.map(each => @set_aside(outlook, each))
   }
 
   requests = @ranked(@open(:approved) + @open(:proposed))
   for (list, ids) in [("required", @required()), ("requests", requests)] {
-    expect ints_at(reply, list, ".id") == ids
+    expect ints_at(reply, list, "id") == ids
     for n, id in ids {
       expect reply.json_at("{list}.{n}.fits") == "{fitting.has(id)}"
     }
@@ -492,8 +488,8 @@ fn Model.compare_budget(self) {
     for outlook in Outlook.all {
       flight = @flight(outlook, @open(:approved))
       expect reply.int_at("margin.{outlook.name}_mg") == flight.margin
-      expect ints_at(reply, list, ".{outlook.name}.mass_mg") == ids.map(id => flight.prices[id].0)
-      expect ints_at(reply, list, ".{outlook.name}.cost_mg") == ids.map(id => flight.prices[id].1)
+      expect ints_at(reply, list, "{outlook.name}.mass_mg") == ids.map(id => flight.prices[id].0)
+      expect ints_at(reply, list, "{outlook.name}.cost_mg") == ids.map(id => flight.prices[id].1)
     }
   }
 }

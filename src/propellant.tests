@@ -1,7 +1,7 @@
 import server/scenarios
 import ./helpers {
-  add_thruster, approve, calibrate, estimate, fire, join, manager, kg, midnight, noon, propose_at,
-  second, set_craft, set_up_exact_mission, set_up_mission, with_server,
+  add_thruster, approve, calibrate, estimate, fire, get_budget, join, kg, manager, margin, midnight,
+  noon, propose_at, second, set_craft, set_up_exact_mission, set_up_mission, with_server,
 }
 
 with scenarios
@@ -87,7 +87,7 @@ test "a mistyped estimate doesn't raise the expected figure, or a maneuver's exp
     for day in [1, 2] {
       _ = estimate("2026-02-0{day}T00:00:00Z", 1000 * kg, kg)
       expect left() == [99_000_000, 100_000_000, 1_001_000_000] and disagreeing() == "[1]"
-      expect manager().get("/budget").int_at("required.0.expected.cost_mg") == 44_436_964
+      expect get_budget().int_at("required.0.expected.cost_mg") == 44_436_964
     }
 
     _ = estimate("2026-02-03T00:00:00Z", 99_500_000, 100_000)
@@ -113,7 +113,7 @@ test "an older estimate that's mistyped doesn't get a refused maneuver approved"
 
     for id in [2, 3] { _ = manager().delete("/estimates/{id}") }
     expect left() == [99 * kg, 100 * kg, 101 * kg] and approve(2).status() == 204
-    expect manager().get("/budget").int_at("margin.pessimistic_mg") == 8_428_326
+    expect margin() == 8_428_326
   })
 }
 

@@ -1,8 +1,9 @@
 import tasks
 import server/scenarios { Reply, TestClient }
 import ./helpers {
-  add_thruster, allow, approve, calibrate, fly, join, kg, manager, midnight, prioritize, propose_at,
-  replan, set_craft, set_up_exact_mission, status_of, with_server,
+  add_thruster, allow, approve, calibrate, column, fly, get_budget, join, kg, listed_ids, manager,
+  margin, midnight, outlooks, prioritize, propose_at, refusal, replan, set_craft,
+  set_up_exact_mission, status_of, with_server,
 }
 
 with scenarios
@@ -16,27 +17,17 @@ fn with_mission(scene: fn(TestClient)) {
     _ = calibrate(add_thruster(), new_year(2026), 2_000_000, 40_000, exhaust: 2200)
     _ = propose_at(new_year(2031), 1, 100_000, kind: "required")
     _ = propose_at(new_year(2030), 1, 60_000, client: sam)
-    expect margins() == (45_563_036, 44_607_473)
+    expect outlooks("margin") == (45_563_036, 44_607_473)
     scene(sam)
   })
 }
 
 fn new_year(year: Int) -> Text { midnight("{year}-01-01") }
 
-fn margins() -> (Int, Int) {
-  reply = manager().get("/budget")
-  (reply.int_at("margin.expected_mg"), reply.int_at("margin.pessimistic_mg"))
-}
-
 // The expected and the pessimistic figure of a line in the budget.
 fn priced(line: Str, field: Str) -> (Int, Int) {
-  reply = manager().get("/budget")
+  reply = get_budget()
   (reply.int_at("{line}.expected.{field}"), reply.int_at("{line}.pessimistic.{field}"))
-}
-
-fn column(path: Str, list: Str, field: Str) -> Text {
-  reply = manager().get(path)
-  List.filled_by(reply.int_at("{list}.size"), n => reply.json_at("{list}.{n}.{field}")).join(" ")
 }
 
 fn bodies(paths: [Str]) -> List<Text> { paths.map(path => "{manager().get(path).body}") }
@@ -46,16 +37,14 @@ fn other_records() -> List<Text> { bodies(["/propellant", "/calibrations", "/all
 
 fn everything() -> List<Text> { bodies(["/maneuvers", "/budget"]) + other_records() }
 
-fn refusal(reply: Reply) -> (Int, Text) { (reply.status(), reply.text_at("code")) }
-
 test "a scientist moves and resizes their proposal, and sending that again changes nothing" {
   with_mission(sam => {
     expect replan(2, new_year(2032), 50_000, sam).status() == 204
-    expect column("/maneuvers", "items", "id") == "1 2" and status_of(2) == "proposed"
+    expect listed_ids("/maneuvers") == [1, 2] and status_of(2) == "proposed"
     expect priced("requests.0", "mass_mg") == (955_563_036, 954_607_473)
     expect priced("requests.0", "cost_mg") == (21_472_413, 21_450_941)
-    expect column("/budget", "requests", "fits") == "true"
-    expect margins() == (45_563_036, 44_607_473)
+    expect column(get_budget(), "requests", "fits") == "true"
+    expect outlooks("margin") == (45_563_036, 44_607_473)
 
     before = everything()
     expect replan(2, new_year(2032), 50_000, sam).status() == 204 and everything() == before
@@ -66,37 +55,37 @@ test "a changed request keeps its place in the queue" {
   with_mission(sam => {
     _ = propose_at(new_year(2030), 1, 60_000)
     for id in [2, 3] { _ = prioritize(id, 1) }
-    expect column("/budget", "requests", "fits") == "true false"
+    expect column(get_budget(), "requests", "fits") == "true false"
 
     expect replan(2, new_year(2030), 61_000, sam).status() == 204
-    expect column("/budget", "requests", "id") == "2 3"
-    expect column("/budget", "requests", "priority") == "1 1"
+    expect column(get_budget(), "requests", "id") == "2 3"
+    expect column(get_budget(), "requests", "priority") == "1 1"
     expect priced("requests.0", "cost_mg") == (27_346_401, 27_319_054)
-    expect column("/budget", "requests", "fits") == "true false"
+    expect column(get_budget(), "requests", "fits") == "true false"
 
     expect replan(2, new_year(2030), 200_000, sam).status() == 204
-    expect column("/budget", "requests", "id") == "2 3"
-    expect column("/budget", "requests", "fits") == "false true"
+    expect column(get_budget(), "requests", "id") == "2 3"
+    expect column(get_budget(), "requests", "fits") == "false true"
   })
 }
 
 test "only the manager changes an approved maneuver, which stays approved" {
   with_mission(sam => {
     _ = approve(2)
-    expect margins() == (19_854_391, 18_924_536)
+    expect outlooks("margin") == (19_854_391, 18_924_536)
     expect replan(2, midnight("2030-01-15"), 62_000, sam).status() == 403
     expect replan(2, midnight("2030-01-15"), 62_000).status() == 204 and status_of(2) == "approved"
     expect priced("requests.0", "cost_mg") == (27_788_416, 27_760_627)
     expect priced("required.0", "cost_mg") == (43_202_131, 43_158_929)
-    expect margins() == (19_009_453, 18_080_444)
+    expect outlooks("margin") == (19_009_453, 18_080_444)
   })
 }
 
 test "a required maneuver may be made unaffordable, and a short burn goes by its new size" {
   with_mission(_ => {
     expect replan(1, new_year(2031), 250_000).status() == 204
-    expect margins() == (-17_417_528, -18_310_111)
-    expect ["required", "requests"].all(list => column("/budget", list, "fits") == "false")
+    expect outlooks("margin") == (-17_417_528, -18_310_111)
+    expect ["required", "requests"].all(list => column(get_budget(), list, "fits") == "false")
 
     expect replan(1, new_year(2031), 50_000).status() == 204
     expect priced("required.0", "cost_mg") == (22_470_954, 22_448_483)
@@ -110,13 +99,13 @@ test "a moved maneuver goes by the calibration and what's set aside at its new t
   with_mission(_ => {
     _ = calibrate(1, new_year(2032), 2_000_000, 40_000, exhaust: 2000)
     _ = allow(1, new_year(2026), new_year(2033))
-    expect margins() == (33_183_745, 29_752_324)
+    expect outlooks("margin") == (33_183_745, 29_752_324)
 
     before = other_records()
     expect replan(1, new_year(2032), 100_000).status() == 204
     expect priced("required.0", "mass_mg") == (989_045_000, 985_854_000)
     expect priced("required.0", "cost_mg") == (48_236_294, 48_080_667)
-    expect margins() == (28_978_706, 25_577_333) and other_records() == before
+    expect outlooks("margin") == (28_978_706, 25_577_333) and other_records() == before
   })
 }
 
@@ -197,7 +186,7 @@ test "an approved maneuver may grow until the pessimistic margin is nothing, to 
     _ = set_craft(uncertainty: kg, reserve: 10 * kg + 18_080_444 + 1)
     expect refusal(replan(2, midnight("2030-01-15"), 62_000)) == (409, "unaffordable")
     _ = set_craft(uncertainty: kg, reserve: 10 * kg + 18_080_444)
-    expect replan(2, midnight("2030-01-15"), 62_000).status() == 204 and margins().1 == 0
+    expect replan(2, midnight("2030-01-15"), 62_000).status() == 204 and margin() == 0
   })
 }
 
@@ -214,12 +203,12 @@ test "an approved maneuver can't be moved to where a weaker calibration leaves i
 test "an approved maneuver that's no longer covered may be kept or made cheaper, but not dearer" {
   with_mission(_ => {
     _ = approve(2)
-    expect replan(1, new_year(2031), 200_000).status() == 204 and margins().1 < 0
+    expect replan(1, new_year(2031), 200_000).status() == 204 and margin() < 0
     before = everything()
     expect refusal(replan(2, new_year(2030), 60_001)) == (409, "unaffordable")
     expect replan(2, new_year(2030), 60_000).status() == 204 and everything() == before
 
-    expect replan(2, new_year(2030), 50_000).status() == 204 and margins().1 < 0
+    expect replan(2, new_year(2030), 50_000).status() == 204 and margin() < 0
     expect status_of(2) == "approved"
     expect refusal(replan(2, new_year(2030), 60_000)) == (409, "unaffordable")
   })
@@ -237,7 +226,7 @@ fn with_small_approval(scene: fn()) {
 
 test "an approved request can't grow while a mistyped maneuver takes everything" {
   with_small_approval(() => {
-    expect replan(1, new_year(2031), 100_000_000).status() == 204 and margins().1 == -910 * kg
+    expect replan(1, new_year(2031), 100_000_000).status() == 204 and margin() == -910 * kg
     expect refusal(replan(2, new_year(2030), 200_000)) == (409, "unaffordable")
     expect replan(2, new_year(2030), 1000).status() == 204
 
@@ -292,7 +281,7 @@ test "whatever's changed while figures are mistyped, the approval is covered onc
     }
 
     enter_figures(0, 0)
-    expect margins().1 >= 0 and status_of(2) == "approved"
+    expect margin() >= 0 and status_of(2) == "approved"
   })
 }
 
@@ -338,7 +327,7 @@ test "when two approved maneuvers grow at once and there's room for one, only on
     for id in [2, 3] { _ = approve(id) }
     statuses =
       race(() => replan(2, new_year(2030), 90_000), () => replan(3, new_year(2030), 40_000))
-    expect statuses.sorted() == [204, 409] and margins().1 >= 0
+    expect statuses.sorted() == [204, 409] and margin() >= 0
     expect delta_v_of(2) + delta_v_of(3) == 100_000
   })
 }
