@@ -1,8 +1,7 @@
-import tasks
 import server/scenarios
 import ./helpers {
-  add_thruster, allow, approve, join, listed_ids, log_until, manager, midnight, refusal,
-  set_up_mission, with_server,
+  add_thruster, allow, approve, join, listed_ids, log_until, manager, midnight, race, race_all,
+  refusal, set_up_mission, statuses_of, with_server,
 }
 
 with scenarios
@@ -57,8 +56,7 @@ test "when two engineers add the same allowance at once, only one gets in" {
   with_server(() => {
     set_up_mission()
     engineers = [join("eve", "engineer"), join("ed", "engineer")]
-    statuses =
-      simulate(only: [], () => tasks.map_index(2, i => allow(client: engineers[i]).status()))
+    statuses = statuses_of(race_all(2, i => allow(client: engineers[i])))
     expect statuses.sorted() == [201, 409] and listed_ids("/allowances").size == 1
   })
 }
@@ -98,8 +96,7 @@ test "an allowance's impact is saved as it was when it was entered" {
 test "an approval that races an allowance is refused, or else is reported as put at risk" {
   with_server(() => {
     set_up_mission(proposed_delta_v: 90_000)
-    replies =
-      simulate(only: [], () => tasks.map_index(2, i => if i == 0 { allow() } else { approve(2) }))
+    replies = race(() => allow(), () => approve(2))
     expect (replies[1].status(), replies[0].int_at("impact.margin_before_mg")) is (409, 44_607_473)
       | (204, 6_343_359)
     expect replies[0].json_at("impact.put_at_risk") == "[2]"

@@ -1,9 +1,8 @@
-import tasks
 import server/scenarios { TestClient }
 import ./helpers {
   add_thruster, approve_figures, calibrate, estimate, fly, join, kg, manager, margin, midnight,
-  propose, propose_at, refusal, replan, second, set_craft, set_up_exact_mission, status_of,
-  with_server,
+  propose, propose_at, race, race_all, refusal, replan, second, set_craft, set_up_exact_mission,
+  status_of, statuses_of, with_server,
 }
 
 with scenarios
@@ -96,7 +95,7 @@ test "when three are approved at once and only one is affordable, only one is ap
   with_server(() => {
     thruster = set_up()
     ids = [1, 2, 3].map(day => propose(thruster, 100_000, day).int_at("id"))
-    statuses = simulate(only: [], () => tasks.map_index(3, i => helpers.approve(ids[i]).status()))
+    statuses = statuses_of(race_all(3, i => helpers.approve(ids[i])))
     expect statuses.sorted() == [204, 409, 409]
     expect manager().get("/maneuvers?status=approved").int_at("items.size") == 1
   })
@@ -167,14 +166,8 @@ test "every other refusal but unaffordable comes before changed" {
 test "an approval that races a change of plan commits the figures that it names, or nothing" {
   (at, delta_v) = each((planned, 100_000), (midnight("2030-01-02"), 1000))
   with_proposal(sam => {
-    statuses = simulate(only: [], () => tasks.map_index(2, i => {
-      (if i == 0 {
-        replan(2, at, delta_v, sam)
-      } else {
-        approve_figures(2, planned, 1000)
-      }).status()
-    }))
-
+    replies = race(() => replan(2, at, delta_v, sam), () => approve_figures(2, planned, 1000))
+    statuses = statuses_of(replies)
     saved = manager().get("/maneuvers/2")
     outcome =
       (statuses, status_of(2), saved.text_at("planned_at"), saved.int_at("delta_v_mm_per_s"))

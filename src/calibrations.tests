@@ -1,9 +1,8 @@
-import tasks
 import server/scenarios { Reply, move_clock }
 import ./helpers {
   add_thruster, amount_at, approve, calibrate, estimate, fire, get_budget, join, kg, listed_ids,
-  manager, margin, midnight, noon, propose, propose_at, refusal, second, set_craft,
-  set_up_exact_mission, set_up_mission, status_of, with_server,
+  manager, margin, midnight, noon, propose, propose_at, race_all, refusal, second, set_craft,
+  set_up_exact_mission, set_up_mission, status_of, statuses_of, with_server,
 }
 
 with scenarios
@@ -146,7 +145,7 @@ test "when a thruster's two calibrations are taken back at once, one stays for i
     thruster = add_thruster()
     ids = [1, 2].map(_ => calibrate(thruster, midnight("2027-05-01")).int_at("id"))
     _ = propose(thruster, 1000)
-    statuses = simulate(only: [], () => tasks.map_index(2, i => take_back(ids[i]).status()))
+    statuses = statuses_of(race_all(2, i => take_back(ids[i])))
     expect statuses.sorted() == [204, 409] and get_budget().status() == 200
   })
 }

@@ -1,9 +1,8 @@
-import tasks
 import server/scenarios { Reply }
 import ./helpers {
   add_thruster, approve, calibrate, fire, fire_all, firing_json, fly, flying_json, get_budget,
-  ints_at, join, kg, manager, margin, noon, propose, propose_at, refusal, second, set_craft,
-  set_up_mission, status_of, with_server,
+  ints_at, join, kg, manager, margin, noon, propose, propose_at, race, race_all, refusal, second,
+  set_craft, set_up_mission, status_of, statuses_of, with_server,
 }
 
 with scenarios
@@ -84,10 +83,7 @@ test "a firing that was a mistake is deleted, and can be entered again" {
 test "when two engineers enter the same firing at once, it's charged once" {
   with_server(() => {
     (thruster, engineers) = (set_up(), [join("eve", "engineer"), join("ed", "engineer")])
-    statuses = simulate(only: [], () => {
-      tasks.map_index(2, i => fire(thruster, second(0), 1000, engineers[i]).status())
-    })
-
+    statuses = statuses_of(race_all(2, i => fire(thruster, second(0), 1000, engineers[i])))
     expect statuses.sorted() == [201, 409]
     expect count_firings() == 1
   })
@@ -128,12 +124,9 @@ test "a calibration that's dated in the past reprices just the firings that it c
 test "a firing that's entered at the same time as its calibration is priced by it" {
   with_server(() => {
     thruster = set_up()
-    statuses = simulate(only: [], () => tasks.map_index(2, i => {
-      if i == 0 { return fire(thruster, second(0), 1000).status() }
-      calibrate(thruster, flow: 2_000_000).status()
-    }))
-
-    expect statuses == [201, 201] and recorded_use() == [2000]
+    replies =
+      race(() => fire(thruster, second(0), 1000), () => calibrate(thruster, flow: 2_000_000))
+    expect statuses_of(replies) == [201, 201] and recorded_use() == [2000]
   })
 }
 
@@ -266,10 +259,7 @@ test "a short burn and its maneuver's approval can't both get in" {
   with_server(() => {
     thruster = set_up()
     id = propose(thruster, 100_000).int_at("id")
-    statuses = simulate(only: [], () => tasks.map_index(2, i => {
-      if i == 0 { fly(id, thruster, second(0), 1).status() } else { approve(id).status() }
-    }))
-
+    statuses = statuses_of(race(() => fly(id, thruster, second(0), 1), () => approve(id)))
     expect [([201, 409], "flown"), ([409, 204], "approved")].any(
       ((replies, status)) => statuses == replies and status_of(id) == status
     )

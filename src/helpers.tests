@@ -2,6 +2,7 @@
 // simulated network and a clock that starts at 09:00 UTC on 2027-03-01.
 import json
 import keys { FakeKeys }
+import tasks
 import server/db { Schema }
 import server/scenarios { Reply, TestClient, as_user }
 import server/test_db
@@ -193,18 +194,31 @@ pub fn log_until(allowance: Int, until: Str, client: TestClient = manager()) -> 
   client.put("/allowances/{allowance}/logged", json.object().text("until", until).finish())
 }
 
+// ## Races
+
+// Sends the requests at the same moment, in each order that the simulation finds.
+pub fn race_all(count: Int, send: concurrent fn(Int) -> Reply) -> List<Reply> {
+  simulate(only: [], () => tasks.map_index(count, send))
+}
+
+pub fn race(one: concurrent fn() -> Reply, other: concurrent fn() -> Reply) -> List<Reply> {
+  race_all(2, i => if i == 0 { one() } else { other() })
+}
+
+pub fn statuses_of(replies: [Reply]) -> List<Int> { replies.map(reply => reply.status()) }
+
 // ## Missions
 
 // Thrusters 1 and 2 each use 2 mg a millisecond. Maneuver 1 is required, and is expected to cost
 // 44,436,964 mg. Maneuver 2 is a proposal that doesn't fit beside it, unless it's made smaller.
-pub fn set_up_mission(proposed_delta_v: Int = 150_000) {
+pub fn set_up_mission(proposed_delta_v: Int = 150_000, proposer: TestClient = manager()) {
   _ = set_craft(uncertainty: kg)
   for name in ["A", "B"] {
     _ = calibrate(add_thruster(name), "2026-01-01T00:00:00Z", 2_000_000, 40_000, exhaust: 2200)
   }
 
   _ = propose_at("2031-01-01T00:00:00Z", 1, 100_000, kind: "required")
-  _ = propose_at("2030-01-01T00:00:00Z", 1, proposed_delta_v)
+  _ = propose_at("2030-01-01T00:00:00Z", 1, proposed_delta_v, client: proposer)
 }
 
 // Thruster 1 uses exactly 2 mg a millisecond, at exactly 2,200 m/s. Maneuver 1 is required.

@@ -1,9 +1,8 @@
-import tasks
-import server/scenarios { Reply, TestClient }
+import server/scenarios { TestClient }
 import ./helpers {
-  add_thruster, allow, approve, calibrate, column, fly, get_budget, join, kg, listed_ids, manager,
-  margin, midnight, outlooks, prioritize, propose_at, refusal, replan, set_craft,
-  set_up_exact_mission, status_of, with_server,
+  allow, approve, calibrate, column, fly, get_budget, join, kg, listed_ids, manager, margin,
+  midnight, outlooks, prioritize, propose_at, race, refusal, replan, set_craft,
+  set_up_exact_mission, set_up_mission, status_of, statuses_of, with_server,
 }
 
 with scenarios
@@ -13,10 +12,7 @@ with scenarios
 fn with_mission(scene: fn(TestClient)) {
   with_server(() => {
     sam = join("sam", "scientist")
-    _ = set_craft(uncertainty: kg)
-    _ = calibrate(add_thruster(), new_year(2026), 2_000_000, 40_000, exhaust: 2200)
-    _ = propose_at(new_year(2031), 1, 100_000, kind: "required")
-    _ = propose_at(new_year(2030), 1, 60_000, client: sam)
+    set_up_mission(proposed_delta_v: 60_000, proposer: sam)
     expect outlooks("margin") == (45_563_036, 44_607_473)
     scene(sam)
   })
@@ -238,7 +234,7 @@ test "an approved request can't grow while a mistyped maneuver takes everything"
 }
 
 // At 1 m/s of exhaust, either size burns the whole craft, to the nearest part of a share.
-test "nor can it while a mistyped calibration makes it take everything itself" {
+test "an approved request can't grow while a mistyped calibration makes it take everything" {
   with_small_approval(() => {
     expect replan(2, new_year(2030), 50_000).status() == 204
     _ = calibrate(1, new_year(2029), 2_000_000, exhaust: 1)
@@ -285,20 +281,13 @@ test "whatever's changed while figures are mistyped, the approval is covered onc
   })
 }
 
-// Sends both requests at the same moment, in each order that the simulation finds.
-fn race(first: fn() -> Reply, second: fn() -> Reply) -> List<Int> {
-  simulate(
-    only: [],
-    () => tasks.map_index(2, i => (if i == 0 { first() } else { second() }).status()),
-  )
-}
-
 fn delta_v_of(id: Int) -> Int { manager().get("/maneuvers/{id}").int_at("delta_v_mm_per_s") }
 
 test "a change that races a firing either comes first and sets its 90%, or is refused" {
   with_mission(_ => {
-    statuses =
+    replies =
       race(() => replan(1, new_year(2031), 150_000), () => fly(1, 1, new_year(2026), 20_000_000))
+    statuses = statuses_of(replies)
     outcome = (statuses[0], statuses[1], status_of(1), delta_v_of(1))
     expect outcome == (204, 409, "approved", 150_000) or outcome == (409, 201, "flown", 100_000)
   })
@@ -306,8 +295,9 @@ test "a change that races a firing either comes first and sets its 90%, or is re
 
 test "a change that races a cancellation either comes first or is refused" {
   with_mission(sam => {
-    statuses =
+    replies =
       race(() => replan(2, new_year(2030), 50_000, sam), () => manager().delete("/maneuvers/2"))
+    statuses = statuses_of(replies)
     expect statuses[1] == 204 and status_of(2) == "canceled"
     expect (statuses[0], delta_v_of(2)) is (204, 50_000) | (409, 60_000)
   })
@@ -315,7 +305,8 @@ test "a change that races a cancellation either comes first or is refused" {
 
 test "a proposal that grows as it's approved is never approved at a size that isn't covered" {
   with_mission(sam => {
-    statuses = race(() => replan(2, new_year(2030), 200_000, sam), () => approve(2))
+    replies = race(() => replan(2, new_year(2030), 200_000, sam), () => approve(2))
+    statuses = statuses_of(replies)
     outcome = (statuses[0], statuses[1], status_of(2), delta_v_of(2))
     expect outcome == (204, 409, "proposed", 200_000) or outcome == (403, 204, "approved", 60_000)
   })
@@ -325,8 +316,8 @@ test "when two approved maneuvers grow at once and there's room for one, only on
   with_mission(_ => {
     _ = propose_at(new_year(2030), 1, 10_000)
     for id in [2, 3] { _ = approve(id) }
-    statuses =
-      race(() => replan(2, new_year(2030), 90_000), () => replan(3, new_year(2030), 40_000))
+    replies = race(() => replan(2, new_year(2030), 90_000), () => replan(3, new_year(2030), 40_000))
+    statuses = statuses_of(replies)
     expect statuses.sorted() == [204, 409] and margin() >= 0
     expect delta_v_of(2) + delta_v_of(3) == 100_000
   })
