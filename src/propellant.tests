@@ -215,53 +215,97 @@ type Pause = Int where 0 <= it <= 2
 // Each begins `pause` seconds after its thruster's last one ended.
 data TrueFiring { is_second_thruster: Bool, pause: Pause, seconds: Seconds, error: Error }
 type TrueFirings = List<TrueFiring> where 1 <= it.size <= 6
-type TrueReadings = List<(Second, Error)> where 1 <= it.size <= 4
 
-// From that second on, the thruster's flow is so many grams a second.
+// From that second on, the thruster's flow is about so many grams a second.
 type Grams = Int where 1 <= it <= 3
 data FlowChange { is_second_thruster: Bool, at: Second, grams: Grams }
 type FlowChanges = List<FlowChange> where it.size <= 4
 
+// Changes of flow that are entered late reprice the firings.
+data Activity { firings: TrueFirings, changes: FlowChanges, are_changes_late: Bool }
+
+// In micrograms a second, a thruster's flow is its `grams` times `ug_per_gram`, give or take
+// `error_ug`.
+data Flows { ug_per_gram: Int, error_ug: Int }
+
+fn thruster_id(is_second_thruster: Bool) -> Int {
+  if is_second_thruster { 2 } else { 1 }
+}
+
+fn Flows.enter(self, thruster: Int, at: Int, grams: Grams) {
+  expect calibrate(thruster, second(at), grams * @ug_per_gram, @error_ug).status() == 201
+}
+
+fn Activity.enter_changes(self, flows: Flows) {
+  for each in @changes {
+    flows.enter(thruster_id(each.is_second_thruster), each.at, each.grams)
+  }
+}
+
+fn Activity.grams_at(self, is_second_thruster: Bool, at: Int) -> Grams {
+  own = @changes.filter(change => change.is_second_thruster == is_second_thruster)
+  own.sorted_by(change => change.at).last_where(change => change.at <= at)?.grams else 1
+}
+
+// A firing, with the micrograms that its calibrations give for each of its seconds.
+data Burned { start: Int, ug: List<Int>, error: Error }
+
+fn Activity.enter(self, flows: Flows) -> List<Burned> {
+  for name in ["A", "B"] { flows.enter(add_thruster(name), at: -1, grams: 1) }
+  if not @are_changes_late { @enter_changes(flows) }
+
+  var burned = List<Burned>(), ended_at = [0, 0]
+  for firing in @firings {
+    TrueFiring { is_second_thruster, pause, seconds, error } = firing
+    thruster = thruster_id(is_second_thruster)
+    start = ended_at[thruster - 1] + pause
+    ended_at[thruster - 1] = start + seconds
+    expect fire(thruster, second(start), seconds * 1000).status() == 201
+
+    ug = List.filled_by(seconds, n => @grams_at(is_second_thruster, start + n) * flows.ug_per_gram)
+    burned.push(Burned { start, ug, error })
+  }
+
+  if @are_changes_late { @enter_changes(flows) }
+  burned
+}
+
+// What it used from that second on, if the flow was out by `error_ug`.
+fn Burned.ug_since(self, at: Int, error_ug: Int) -> Int {
+  @ug[(at - @start).clamp(0, @ug.size)..].sum(each => each + error_ug)
+}
+
+const loaded_mg = 100_000
+
+// What the tank holds at that second, if the load is exact, and the flows are out by as much of
+// `error_ug` as each firing says.
+fn level_ug(burned: [Burned], at: Int, error_ug: Int = 0) -> Int {
+  1000 * loaded_mg - burned.sum(each => {
+    own_error_ug = error_ug * each.error / 2
+    each.ug_since(0, own_error_ug) - each.ug_since(at, own_error_ug)
+  })
+}
+
+type TrueReadings = List<(Second, Error)> where 1 <= it.size <= 4
+
 // This follows a real tank, and knows nothing of how the range is worked out.
 test "honest figures never put the truth outside the range" (
   load_error: Error,
-  firings: TrueFirings,
+  activity: Activity,
   readings: TrueReadings,
-  changes: FlowChanges,
 ) {
   with_server(() => {
-    _ = set_craft(loaded: 100_000, uncertainty: 1000)
-    thrusters = [add_thruster("A"), add_thruster("B")]
-    for thruster in thrusters { _ = calibrate(thruster, flow_uncertainty: 100_000) }
-
-    var level_at = List.filled(40, 100_000 + 500 * load_error), ended_at = [0, 0]
-    for firing in firings {
-      which = if firing.is_second_thruster { 1 } else { 0 }
-      start = ended_at[which] + firing.pause
-      ended_at[which] = start + firing.seconds
-      expect fire(thrusters[which], second(start), firing.seconds * 1000).status() == 201
-
-      own = changes.filter(change => change.is_second_thruster == firing.is_second_thruster)
-      for now in start..ended_at[which] {
-        grams =
-          own.sorted_by(change => change.at).last_where(change => change.at <= now)?.grams else 1
-        for later in now + 1..40 { level_at[later] -= 1000 * grams + 50 * firing.error }
-      }
-    }
-
-    for change in changes {
-      thruster = thrusters[if change.is_second_thruster { 1 } else { 0 }]
-      expect calibrate(thruster, second(change.at), change.grams * 1_000_000, 100_000).status()
-        == 201
-    }
-
+    _ = set_craft(loaded: loaded_mg, uncertainty: 1000)
+    flows = Flows { ug_per_gram: 1_000_000, error_ug: 100_000 }
+    burned = activity.enter(flows)
+    level_at =
+      List.filled_by(40, at => level_ug(burned, at, flows.error_ug) / 1000 + 500 * load_error)
     for (at, error) in readings {
       expect estimate(second(at), level_at[at] + 10 * error, 20).status() == 201
     }
 
     range = left()
-    expect range[0] <= level_at[39] <= range[2]
-    expect manager().get("/propellant").json_at("disagreeing_estimates") == "[]"
+    expect range[0] <= level_at[39] <= range[2] and disagreeing() == "[]"
   })
 }
 
@@ -273,54 +317,15 @@ type AnyEstimates = List<AnyEstimate> where 1 <= it.size <= 5
 
 fn doubt_mg(doubt: Doubt) -> Int { [0, 1, 300, 3000][doubt] }
 
-// Each second of a firing ends in a fraction of a milligram, so its parts have to be rounded.
-data Mission { load_doubt: Doubt, flow_doubt: Doubt, firings: TrueFirings, changes: FlowChanges }
-
-const loaded_mg = 100_000
-
-fn flow_ug(grams: Grams) -> Int { grams * 1_000_900 }
+data Mission { load_doubt: Doubt, flow_doubt: Doubt, activity: Activity }
 
 // What the flow may be out by, in micrograms a second.
 fn Mission.error_ug(self) -> Int { doubt_mg(@flow_doubt) }
 
-// A firing, with the micrograms that it used in each of its seconds.
-data Burned { start: Int, ug: List<Int> }
-
+// Each second of a firing ends in a fraction of a milligram, so its parts have to be rounded.
 fn Mission.enter(self) -> List<Burned> {
   _ = set_craft(loaded: loaded_mg, uncertainty: doubt_mg(@load_doubt))
-  var burned = List<Burned>()
-  for is_second in [false, true] {
-    thruster = add_thruster("{is_second}")
-    _ = calibrate(thruster, flow: flow_ug(1), flow_uncertainty: @error_ug())
-    own = @changes.filter(each => each.is_second_thruster == is_second).sorted_by(each => each.at)
-    for change in own {
-      _ = calibrate(thruster, second(change.at), flow_ug(change.grams), @error_ug())
-    }
-
-    var start = 0
-    for firing in @firings.filter(each => each.is_second_thruster == is_second) {
-      start += firing.pause
-      expect fire(thruster, second(start), firing.seconds * 1000).status() == 201
-      ug = List.filled_by(firing.seconds, n => {
-        flow_ug(own.last_where(change => change.at <= start + n)?.grams else 1)
-      })
-
-      burned.push(Burned { start, ug })
-      start += firing.seconds
-    }
-  }
-
-  burned
-}
-
-// What it used from that second on, if the flow was out by `error_ug`.
-fn Burned.ug_since(self, at: Int, error_ug: Int = 0) -> Int {
-  @ug[(at - @start).clamp(0, @ug.size)..].sum(each => each + error_ug)
-}
-
-// What the tank holds at that second, if the load and the flows are exact.
-fn level_ug(burned: [Burned], at: Int) -> Int {
-  1000 * loaded_mg - burned.sum(each => each.ug_since(0) - each.ug_since(at))
+  @activity.enter(Flows { ug_per_gram: 1_000_900, error_ug: @error_ug() })
 }
 
 // The load or an estimate.
