@@ -78,3 +78,19 @@ test "a loose reading that isn't listed sets the figures once another disagrees"
   expect reconstruct(loaded, nothing, [loose, too_high])
     == Ledger { left: amount(0, 600, 1220), disagreeing: [7] }
 }
+
+// The firing uses 3 mg, and a reading is taken after each of its first three fifths.
+test "in a dispute, a reading that only fits by rounding is listed if no record leaves as little" {
+  (exact, used, fifth) = (amount(1000, 1000, 1000), amount(3, 3, 3), amount(0, 1, 1))
+  after_first = amount(2, 2, 3)
+  too_high = measured(3000, 3000, fifth, amount(1, 2, 2))
+  just_fitting = measured(997, 997, fifth, amount(1, 1, 2))
+
+  // The first reading agrees either way. The looser one leaves as little as the last can.
+  (close, loose) =
+    (measured(1000, 1000, fifth, after_first), measured(999, 1001, fifth, after_first))
+  expect reconstruct(exact, used, [close, too_high, just_fitting])
+    == Ledger { left: amount(995, 996, 2999), disagreeing: [7, 7] }
+  expect reconstruct(exact, used, [loose, too_high, just_fitting])
+    == Ledger { left: amount(995, 996, 996), disagreeing: [7] }
+}

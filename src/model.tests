@@ -148,6 +148,7 @@ fn Model.tank(self) -> Tank {
     if is_apart { disagreeing.push(id) }
     then = then.joined(said, is_apart, not disagreeing.is_empty())
     now = now.joined(alone, is_apart, not disagreeing.is_empty())
+    if not disagreeing.is_empty() { now.low = each_alone.map(each => each.low).sorted()[0] }
   }
 
   if disagreeing.is_empty() {
@@ -156,7 +157,7 @@ fn Model.tank(self) -> Tank {
   }
 
   Tank {
-    low: each_alone.map(each => each.low).sorted()[0],
+    low: now.low,
     best: each_alone.map(each => each.best).sorted()[0],
     high: now.high,
     disagreeing,
