@@ -72,54 +72,162 @@ pub fn reconstruct(loaded: Amount, used: Amount, readings: [Reading]) -> Ledger 
   // Either way, the pessimistic estimate is no lower than some record's.
   claim reaches_a_low_end(result.left, loaded, used, readings)
 
-  // The records so far give a range for the time of the latest reading, and one for now.
-  var then = loaded, left = after_use(loaded, used), lowest = left, disagreeing = List<Int>()
+  // Each reading narrows the bounds, unless one disagrees.
+  var bounds = Bounds(loaded, used)
   for at, reading in readings {
-    // With honest figures, each holds the true level.
+    // With honest figures, they hold the true levels.
     invariant every levels: [Int], now: Int {
       if is_possible(loaded, used, readings, levels, now) {
-        is_within(levels[at], then) and is_within(now, left) and disagreeing.is_empty()
+        bounds.then.low_mg <= levels[at] <= bounds.then.high_mg
+          and bounds.now.low_mg <= now <= bounds.now.high_mg
       }
     }
 
-    invariant if disagreeing.is_empty() { is_inside_each(left, loaded, used, readings[..at]) }
-    invariant is_lowest(lowest, loaded, used, readings[..at])
+    if not bounds.admits(reading) { return in_dispute(loaded, used, readings, at, bounds) }
+    bounds = bounds.narrowed_by(reading)
+  }
 
-    // Ranges that overlap at the time still do now, unless that was only by rounding.
-    then = after_use(then, reading.used_before)
-    alone = after_use(reading.held, reading.used_since)
-    agrees = overlap(then, reading.held) and overlap(left, alone)
-    if not agrees { disagreeing.push(reading.id) }
+  latest = readings.last() else return Ledger { left: after_use(loaded, used), disagreeing: [] }
 
-    is_in_dispute = not disagreeing.is_empty()
-    then = after_reading(then, reading.held, agrees, is_in_dispute)
-    range = after_reading(left, alone, agrees, is_in_dispute)
-    lowest = lower_of(lowest, alone)
-    left = if is_in_dispute {
-      Amount { ..lowest, high_mg: range.high_mg }
+  // The middle of the range at the time, less the use since, may be rounded to just outside.
+  Range { low_mg, high_mg } = bounds.now
+  best_mg = (bounds.then.middle() - latest.used_since.best_mg).clamp(low_mg, high_mg)
+  Ledger { left: Amount { low_mg, best_mg, high_mg }, disagreeing: [] }
+}
+
+// Goes on from the first reading that disagrees, given the bounds that those before it agreed on.
+// The bounds still decide which readings are listed, but only their high end is reported.
+fn in_dispute(
+  loaded: Amount,
+  used: Amount,
+  readings: [Reading],
+  first: Size,
+  agreed: Bounds,
+) -> Ledger {
+  require first < readings.size
+  claim not result.disagreeing.is_empty() and is_lowest(result.left, loaded, used, readings)
+
+  Lowest { low_mg, best_mg } = lowest_alone(loaded, used, readings)
+
+  // Any of the records so far may be the only right one, so they no longer narrow the low end.
+  var bounds = agreed.widened_by(readings[first]), disagreeing: List<Int> = [readings[first].id]
+  bounds.now.low_mg = lowest_alone(loaded, used, readings[..first + 1]).low_mg
+  for reading in readings[first + 1..] {
+    invariant best_mg <= bounds.now.high_mg
+
+    if bounds.admits(reading) {
+      bounds = bounds.capped_by(reading)
     } else {
-      // The middle of the range at the time, less the use since, may be rounded to just outside.
-      best_mg = then.best_mg - reading.used_since.best_mg
-      Amount { ..range, best_mg: best_mg.clamp(range.low_mg, range.high_mg) }
+      bounds = bounds.widened_by(reading)
+      disagreeing.push(reading.id)
     }
   }
 
-  Ledger { left, disagreeing }
+  Ledger { left: Amount { low_mg, best_mg, high_mg: bounds.now.high_mg }, disagreeing }
 }
 
-// The harm that a wrong record could do. With more readings, at any times, the pessimistic estimate
-// is no higher if any of them disagrees.
-pub proof fn dispute_never_raises(loaded: Amount, used: Amount, fewer: [Reading], more: [Reading]) {
-  require every each in fewer {
-    any same in more {
-      same.held == each.held and same.used_since == each.used_since
-    }
+data Lowest { low_mg: Int, best_mg: Int }
+
+// The lowest figures that any record gives alone, less the use since.
+fn lowest_alone(loaded: Amount, used: Amount, readings: [Reading]) -> Lowest {
+  from_load = after_use(loaded, used)
+  var low_mg = from_load.low_mg, best_mg = from_load.best_mg
+  for reading in readings {
+    alone = after_use(reading.held, reading.used_since)
+    low_mg = min(low_mg, alone.low_mg)
+    best_mg = min(best_mg, alone.best_mg)
   }
 
-  spec before = reconstruct(loaded, used, fewer)
-  spec after = reconstruct(loaded, used, more)
-  claim if not after.disagreeing.is_empty() { after.left.low_mg <= before.left.low_mg }
+  Lowest { low_mg, best_mg }
 }
+
+fn after_use(held: Amount, used: Amount) -> Amount {
+  Amount {
+    low_mg: held.low_mg - used.high_mg,
+    best_mg: held.best_mg - used.best_mg,
+    high_mg: held.high_mg - used.low_mg,
+  }
+}
+
+// ## Comparing a reading with the records before it
+
+// What some records allow the tank to hold, when the latest of them was taken and now.
+data Bounds { then: Range, now: Range }
+
+// Those of one record alone.
+fn Bounds.new(held: Amount, used_since: Amount) -> Bounds {
+  then = Range { low_mg: held.low_mg, high_mg: held.high_mg }
+  Bounds { then, now: then.after_use(used_since) }
+}
+
+// The same bounds as of the next reading, and that reading's own.
+fn Bounds.beside(self, next: Reading) -> (Bounds, Bounds) {
+  (Bounds { ..self, then: @then.after_use(next.used_before) }, Bounds(next.held, next.used_since))
+}
+
+// Ranges that overlap at the time still do now, unless that was only by rounding.
+fn Bounds.admits(self, next: Reading) -> Bool {
+  (earlier, own) = @beside(next)
+  earlier.then.overlaps(own.then) and earlier.now.overlaps(own.now)
+}
+
+// While all of the records agree, the truth is in each of them.
+fn Bounds.narrowed_by(self, next: Reading) -> Bounds {
+  require @admits(next)
+
+  (earlier, own) = @beside(next)
+  Bounds { then: earlier.then.intersection(own.then), now: earlier.now.intersection(own.now) }
+}
+
+// If a reading disagrees, either it or the others could be wrong.
+fn Bounds.widened_by(self, next: Reading) -> Bounds {
+  // It doesn't itself raise a low end, and is never ignored.
+  claim result.then.low_mg == min(@then.low_mg - next.used_before.high_mg, next.held.low_mg)
+  claim result.now.low_mg == min(@now.low_mg, least_left(next.held, next.used_since))
+
+  (earlier, own) = @beside(next)
+  Bounds { then: earlier.then.span(own.then), now: earlier.now.span(own.now) }
+}
+
+// To agree with bounds that are in dispute doesn't show that their low end was the wrong one.
+fn Bounds.capped_by(self, next: Reading) -> Bounds {
+  require @admits(next)
+  claim result.then.low_mg <= @then.low_mg - next.used_before.high_mg
+  claim result.now.low_mg <= @now.low_mg
+
+  (earlier, own) = @beside(next)
+  Bounds {
+    then: Range { ..earlier.then, high_mg: min(earlier.then.high_mg, own.then.high_mg) },
+    now: Range {
+      low_mg: min(earlier.now.low_mg, own.now.low_mg),
+      high_mg: min(earlier.now.high_mg, own.now.high_mg),
+    },
+  }
+}
+
+data Range { low_mg: Int, high_mg: Int } where low_mg <= high_mg
+
+fn Range.middle(self) -> Int { @low_mg + (@high_mg - @low_mg) / 2 }
+
+fn Range.after_use(self, used: Amount) -> Range {
+  Range { low_mg: @low_mg - used.high_mg, high_mg: @high_mg - used.low_mg }
+}
+
+fn Range.overlaps(self, other: Range) -> Bool {
+  @low_mg <= other.high_mg and other.low_mg <= @high_mg
+}
+
+fn Range.intersection(self, other: Range) -> Range {
+  require @overlaps(other)
+
+  Range { low_mg: max(@low_mg, other.low_mg), high_mg: min(@high_mg, other.high_mg) }
+}
+
+fn Range.span(self, other: Range) -> Range {
+  Range { low_mg: min(@low_mg, other.low_mg), high_mg: max(@high_mg, other.high_mg) }
+}
+
+// ## What the claims mean
 
 // Whether its low end is the lowest of the records' own, and so is its best figure.
 spec fn is_lowest(left: Amount, loaded: Amount, used: Amount, readings: [Reading]) -> Bool {
@@ -148,40 +256,18 @@ spec fn is_inside(left: Amount, held: Amount, used: Amount) -> Bool {
   least_left(held, used) <= left.low_mg and left.high_mg <= most_left(held, used)
 }
 
-fn after_use(left: Amount, used: Amount) -> Amount {
-  Amount {
-    low_mg: left.low_mg - used.high_mg,
-    best_mg: left.best_mg - used.best_mg,
-    high_mg: left.high_mg - used.low_mg,
-  }
-}
+// ## Harms
 
-fn lower_of(a: Amount, b: Amount) -> Amount {
-  Amount {
-    low_mg: min(a.low_mg, b.low_mg),
-    best_mg: min(a.best_mg, b.best_mg),
-    high_mg: min(a.high_mg, b.high_mg),
-  }
-}
-
-fn overlap(a: Amount, b: Amount) -> Bool { a.low_mg <= b.high_mg and b.low_mg <= a.high_mg }
-
-// If the two agree, the truth is in both. If not, one is wrong, and it could be either. From then
-// on the range is in dispute, and to agree with it doesn't show that its low end was the wrong one.
-fn after_reading(range: Amount, held: Amount, agrees: Bool, is_in_dispute: Bool) -> Amount {
-  require not agrees or overlap(range, held)
-
-  // A reading that disagrees doesn't itself raise the low end, and is never ignored.
-  claim if not agrees { result.low_mg == min(range.low_mg, held.low_mg) }
-  claim if is_in_dispute { result.low_mg <= range.low_mg }
-
-  (low_mg, high_mg) = if not agrees {
-    (min(range.low_mg, held.low_mg), max(range.high_mg, held.high_mg))
-  } else if is_in_dispute {
-    (range.low_mg, min(range.high_mg, held.high_mg))
-  } else {
-    (max(range.low_mg, held.low_mg), min(range.high_mg, held.high_mg))
+// With more readings, at any times, the pessimistic estimate is no higher if any of them disagrees.
+pub proof fn dispute_never_raises(loaded: Amount, used: Amount, fewer: [Reading], more: [Reading]) {
+  require every each in fewer {
+    any same in more {
+      same.held == each.held and same.used_since == each.used_since
+    }
   }
 
-  Amount { low_mg, best_mg: low_mg + (high_mg - low_mg) / 2, high_mg }
+  claim if reconstruct(loaded, used, fewer) returns before
+      and reconstruct(loaded, used, more) returns after {
+    if not after.disagreeing.is_empty() { after.left.low_mg <= before.left.low_mg }
+  }
 }
