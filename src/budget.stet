@@ -8,9 +8,9 @@ import server/verbs { Verbs }
 import ./allowances { Allowance }
 import ./calibrations { Calibration }
 import ./craft { Craft }
+import ./history
 import ./maneuvers { Maneuver }
 import ./plan { Burn, Outlook, Plan, Price, SetAside, Standing }
-import ./propellant
 import ./rocket
 import ./routine { Routine }
 import ./units { Amount, DeltaV, ExhaustSpeed, Time }
@@ -48,7 +48,7 @@ pub fn load_at(edit tx: Tx, now: Moment) -> Budget {
   calibrated = List.filled_by(open.size, at => (open[at], in_force[at]))
   Budget(
     figures,
-    propellant.reconstruct(edit tx, figures).left,
+    history.load(edit tx).ledger(figures).left,
     calibrated,
     allowances.routines(edit tx),
   )

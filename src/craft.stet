@@ -22,17 +22,9 @@ pub data Craft is Json, Row {
 }
 
 pub fn Craft.loaded(self) -> Amount {
-  claim result.best_mg == @loaded_mg
-  claim every truth: Int {
-    (result.low_mg <= truth <= result.high_mg)
-      == ((truth - @loaded_mg).abs() <= @loaded_uncertainty_mg)
-  }
+  claim result.is_around(@loaded_mg, @loaded_uncertainty_mg)
 
-  Amount {
-    low_mg: @loaded_mg - @loaded_uncertainty_mg,
-    best_mg: @loaded_mg,
-    high_mg: @loaded_mg + @loaded_uncertainty_mg,
-  }
+  Amount.around(@loaded_mg, @loaded_uncertainty_mg)
 }
 
 pub fn load(edit tx: Tx) -> Craft {

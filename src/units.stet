@@ -30,6 +30,17 @@ pub type BurnTime = Int where 1 <= it <= 2_592_000_000
 pub data Amount is Json, Row { low_mg: Int, best_mg: Int, high_mg: Int }
   where low_mg <= best_mg <= high_mg
 
+// Whether it's that figure, and has just the amounts that are within the uncertainty of it.
+pub spec fn Amount.is_around(self, mg: Int, uncertainty_mg: Int) -> Bool {
+  @best_mg == mg and every truth: Int {
+    (@low_mg <= truth <= @high_mg) == ((truth - mg).abs() <= uncertainty_mg)
+  }
+}
+
+pub fn Amount.around(mg: Mass, uncertainty_mg: Mass) -> Amount {
+  Amount { low_mg: mg - uncertainty_mg, best_mg: mg, high_mg: mg + uncertainty_mg }
+}
+
 pub fn Amount.plus(self, other: Amount) -> Amount {
   Amount {
     low_mg: @low_mg + other.low_mg,
