@@ -1,7 +1,7 @@
 // An HTTP service that works out how much propellant a probe has left, and which maneuvers it can
 // still afford. Any number of copies can share the database.
 //
-// flow, ledger, rocket, routine and plan do the arithmetic, and use no database. history and
+// flow, spans, ledger, rocket, routine and plan do the arithmetic, and use no database. history and
 // budget feed them from the tables in database.stet, and access.stet says who may change those.
 //
 // What must never happen, and what stops it (NOTES.md has the rules in full):

@@ -48,12 +48,3 @@ pub fn Amount.plus(self, other: Amount) -> Amount {
     high_mg: @high_mg + other.high_mg,
   }
 }
-
-// Takes back one of the amounts that were added up to make this one.
-pub fn Amount.without(self, part: Amount) -> Amount {
-  Amount {
-    low_mg: @low_mg - part.low_mg,
-    best_mg: @best_mg - part.best_mg,
-    high_mg: @high_mg - part.high_mg,
-  }
-}
