@@ -11,28 +11,32 @@ import ./craft { Craft }
 import ./history
 import ./maneuvers { Maneuver }
 import ./plan { Burn, Outlook, Plan, Price, SetAside, Standing }
-import ./rocket
+import ./rocket { Effort }
 import ./routine { Routine }
-import ./units { Amount, DeltaV, ExhaustSpeed, Time }
+import ./units { Amount, Time }
 
 pub fn add_routes(edit router: http.Router<Text>) { router.query("GET /budget", show) }
 
-// Each maneuver has the calibration that prices it and a burn in the plan, at the same position.
-pub type Budget {
-  maneuvers: List<Maneuver>,
-  calibrations: List<Calibration>,
-  routines: List<Routine>,
-  plan: Plan,
-} where maneuvers.size == calibrations.size == plan.burns.size
+// A maneuver, with the calibration that prices it.
+data Entry { maneuver: Maneuver, calibration: Calibration }
+
+// Its size, at the lowest exhaust speed that it may be flown at.
+fn Entry.worst_case(self) -> Effort {
+  Effort { delta_v: @maneuver.delta_v_mm_per_s, exhaust: @calibration.lowest_exhaust() }
+}
+
+// The plan has only figures, and knows each entry by its position.
+pub type Budget { entries: List<Entry>, routines: List<Routine>, plan: Plan }
+  where entries.size == plan.burns.size
   // Nothing is set aside for a maneuver that's been flown or canceled.
-  claim every maneuver in @maneuvers { maneuver.status is not :flown | :canceled }
+  claim every entry in @entries { entry.maneuver.status is not :flown | :canceled }
 
   // Every required or approved one is a commitment, and no proposal is.
-  claim every at, maneuver in @maneuvers {
+  claim every at, entry in @entries {
     match @plan.burns[at].standing {
-      :required => maneuver.kind is :required
-      :approved => maneuver.kind is :optional and maneuver.status is :approved
-      :proposed => maneuver.kind is :optional and maneuver.status is :proposed
+      :required => entry.maneuver.kind is :required
+      :approved => entry.maneuver.kind is :optional and entry.maneuver.status is :approved
+      :proposed => entry.maneuver.kind is :optional and entry.maneuver.status is :proposed
     }
   }
 
@@ -40,32 +44,26 @@ pub fn load(edit tx: Tx) -> Budget { load_at(edit tx, Clock.now()) }
 
 pub fn load_at(edit tx: Tx, now: Moment) -> Budget {
   figures = craft.load(edit tx)
+  entries = load_entries(edit tx, now)
+  left = history.load(edit tx).ledger(figures).left
+  Budget(figures, left, entries, allowances.routines(edit tx))
+}
+
+fn load_entries(edit tx: Tx, now: Moment) -> List<Entry> {
   open = tx.all<Maneuver>("select * from {maneuvers.open()} order by planned_at, id")
 
   // One that's overdue can't be flown before now, so an older calibration would be the wrong one.
   times = open.map(maneuver => (maneuver.thruster_id, Time(max(maneuver.planned_at, now))))
   in_force = calibrations.in_force(edit tx, times)
-  calibrated = List.filled_by(open.size, at => (open[at], in_force[at]))
-  Budget(
-    figures,
-    history.load(edit tx).ledger(figures).left,
-    calibrated,
-    allowances.routines(edit tx),
-  )
+  List.filled_by(open.size, at => Entry { maneuver: open[at], calibration: in_force[at] })
 }
 
-fn Budget.new(
-  figures: Craft,
-  left: Amount,
-  calibrated: [(Maneuver, Calibration)],
-  routines: [Routine],
-) -> Budget {
+fn Budget.new(figures: Craft, left: Amount, entries: [Entry], routines: [Routine]) -> Budget {
   claim result.plan.dry_mg == figures.dry_mass_mg and result.plan.reserve_mg == figures.reserve_mg
   claim result.plan.left == left
 
   // Each maneuver that's still to be flown is planned once.
-  claim result.maneuvers
-    == calibrated.filter(each => each.0.status is not :flown | :canceled).map(each => each.0)
+  claim result.entries == entries.filter(each => each.maneuver.status is not :flown | :canceled)
 
   // Every allowance counts in full, and lightens each maneuver by what's due at its planned time.
   claim result.routines == routines
@@ -74,22 +72,21 @@ fn Budget.new(
       == routines.sum(each => each.due(outlook, each.allowance.ends_at))
   }
 
-  claim every at, maneuver in result.maneuvers {
-    is_due(result.plan.burns[at].set_aside, routines, maneuver.planned_at)
+  claim every at, entry in result.entries {
+    is_due(result.plan.burns[at].set_aside, routines, entry.maneuver.planned_at)
   }
 
   // A flown maneuver's firings have already been taken from `left`. `load` leaves those maneuvers
   // out too, but only to save reading them.
-  open = calibrated.filter(each => each.0.status is :proposed | :approved)
+  open = entries.filter(each => each.maneuver.status is :proposed | :approved)
   Budget {
-    maneuvers: open.map(each => each.0),
-    calibrations: open.map(each => each.1),
+    entries: open,
     routines,
     plan: Plan {
       dry_mg: figures.dry_mass_mg,
       reserve_mg: figures.reserve_mg,
       left,
-      burns: open.map(((maneuver, calibration)) => burn_for(maneuver, calibration, routines)),
+      burns: open.map(entry => entry.burn(routines)),
       set_aside: routine.total(routines.map(each => each.set_aside_in_all())),
     },
   }
@@ -100,15 +97,15 @@ spec fn is_due(set_aside: SetAside, routines: [Routine], by: Time) -> Bool {
     and set_aside.pessimistic_mg == routines.sum(each => each.due(:pessimistic, by))
 }
 
-fn burn_for(maneuver: Maneuver, calibration: Calibration, routines: [Routine]) -> Burn {
-  claim is_due(result.set_aside, routines, maneuver.planned_at)
+fn Entry.burn(self, routines: [Routine]) -> Burn {
+  claim is_due(result.set_aside, routines, @maneuver.planned_at)
 
-  delta_v = maneuver.delta_v_mm_per_s
+  delta_v = @maneuver.delta_v_mm_per_s
   Burn {
-    standing: standing_of(maneuver),
-    expected: rocket.share_burned(delta_v, calibration.exhaust_m_per_s),
-    worst: rocket.share_burned(delta_v, calibration.lowest_exhaust()),
-    set_aside: routine.total(routines.map(each => each.set_aside(maneuver.planned_at))),
+    standing: standing_of(@maneuver),
+    expected: rocket.share_burned(delta_v, @calibration.exhaust_m_per_s),
+    worst: rocket.share_burned(delta_v, @calibration.lowest_exhaust()),
+    set_aside: routine.total(routines.map(each => each.set_aside(@maneuver.planned_at))),
   }
 }
 
@@ -118,28 +115,24 @@ fn standing_of(maneuver: Maneuver) -> Standing {
 }
 
 pub fn Budget.can_afford(self, id: Int) -> Bool {
-  claim any at, maneuver in @maneuvers {
-    maneuver.id.value == id and result == @plan.is_covered(@plan.committed_and(at))
+  claim any at, entry in @entries {
+    entry.maneuver.id.value == id and result == @plan.is_covered(@plan.committed_and(at))
   }
 
   @plan.can_approve(@position(id))
 }
 
 fn Budget.position(self, id: Int) -> Size {
-  @maneuvers.find_where(maneuver => maneuver.id.value == id) else panic("it isn't open")
+  @entries.find_where(entry => entry.maneuver.id.value == id) else panic("it isn't open")
 }
 
-// The maneuver's size, and the lowest exhaust speed that it may be flown at.
-fn Budget.worst_case(self, id: Int) -> (DeltaV, ExhaustSpeed) {
-  at = @position(id)
-  (@maneuvers[at].delta_v_mm_per_s, @calibrations[at].lowest_exhaust())
-}
+fn Budget.entry(self, id: Int) -> read Entry { @entries[@position(id)] }
 
 // Whether an approval still stands after its maneuver has been changed. If the commitments weren't
 // covered before, they needn't be now, but they mustn't be further from it. Nor may the maneuver
 // burn more, which the margin doesn't show once the plan takes the whole craft.
 pub fn keeps_approval(before: Budget, after: Budget, id: Int) -> Bool {
-  spec has_grown = rocket.burns_more(after.worst_case(id), before.worst_case(id))
+  spec has_grown = after.entry(id).worst_case().burns_more_than(before.entry(id).worst_case())
   claim result
     == (after.shortfall_mg() == 0
       or (after.shortfall_mg() <= before.shortfall_mg() and not has_grown))
@@ -149,7 +142,7 @@ pub fn keeps_approval(before: Budget, after: Budget, id: Int) -> Bool {
     result == after.plan.is_covered(after.plan.committed())
   }
 
-  burns_more = rocket.burns_more(after.worst_case(id), before.worst_case(id))
+  burns_more = after.entry(id).worst_case().burns_more_than(before.entry(id).worst_case())
   margin_mg = after.margin().pessimistic_mg
   margin_mg >= 0 or (margin_mg >= before.margin().pessimistic_mg and not burns_more)
 }
@@ -165,21 +158,21 @@ spec fn Budget.shortfall_mg(self) -> Int {
 pub data Commitment { maneuver_id: Int, cost_mg: Int }
 
 pub fn Budget.commitments(self) -> List<Commitment> {
-  claim every at, maneuver in @maneuvers {
-    if maneuver.kind is :required or maneuver.status is :approved {
+  claim every at, entry in @entries {
+    if entry.maneuver.kind is :required or entry.maneuver.status is :approved {
       any commitment in result { @is_commitment(at, commitment) }
     }
   }
 
   claim every commitment in result {
-    any at in 0..@maneuvers.size { @is_commitment(at, commitment) }
+    any at in 0..@entries.size { @is_commitment(at, commitment) }
   }
 
   prices = @plan.prices(:expected, @plan.committed())
   var commitments = List<Commitment>()
-  for at, maneuver in @maneuvers {
+  for at, entry in @entries {
     if @plan.burns[at].is_committed() {
-      commitment = Commitment { maneuver_id: maneuver.id.value, cost_mg: prices[at].cost_mg }
+      commitment = Commitment { maneuver_id: entry.maneuver.id.value, cost_mg: prices[at].cost_mg }
       prove @is_commitment(at, commitment)
       commitments.push(commitment)
     }
@@ -190,7 +183,7 @@ pub fn Budget.commitments(self) -> List<Commitment> {
 
 // Whether that's the maneuver at this position, and costs what the expected outlook spends on it.
 spec fn Budget.is_commitment(self, at: Int, commitment: Commitment) -> Bool {
-  maneuver = @maneuvers.get(at) else return false
+  maneuver = @entries.get(at)?.maneuver else return false
   flown = @plan.burns.map(burn => burn.standing is :required | :approved)
   (maneuver.kind is :required or maneuver.status is :approved)
     and commitment.maneuver_id == maneuver.id.value
@@ -200,17 +193,17 @@ spec fn Budget.is_commitment(self, at: Int, commitment: Commitment) -> Bool {
 
 // The positions of the optional maneuvers, with the highest priority first.
 fn Budget.by_priority(self) -> List<Size> {
-  claim result.all_distinct(at => at) and every at in result { at < @maneuvers.size }
-  claim every at, maneuver in @maneuvers { result.has(at) == (maneuver.kind is :optional) }
+  claim result.all_distinct(at => at) and every at in result { at < @entries.size }
+  claim every at, entry in @entries { result.has(at) == (entry.maneuver.kind is :optional) }
   claim every lower in 0..result.size {
     every higher in 0..lower {
-      not outranks(@maneuvers[result[lower]], @maneuvers[result[higher]])
+      not outranks(@entries[result[lower]].maneuver, @entries[result[higher]].maneuver)
     }
   }
 
-  positions = List.filled_by(@maneuvers.size, at => Size(at))
-  positions.filter(at => @maneuvers[at].kind is :optional).sorted_by(at => {
-    maneuver = @maneuvers[at]
+  positions = List.filled_by(@entries.size, at => Size(at))
+  positions.filter(at => @entries[at].maneuver.kind is :optional).sorted_by(at => {
+    maneuver = @entries[at].maneuver
     (maneuver.priority is none, maneuver.priority else 0, maneuver.id.value)
   })
 }
@@ -253,7 +246,7 @@ pub fn impact(before: Budget, after: Budget) -> Impact {
 fn Budget.fitting_ids(self) -> List<Int> {
   var ids = List<Int>()
   for at, fits in @plan.fitting(@by_priority()) {
-    if fits { ids.push(@maneuvers[at].id.value) }
+    if fits { ids.push(@entries[at].maneuver.id.value) }
   }
 
   ids
@@ -277,8 +270,8 @@ fn show(_: SignedIn<Text>, edit tx: Tx) -> Report {
   expected = budget.plan.prices(:expected, committed)
   pessimistic = budget.plan.prices(:pessimistic, committed)
   fits = budget.plan.fitting(by_priority)
-  lines = List.filled_by(budget.maneuvers.size, at => Line {
-    maneuver: Flat(budget.maneuvers[at]),
+  lines = List.filled_by(budget.entries.size, at => Line {
+    maneuver: Flat(budget.entries[at].maneuver),
     expected: expected[at],
     pessimistic: pessimistic[at],
     fits: fits[at],

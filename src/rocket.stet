@@ -18,14 +18,17 @@ pub fn share_burned(delta_v: DeltaV, exhaust: ExhaustSpeed) -> Share {
   min(parts + margin, whole)
 }
 
-// Whether the first burns a larger share than the second. A share rises with delta_v / exhaust, so
-// this compares those exactly. The shares themselves look the same once they're nearly the whole.
-pub fn burns_more(first: (DeltaV, ExhaustSpeed), second: (DeltaV, ExhaustSpeed)) -> Bool {
-  // Any growth counts, and so does any weakening, however much it burned already.
-  claim if first.1 == second.1 and first.1 > 0 { result == (first.0 > second.0) }
-  claim if first.0 == second.0 { result == (first.1 < second.1) }
+// A change of speed, and the exhaust speed that it's made at.
+pub data Effort { delta_v: DeltaV, exhaust: ExhaustSpeed }
 
-  first.0 * second.1 > second.0 * first.1
+// Whether it burns a larger share than the other. A share rises with delta_v / exhaust, so this
+// compares those exactly. The shares themselves look the same once they're nearly the whole.
+pub fn Effort.burns_more_than(self, other: Effort) -> Bool {
+  // Any growth counts, and so does any weakening, however much it burned already.
+  claim if @exhaust == other.exhaust and @exhaust > 0 { result == (@delta_v > other.delta_v) }
+  claim if @delta_v == other.delta_v { result == (@exhaust < other.exhaust) }
+
+  @delta_v * other.exhaust > other.delta_v * @exhaust
 }
 
 // That share of the mass, rounded up to a whole milligram.

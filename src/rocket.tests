@@ -29,6 +29,8 @@ test "a share is never too small, and at most four parts too large" (
   expect 0 <= excess <= 4 << 30
 }
 
-// A larger burn at a stronger exhaust may take a larger share, the same or a smaller one.
-expect [1999, 2000, 2001].map(exhaust => burns_more((2000, exhaust), (1000, 1000)))
-  == [true, false, false]
+test "a larger burn at a stronger exhaust may take a larger share, the same or a smaller one" {
+  smaller = Effort { delta_v: 1000, exhaust: 1000 }
+  larger = [1999, 2000, 2001].map(exhaust => Effort { delta_v: 2000, exhaust })
+  expect larger.map(effort => effort.burns_more_than(smaller)) == [true, false, false]
+}
