@@ -9,7 +9,8 @@ import server/row
 import server/row_ids { Id }
 import server/verbs { Verbs }
 import ./access { Allowances, Engineer, Manager }
-import ./budget { Impact }
+import ./budget
+import ./impacts { Impact }
 import ./routine { Routine }
 import ./thrusters
 import ./units { DailyUse, Name, Time }
@@ -88,7 +89,7 @@ fn add(engineer: Engineer, edit tx: Tx, new: NewAllowance) -> Created<Assessed> 
 
   before = budget.load(edit tx)
   added = save(engineer, edit tx, new)
-  impact = budget.impact(before, budget.load(edit tx))
+  impact = impacts.between(before, budget.load(edit tx))
 
   tx.insert(access.allowance_impacts_for(engineer), SavedImpact {
     allowance_id: added.id.value,

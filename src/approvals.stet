@@ -5,6 +5,7 @@ import server/http
 import server/verbs { Verbs }
 import ./access { Manager }
 import ./budget
+import ./cover
 import ./maneuvers { Figures, Maneuver }
 
 pub fn add_routes(edit router: http.Router<Text>) {
@@ -15,8 +16,8 @@ pub fn add_routes(edit router: http.Router<Text>) {
 // The body is empty, or has the figures that the manager means to approve.
 fn approve(manager: Manager, edit tx: Tx, id: Int, body: http.Body, sent: http.Later<Figures>) {
   // One that's found affordable is never turned down, and no other is said to be approved.
-  claim after budget.Budget.can_afford returned true { access.maneuver_to_approve(_, id) called }
-  claim if succeeds { last budget.Budget.can_afford(_, id) returned true }
+  claim after cover.can_afford returned true { access.maneuver_to_approve(_, id) called }
+  claim if succeeds { last cover.can_afford(_, id) returned true }
 
   // An approval that names figures never commits others.
   claim before access.maneuver_to_approve(_, approved) {
@@ -34,7 +35,7 @@ fn approve(manager: Manager, edit tx: Tx, id: Int, body: http.Body, sent: http.L
     fail error.conflict("Those aren't that maneuver's time and size.", code: "changed")
   }
 
-  if not budget.load(edit tx).can_afford(id) {
+  if not cover.can_afford(budget.load(edit tx), id) {
     fail error.conflict(
       "The pessimistic estimate wouldn't cover this, the other commitments and the reserve.",
       code: "unaffordable",

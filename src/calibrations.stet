@@ -10,7 +10,8 @@ import server/owned
 import server/row
 import server/verbs { Verbs }
 import ./access { Engineer }
-import ./budget { Impact }
+import ./budget
+import ./impacts { Impact }
 import ./firings
 import ./flow { Rate }
 import ./thrusters
@@ -120,7 +121,7 @@ fn add(engineer: Engineer, edit tx: Tx, new: NewCalibration) -> Created<Assessed
   before = budget.load(edit tx)
   added = save(engineer, edit tx, new)
   firings.reprice(engineer, edit tx, added, superseded_at(edit tx, added))
-  impact = budget.impact(before, budget.load(edit tx))
+  impact = impacts.between(before, budget.load(edit tx))
 
   tx.insert(access.impacts_for(engineer), SavedImpact { calibration_id: added.id, impact })
   Created(Assessed { calibration: Flat(added), impact })

@@ -28,7 +28,9 @@ import ./accounts
 import ./allowances
 import ./approvals
 import ./budget
+import ./budget_report
 import ./calibrations
+import ./cover
 import ./craft
 import ./database
 import ./estimates
@@ -61,7 +63,7 @@ claim before access.take_turn inside db.change {
 // A maneuver is approved only if it was found affordable, by the last budget that was loaded in the
 // same transaction.
 claim before access.maneuver_to_approve(_, id) inside db.change {
-  last budget.load returned loaded and last budget.Budget.can_afford(loaded, id) returned true
+  last budget.load returned loaded and last cover.can_afford(loaded, id) returned true
 }
 
 // Each approval needs a new budget, since two that are each affordable may not be so together.
@@ -97,7 +99,7 @@ fn add_routes(edit router: http.Router<Text>) {
   estimates.add_routes(edit router)
   maneuvers.add_routes(edit router)
   allowances.add_routes(edit router)
-  budget.add_routes(edit router)
+  budget_report.add_routes(edit router)
   approvals.add_routes(edit router)
   replanning.add_routes(edit router)
   router.health("/healthz", () => true)

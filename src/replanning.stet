@@ -6,6 +6,7 @@ import server/verbs { Verbs }
 import ./access
 import ./budget
 import ./calibrations
+import ./cover
 import ./maneuvers { Figures }
 
 pub fn add_routes(edit router: http.Router<Text>) {
@@ -47,7 +48,7 @@ spec fn is_approved_request(maneuver: maneuvers.Maneuver) -> Bool {
 fn save_approved(user: MaybeStaff<Text>, edit tx: Tx, id: Int, new: Figures) {
   // The check compares a budget from before the write with one from after it.
   claim before save { budget.load_at returned _ }
-  claim before budget.keeps_approval(earlier, later, changed) {
+  claim before cover.keeps_approval(earlier, later, changed) {
     changed == id
       and budget.load_at.calls.size == 2
       and budget.load_at returned earlier
@@ -56,12 +57,12 @@ fn save_approved(user: MaybeStaff<Text>, edit tx: Tx, id: Int, new: Figures) {
       and after save returned _ { budget.load_at returned later }
   }
 
-  claim if succeeds { last budget.keeps_approval returned true }
+  claim if succeeds { last cover.keeps_approval returned true }
 
   now = Clock.now()  // Both budgets are for this moment, so that only the change sets them apart.
   before = budget.load_at(edit tx, now)
   save(user, edit tx, id, new)
-  if not budget.keeps_approval(before, budget.load_at(edit tx, now), id) {
+  if not cover.keeps_approval(before, budget.load_at(edit tx, now), id) {
     fail error.conflict(
       "The pessimistic estimate wouldn't cover that change. Withdraw the approval to make it.",
       code: "unaffordable",
