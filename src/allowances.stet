@@ -1,6 +1,5 @@
 // An allowance sets propellant aside for a thruster's routine use, such as attitude control.
 import error
-import format { Flat }
 import json { Json }
 import sql { Row }
 import server/db { Tx }
@@ -9,8 +8,7 @@ import server/row
 import server/row_ids { Id }
 import server/verbs { Verbs }
 import ./access { Allowances, Engineer, Manager }
-import ./budget
-import ./impacts { Impact }
+import ./impacts { Assessed }
 import ./routine { Routine }
 import ./thrusters
 import ./units { DailyUse, Name, Time }
@@ -50,14 +48,11 @@ pub fn routines(edit tx: Tx) -> List<Routine> {
     """)
 }
 
-// An allowance, with what it did to the budget when it was entered.
-data Assessed is Json, Row { allowance: Flat<Allowance>, impact: Impact }
-
-data AllAllowances is Json { items: List<Assessed> }
+data AllAllowances is Json { items: List<Assessed<Allowance>> }
 
 fn list(_: SignedIn<Text>) -> AllAllowances {
   AllAllowances {
-    items: db.all<Assessed>("""
+    items: db.all<Assessed<Allowance>>("""
       select allowance.*, put_at_risk, margin_before_mg, margin_after_mg
       from {access.allowances()} join {access.allowance_impacts()} on allowance_id = allowance.id
       order by starts_at, id
@@ -74,7 +69,7 @@ data NewAllowance is Json {
   uncertainty_mg_per_day: DailyUse,
 }
 
-fn add(engineer: Engineer, edit tx: Tx, new: NewAllowance) -> Created<Assessed> {
+fn add(engineer: Engineer, edit tx: Tx, new: NewAllowance) -> Created<Assessed<Allowance>> {
   access.take_turn(edit tx)
   error.check(new.starts_at < new.ends_at, "ends_at has to be after starts_at.")
   error.check(new.rate_mg_per_day > 0, "rate_mg_per_day has to be more than 0.")
@@ -87,19 +82,11 @@ fn add(engineer: Engineer, edit tx: Tx, new: NewAllowance) -> Created<Assessed> 
     fail error.conflict("There can be {max_allowances} allowances at most.", code: "quota")
   }
 
-  before = budget.load(edit tx)
-  added = save(engineer, edit tx, new)
-  impact = impacts.between(before, budget.load(edit tx))
-
-  tx.insert(access.allowance_impacts_for(engineer), SavedImpact {
-    allowance_id: added.id.value,
-    impact,
-  })
-
-  Created(Assessed { allowance: Flat(added), impact })
+  Created(impacts.assess(engineer, edit tx, same => {
+    added = save(engineer, edit same, new)
+    (:allowance(added.id.value), added)
+  }))
 }
-
-data SavedImpact is Row { allowance_id: Int, impact: Impact }
 
 fn save(engineer: Engineer, edit tx: Tx, new: NewAllowance) -> Allowance {
   tx.execute_one<Allowance>("""

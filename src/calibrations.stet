@@ -1,7 +1,6 @@
 // A calibration says how a thruster performs, from a given time on. None is ever changed, and
 // only one that's still to come can be taken back. Otherwise a later one takes its place.
 import error
-import format { Flat }
 import json { Json }
 import sql { Row, Rows }
 import server/db { Page, Tx }
@@ -10,10 +9,9 @@ import server/owned
 import server/row
 import server/verbs { Verbs }
 import ./access { Engineer }
-import ./budget
-import ./impacts { Impact }
 import ./firings
 import ./flow { Rate }
+import ./impacts { Assessed }
 import ./thrusters
 import ./units { ExhaustSpeed, Flow, Time }
 
@@ -91,21 +89,22 @@ pub fn rates(edit tx: Tx, thruster_id: Int, from: Moment, until: Moment) -> List
     """)
 }
 
-// A calibration, with what it did to the budget when it was entered.
-data Assessed is Json, Row { calibration: Flat<Calibration>, impact: Impact }
-
 data Filter is http.Query { thruster_id: Int? = none }
 
-fn list(_: SignedIn<Text>, filter: Filter, paging: owned.Wanted<100>) -> Page<Assessed> {
-  var rows: Rows<Assessed> = """
+fn list(
+  _: SignedIn<Text>,
+  filter: Filter,
+  paging: owned.Wanted<100>,
+) -> Page<Assessed<Calibration>> {
+  var rows: Rows<Assessed<Calibration>> = """
     select calibration.*, put_at_risk, margin_before_mg, margin_after_mg
     from {access.calibrations()} join {access.impacts()} on calibration_id = calibration.id
     """
   if filter.thruster_id is some(id) { rows = rows.where("thruster_id = {id}") }
-  db.page<Assessed>(rows, "id desc", paging.page())
+  db.page<Assessed<Calibration>>(rows, "id desc", paging.page())
 }
 
-fn add(engineer: Engineer, edit tx: Tx, new: NewCalibration) -> Created<Assessed> {
+fn add(engineer: Engineer, edit tx: Tx, new: NewCalibration) -> Created<Assessed<Calibration>> {
   access.take_turn(edit tx)
   error.check(new.flow_ug_per_s > 0, "flow_ug_per_s has to be more than 0.")
   error.check(
@@ -118,16 +117,12 @@ fn add(engineer: Engineer, edit tx: Tx, new: NewCalibration) -> Created<Assessed
   )
   thrusters.check_exists(edit tx, new.thruster_id)
 
-  before = budget.load(edit tx)
-  added = save(engineer, edit tx, new)
-  firings.reprice(engineer, edit tx, added, superseded_at(edit tx, added))
-  impact = impacts.between(before, budget.load(edit tx))
-
-  tx.insert(access.impacts_for(engineer), SavedImpact { calibration_id: added.id, impact })
-  Created(Assessed { calibration: Flat(added), impact })
+  Created(impacts.assess(engineer, edit tx, same => {
+    added = save(engineer, edit same, new)
+    firings.reprice(engineer, edit same, added, superseded_at(edit same, added))
+    (:calibration(added.id), added)
+  }))
 }
-
-data SavedImpact is Row { calibration_id: Int, impact: Impact }
 
 fn save(engineer: Engineer, edit tx: Tx, new: NewCalibration) -> Calibration {
   row.required(tx.execute_one<Calibration>("""
