@@ -4,11 +4,11 @@ import json { Json }
 import sql { Row }
 import server/db { Tx }
 import server/http { Created, SignedIn }
-import server/row
 import server/row_ids { Id }
 import server/verbs { Verbs }
 import ./access { Allowances, Engineer, Manager }
 import ./impacts { Assessed }
+import ./quotas
 import ./routine { Routine }
 import ./thrusters
 import ./units { DailyUse, Name, Time }
@@ -78,9 +78,12 @@ fn add(engineer: Engineer, edit tx: Tx, new: NewAllowance) -> Created<Assessed<A
     "The rate's uncertainty can't be more than the rate.",
   )
   thrusters.check_exists(edit tx, new.thruster_id)
-  if row.required(tx.one<Int>("select count(*) from {access.allowances()}")) >= max_allowances {
-    fail error.conflict("There can be {max_allowances} allowances at most.", code: "quota")
-  }
+  quotas.check_room(
+    edit tx,
+    access.allowances(),
+    max_allowances,
+    "There can be {max_allowances} allowances at most.",
+  )
 
   Created(impacts.assess(engineer, edit tx, same => {
     added = save(engineer, edit same, new)

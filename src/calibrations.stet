@@ -78,6 +78,11 @@ pub fn in_force(edit tx: Tx, wanted: [(Int, Time)]) -> List<Calibration> {
   matches.map(each => each.calibration)
 }
 
+// Refuses a time at which the thruster has no calibration, and a thruster that doesn't exist.
+pub fn check_in_force(edit tx: Tx, thruster_id: Int, at: Time) {
+  _ = in_force(edit tx, [(thruster_id, at)])
+}
+
 // The flows that a thruster had between two times, beginning with the one in force at the first.
 pub fn rates(edit tx: Tx, thruster_id: Int, from: Moment, until: Moment) -> List<Rate> {
   tx.all<Rate>("""

@@ -9,6 +9,7 @@ import server/row
 import server/row_ids { Id }
 import server/verbs { Verbs }
 import ./access { Engineer, Estimates }
+import ./quotas
 import ./units { Mass, Name, Time }
 
 const max_estimates = 20_000
@@ -37,9 +38,12 @@ data NewEstimate is Json { measured_at: Time, amount_mg: Mass, uncertainty_mg: M
 fn add(engineer: Engineer, edit tx: Tx, new: NewEstimate) -> Created<Estimate> {
   access.take_turn(edit tx)
   error.check(new.measured_at <= Clock.now(), "measured_at is in the future.", code: "in_future")
-  if row.required(tx.one<Int>("select count(*) from {access.estimates()}")) >= max_estimates {
-    fail error.conflict("There can be {max_estimates} tank estimates at most.", code: "quota")
-  }
+  quotas.check_room(
+    edit tx,
+    access.estimates(),
+    max_estimates,
+    "There can be {max_estimates} tank estimates at most.",
+  )
 
   Created(row.required(tx.execute_one<Estimate>("""
     insert into {access.estimates_for(engineer)}

@@ -10,6 +10,7 @@ import server/row_ids { Id }
 import server/verbs { Verbs }
 import ./access { Maneuvers, Manager }
 import ./calibrations
+import ./quotas
 import ./units { DeltaV, Name, Time }
 
 // For each kind, so that requests can't crowd out a required maneuver.
@@ -98,12 +99,14 @@ fn add(user: MaybeStaff<Text>, edit tx: Tx, new: NewManeuver) -> Created<Maneuve
   }
 
   // A calibration is only deleted if another is as early, so this can always be priced from now on.
-  _ = calibrations.in_force(edit tx, [(new.thruster_id, new.planned_at)])
+  calibrations.check_in_force(edit tx, new.thruster_id, new.planned_at)
 
-  if row.required(tx.one<Int>("select count(*) from {open()} where kind = {new.kind}"))
-      >= max_open {
-    fail error.conflict("{max_open} maneuvers of this kind are open already.", code: "quota")
-  }
+  quotas.check_room(
+    edit tx,
+    open().where("kind = {new.kind}"),
+    max_open,
+    "{max_open} maneuvers of this kind are open already.",
+  )
 
   decision: Status = if new.kind is :required { :approved } else { :proposed }
   id = row.required(tx.execute_one<Int>("""

@@ -31,7 +31,7 @@ fn change_plan(user: MaybeStaff<Text>, edit tx: Tx, id: Int, new: Figures) {
   }
 
   if maneuver.status is :flown | :canceled { fail maneuvers.closed(maneuver) }
-  _ = calibrations.in_force(edit tx, [(maneuver.thruster_id, new.planned_at)])
+  calibrations.check_in_force(edit tx, maneuver.thruster_id, new.planned_at)
 
   if maneuver.kind is :optional and maneuver.status is :approved {
     save_approved(user, edit tx, id, new)

@@ -4,10 +4,10 @@ import json { Json }
 import sql { Row }
 import server/db { Tx }
 import server/http { Created, SignedIn }
-import server/row
 import server/row_ids { Id }
 import server/verbs { Verbs }
 import ./access { Engineer, Thrusters }
+import ./quotas
 import ./units { Name }
 
 const max_thrusters = 100
@@ -28,9 +28,12 @@ data NewThruster is Json { name: Name }
 
 fn add(engineer: Engineer, edit tx: Tx, new: NewThruster) -> Created<Thruster> {
   access.take_turn(edit tx)
-  if row.required(tx.one<Int>("select count(*) from {access.thrusters()}")) >= max_thrusters {
-    fail error.conflict("A craft can have {max_thrusters} thrusters at most.", code: "quota")
-  }
+  quotas.check_room(
+    edit tx,
+    access.thrusters(),
+    max_thrusters,
+    "A craft can have {max_thrusters} thrusters at most.",
+  )
 
   Created(
     tx.execute_one<Thruster>("""
