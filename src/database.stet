@@ -1,4 +1,10 @@
-// The tables, and the rules that the database itself keeps.
+// The tables, and the rules that the database itself keeps. The steps below are a history, and
+// some undo others. Apart from keys and the checks beside each column, it keeps these today:
+// - firing_matches_its_live_calibrations: a firing's use is what its calibrations give.
+// - fires_once_at_a_time: a thruster's firings don't overlap.
+// - ends_after_its_duration: a firing's end matches its duration.
+// - one_allowance_at_a_time: a thruster's allowances don't overlap.
+// - admin_has_no_stored_token: only ADMIN_TOKEN signs in the first manager.
 import server/db
 import server/db_rules
 import server/idempotency_sql
@@ -130,8 +136,7 @@ pub Migrations is db.Schema {
           check (ended_at - started_at = duration_ms * interval '1 millisecond')
         """,
     ),
-    // The use is the nearest milligram, and its bounds the closest that hold, at the calibration in
-    // force when the firing began. The differences are in nanograms.
+    // Dropped below. It charged all of a firing at the calibration in force when it began.
     db_rules.always(
       "firing_matches_its_calibration",
       "firing",
@@ -183,9 +188,7 @@ pub Migrations is db.Schema {
           where thruster_id = firing.thruster_id and effective_from > firing.started_at)
         """,
     ),
-    // A firing names the calibration in force when it began. Its use is the nearest milligram to
-    // the sum of its parts, and its bounds the closest that hold. The differences are in
-    // micrograms, and are exact.
+    // Dropped below. It was today's rule, from before a calibration could be voided.
     db_rules.always(
       "firing_matches_its_calibrations",
       "firing",
@@ -246,8 +249,11 @@ pub Migrations is db.Schema {
     // An older build would go on using a calibration that's been voided.
     db.step("void_calibration", "alter table calibration add voided_by bigint references account")
       .block_rollback(),
-    // The rule for a firing's use is the same, but leaves those out.
     db_rules.drop("firing_matches_its_calibrations"),
+    // Today's rule for a firing's use, which leaves out voided firings and voided calibrations. A
+    // firing names the calibration in force when it began. Each part of it is charged at the one in
+    // force during that part. Its use is the nearest milligram to the sum of the parts, and its
+    // bounds are the closest that hold. The differences are in micrograms, and are exact.
     db_rules.always(
       "firing_matches_its_live_calibrations",
       "firing",

@@ -85,9 +85,16 @@ test "a deleted firing doesn't stop a calibration that would have repriced it" {
   })
 }
 
+// The schema up to the step "admin_has_no_stored_token", when any account could store a token.
+const before_admin_token_rule = Migrations.steps[..12]
+
+// The schema up to the drop of "firing_matches_its_calibration". It charged a whole firing at its
+// first calibration, had no allowances, and couldn't void a calibration.
+const before_charging_in_parts = Migrations.steps[..13]
+
 test "the first manager loses a token that an older build stored, and can't be given another" {
   give_token: Sql = "update account set token_hash = 'stored' where id = 1"
-  test_db.run(main.main, Migrations.steps[..12], inserts: [give_token], () => {
+  test_db.run(main.main, before_admin_token_rule, inserts: [give_token], () => {
     expect test_db.rows("select id from account where token_hash is not null").is_empty()
     expect database_error("update account set token_hash = 'another'")
       .contains("admin_has_no_stored_token")
@@ -116,7 +123,7 @@ const older_records: Sql = """
   """
 
 test "an upgrade reprices the stored firings that a calibration began during" {
-  test_db.run(main.main, Migrations.steps[..13], inserts: [older_records], () => {
+  test_db.run(main.main, before_charging_in_parts, inserts: [older_records], () => {
     firings = manager().get("/firings")
     expect [0, 1, 2].map(n => amount_at(firings, "items.{n}.used"))
       == [(54_878_040, 55_998_000, 57_117_960), (2, 2, 3), (3000, 3000, 3000)]
@@ -130,7 +137,7 @@ test "an upgrade reprices the stored firings that a calibration began during" {
 }
 
 test "a mission that was stored before allowances can have one, which counts its firings" {
-  test_db.run(main.main, Migrations.steps[..13], inserts: [older_records], () => {
+  test_db.run(main.main, before_charging_in_parts, inserts: [older_records], () => {
     expect allow().status() == 201
     expect get_budget().int_at("allowances.0.expected_mg") == 10_955_000 - 3002
   })
@@ -140,7 +147,7 @@ test "a maneuver that an older build stored can be changed" {
   maneuver: Sql = """
     insert into maneuver values (1, 'flyby', 'optional', 'approved', 2, 1, '2030-01-01Z', 1000, 1)
     """
-  test_db.run(main.main, Migrations.steps[..13], inserts: [older_records, maneuver], () => {
+  test_db.run(main.main, before_charging_in_parts, inserts: [older_records, maneuver], () => {
     expect replan(1, "2031-01-01T00:00:00Z", 2000).status() == 204
     expect get_budget().int_at("requests.0.delta_v_mm_per_s") == 2000
   })
@@ -151,7 +158,7 @@ test "a calibration that an older build stored can be taken back, and stays in t
     insert into calibration values (8, 1, '2029-12-01T00:00:00Z', 2000000, 0, 2200, 0, 1);
     insert into impact values (8, '\{}', 0, 0)
     """
-  test_db.run(main.main, Migrations.steps[..13], inserts: [older_records, misdated], () => {
+  test_db.run(main.main, before_charging_in_parts, inserts: [older_records, misdated], () => {
     expect manager().delete("/calibrations/8").status() == 204
     expect manager().get("/calibrations").int_at("items.0.id") == 7
     expect test_db.rows("select id from calibration where voided_by = 1").size == 1
