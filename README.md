@@ -1,17 +1,33 @@
 # Propellant Left for Science
 
-An HTTP service that works out how much propellant a space probe has left from its thruster firings, and which proposed maneuvers it can still afford. It keeps its data in Postgres 14 or later. NOTES.md has the rules.
+A space probe has no fuel gauge. This HTTP service works out how much propellant it has left from its thruster firings, and which of the scientists' proposed maneuvers it can still afford.
+
+Engineers enter the firings, each thruster's calibrations, and any independent estimates of what the tank held. Scientists propose maneuvers. The mission manager can approve one only if, even in the worst case, there's enough for it, everything that's already required or approved, and a reserve.
 
 ## Running it
 
-Build it with `stet build`, and give it an empty database:
+You need Postgres 14 or later, with an empty database. This builds the service and starts it:
 
+    stet build
     export ADMIN_TOKEN=$(openssl rand -hex 16)
     DATABASE_URL=postgres://localhost/propellant tmp/main &
 
-It serves http://127.0.0.1:8080, unless HOST or PORT is set. ADMIN_TOKEN signs in the first manager. Here they do everyone's job:
+To try it without a database of your own, start it with `kit/bin/with-database tmp/main &` instead. It serves http://127.0.0.1:8080, unless HOST or PORT is set. ADMIN_TOKEN signs in the first manager.
 
-    api() { curl -s -w '\n' "127.0.0.1:8080$1" -H "Authorization: Bearer $ADMIN_TOKEN" "${@:2}"; }
+To upgrade, stop every old copy first. The new build brings the stored firings' figures up to date as it starts. A build from before calibrations could be deleted won't start after that, since it would go on using them.
+
+## An example
+
+Here the first manager does everyone's job. Paste the commands into bash, in the shell that has ADMIN_TOKEN. The replies are shortened. Masses are in milligrams, so 1000000 is a kilogram.
+
+    api() {
+      curl -s -w '\n' --retry 5 --retry-connrefused "127.0.0.1:8080$1" \
+        -H "Authorization: Bearer $ADMIN_TOKEN" "${@:2}"
+    }
+
+### What's left?
+
+The craft weighs 900 kg empty, was loaded with 100 ± 0.5 kg, and has to keep 10 kg in reserve. Its thruster burns 2 g a second, and has fired for 9,000 s. A month later, the tank's pressure suggested 83 ± 1.5 kg.
 
     api /craft -X PUT --json '{"dry_mass_mg": 900000000, "loaded_mg": 100000000,
       "loaded_uncertainty_mg": 500000, "reserve_mg": 10000000}'
@@ -25,20 +41,55 @@ It serves http://127.0.0.1:8080, unless HOST or PORT is set. ADMIN_TOKEN signs i
       "uncertainty_mg": 1500000, "method": "pressure and temperature"}'
     api /propellant
 
+```json
+{"left": {"low_mg": 81500000, "best_mg": 82180000, "high_mg": 82860000},
+ "uncertainty_mg": 680000, "used_mg": 18000000, "disagreeing_estimates": []}
+```
+
+The firing used 18 kg, and the tank now holds between 81.5 and 82.86 kg. The middle figure, 82.18 kg, is the *expected* one. The low end is the *pessimistic estimate*, for which every uncertainty goes against the craft at once. Approvals go by that.
+
+### Which requests fit?
+
+The mission requires a disposal burn, and there are requests for two optional maneuvers.
+
     api /maneuvers --json '{"name": "disposal", "kind": "required", "thruster_id": 1,
       "planned_at": "2031-01-01T00:00:00Z", "delta_v_mm_per_s": 100000}'
     api /maneuvers --json '{"name": "plume flyby", "thruster_id": 1,
       "planned_at": "2030-06-01T00:00:00Z", "delta_v_mm_per_s": 60000}'
-    api /maneuvers/2/approval -X PUT --json '{"planned_at": "2030-06-01T00:00:00Z",
-      "delta_v_mm_per_s": 60000}'
+    api /maneuvers --json '{"name": "ring crossing", "thruster_id": 1,
+      "planned_at": "2030-09-01T00:00:00Z", "delta_v_mm_per_s": 40000}'
     api /budget
 
-    # The thruster is weaker than was thought, so this replies with "put_at_risk":[2].
+```json
+{"margin": {"expected_mg": 28534902, "pessimistic_mg": 27295934},
+ "required": [{"id": 1, "pessimistic": {"cost_mg": 44204066}, "fits": true}],
+ "requests": [{"id": 2, "pessimistic": {"cost_mg": 26766500}, "fits": true},
+              {"id": 3, "pessimistic": {"cost_mg": 17926438}, "fits": false}]}
+```
+
+The required and approved maneuvers are the *commitments*, and the *margin* is what they leave above the reserve. Here the pessimistic margin is 27.3 kg, which is 81.5 kg less 44.2 kg for the disposal and the 10 kg reserve. Maneuvers are *covered* if flying them all would leave that margin at zero or more.
+
+The requests are listed in priority order, which is oldest first until the manager ranks them. A request *fits* if it's covered along with the commitments, and with the requests above it that fit. The flyby's 26.8 kg fits, and that leaves too little for the ring crossing.
+
+The manager approves the flyby, at the time and size that they read. The ring crossing is then refused as `unaffordable`.
+
+    api /maneuvers/2/approval -X PUT --json '{"planned_at": "2030-06-01T00:00:00Z",
+      "delta_v_mm_per_s": 60000}'
+    api /maneuvers/3/approval -X PUT
+
+### What does a new calibration put at risk?
+
+The thruster turns out to be weaker than was thought.
+
     api /calibrations --json '{"thruster_id": 1, "effective_from": "2026-06-01T00:00:00Z",
       "flow_ug_per_s": 2000000, "flow_uncertainty_ug_per_s": 40000,
       "exhaust_m_per_s": 2000, "exhaust_uncertainty_m_per_s": 30}'
 
-To upgrade, stop every old copy first. The new build brings the stored firings' figures up to date as it starts, and a build from before calibrations could be deleted won't start after that, since it would go on using them.
+```json
+{"id": 2, "impact": {"put_at_risk": [2], "margin_before_mg": 1734924, "margin_after_mg": -5064439}}
+```
+
+A calibration's *impact* is what it did to the budget when it was entered. The pessimistic margin fell from 1.7 kg to -5.1 kg, and the flyby fitted before but doesn't now. It stays approved, since its commands may already be on the craft. Nothing more can be approved until the commitments are covered again, so the manager should withdraw that approval or make the flyby smaller.
 
 ## Routes
 
@@ -46,10 +97,10 @@ Anyone who's signed in may read everything. An engineer may do all that a scient
 
 | Route | Who | What it does |
 |-|-|-|
-| `GET /propellant` | | What's left, its uncertainty, each thruster's use, and the tank estimates that disagree. `left.low_mg` is the pessimistic estimate |
-| `GET /budget` | | The margin above the reserve, the required maneuvers, and the requests in priority order, each with its prices and whether it `fits`. Its `allowances` say what each sets aside |
-| `GET /craft`, `/thrusters`, `/calibrations`, `/firings`, `/estimates`, `/maneuvers`, `/maneuvers/:id` | | The records. Each calibration has its `impact`. A long list has a `next`, to send as `?after=` |
-| `GET /allowances` | | All of them, by `starts_at`, each with its `impact` |
+| `GET /propellant` | anyone | Shows what's left, its uncertainty, each thruster's use, and the tank estimates that disagree. `left.low_mg` is the pessimistic estimate |
+| `GET /budget` | anyone | Shows the margin, the required maneuvers, and the requests in priority order, each with its prices and whether it `fits`. Its `allowances` say what each sets aside |
+| `GET /craft`, `/thrusters`, `/calibrations`, `/firings`, `/estimates`, `/maneuvers`, `/maneuvers/:id` | anyone | Shows the records. Each calibration has its `impact`. A long list has a `next`, to send as `?after=` |
+| `GET /allowances` | anyone | Lists the allowances for routine use, by `starts_at`, each with its `impact` |
 | `POST /maneuvers` | scientist | Proposes one. Only a manager may give the `kind` "required" |
 | `PUT /maneuvers/:id/plan` | scientist | Takes `planned_at` and `delta_v_mm_per_s`, to move or resize their own proposal. A manager may change any that's still to be flown |
 | `DELETE /maneuvers/:id` | scientist | Cancels their own proposal. A manager may cancel any that hasn't been flown |
@@ -64,7 +115,7 @@ Anyone who's signed in may read everything. An engineer may do all that a scient
 | `PUT`, `DELETE /maneuvers/:id/approval` | manager | Approves, or withdraws that. Send the `planned_at` and `delta_v_mm_per_s` that you read, and it's 409 "changed" if they aren't the maneuver's. With no body, it approves whatever they now are. One that isn't covered is 409 "unaffordable" |
 | `POST /accounts`, `/accounts/:id/token` | manager | Adds `{"name": "ann", "role": "scientist"}`, and gives them a token in place of their last. The first manager's is only replaced by changing ADMIN_TOKEN |
 
-Calibrations and firings can be filtered by `?thruster_id=`, firings by `?maneuver_id=`, and maneuvers by `?status=`. A change that's sent again with the same Idempotency-Key header is made once. The quotas are 100 thrusters, 100 allowances, 20,000 tank estimates, and 1,000 open maneuvers of each kind, and src/units.stet has each figure's range. With those full and 200,000 firings, the budget takes a second or two, adding an allowance or changing an approved request twice that, and repricing every firing about a minute. A calibration that reprices few may still take five seconds, if it's dated before them all. Changes to the records take turns, so others wait for that, for up to two minutes. Each holds a database connection meanwhile, so if a dozen or more pile up, reading the budget waits too.
+Calibrations and firings can be filtered by `?thruster_id=`, firings by `?maneuver_id=`, and maneuvers by `?status=`. A change that's sent again with the same Idempotency-Key header is made once. NOTES.md has the finer rules, such as how figures are rounded and ties are settled.
 
 ## Tank estimates
 
@@ -76,7 +127,7 @@ An estimate narrows the range of what's left, if it agrees with the records befo
 
 ## Routine use
 
-An allowance sets propellant aside for what a thruster spends every day. To go on from the example above:
+An *allowance* sets propellant aside for what a thruster spends every day. That comes out of the margin, so it has to be covered just as a required maneuver does. A new allowance has an impact, as a calibration has. To go on with the example:
 
     api /allowances --json '{"name": "attitude control", "thruster_id": 1,
       "starts_at": "2026-07-01T00:00:00Z", "ends_at": "2030-07-01T00:00:00Z",
@@ -86,13 +137,13 @@ An allowance sets propellant aside for what a thruster spends every day. To go o
     # A firing that names no maneuver is routine. This one's 120,000 mg come out of the allowance.
     api /firings --json '{"firings": [
       {"thruster_id": 1, "started_at": "2026-08-30T12:00:00Z", "duration_ms": 60000}]}'
-    api /budget  # 7,185,000 and 8,646,000
+    api /budget  # It sets aside 7,185,000 mg, or 8,646,000 at worst.
 
     # There were no others before September, so this frees the rest of July and August.
     api /allowances/1/logged -X PUT --json '{"until": "2026-09-01T00:00:00Z"}'
-    api /budget  # 6,995,000 and 8,394,000
+    api /budget  # It sets aside 6,995,000 mg, or 8,394,000 at worst.
 
-**`logged_until` is taken on trust.** Nothing checks that the earlier firings have all been entered. If some are missing, the budget shows more than there is, until they're entered or it's moved back. Time passing frees nothing, since telemetry comes late, so even an allowance that's over counts until it's logged.
+**That time, `logged_until`, is taken on trust.** Nothing checks that the earlier firings have all been entered. If some are missing, the budget shows more than there is, until they're entered or it's moved back. Time passing frees nothing, since telemetry comes late, so even an allowance that's over counts until it's logged.
 
 ## Changing a maneuver
 
@@ -117,6 +168,21 @@ A maneuver is flown once a firing names it, and nothing is then set aside for it
 After an aborted burn, the manager plans the rest as a new maneuver and cancels the original, which the firing may then name. Its use isn't charged until it's entered, and a firing that names no maneuver can be entered at once.
 
 The rule has two limits. Up to a tenth of a maneuver may go unflown. And only entry is checked, so a maneuver stays flown while any firing names it, even if its other firings are deleted or a calibration lowers their use.
+
+## Size and speed
+
+These quotas apply, and src/units.stet has each figure's range.
+
+| Record | At most |
+|-|-|
+| Thrusters | 100 |
+| Allowances | 100 |
+| Tank estimates | 20,000 |
+| Open maneuvers | 1,000 required and 1,000 optional |
+
+With the quotas full and 200,000 firings, reading the budget takes up to a second or two. Adding an allowance or changing an approved request takes twice that. A calibration that reprices every firing takes about a minute. One that reprices few may still take five seconds, if it's dated before them all.
+
+Changes to the records take turns, so a slow one keeps the others waiting, for up to two minutes. Each waiting change holds a database connection. If a dozen or more pile up, reading the budget has to wait too.
 
 ## What's proved
 
