@@ -157,7 +157,7 @@ A maneuver can be moved or resized where it stands, and keeps its id, its status
     api /maneuvers/2/plan -X PUT --json '{"planned_at": "2030-07-01T00:00:00Z",
       "delta_v_mm_per_s": 60000}'
 
-**An approved request can't outgrow the budget.** Its change is refused if it leaves the pessimistic margin below zero, and either lowers that margin or raises the share of the craft's mass that the request burns at worst, by its size or by its calibration. To make such a change, withdraw the approval first. One that's uncovered may still grow as it moves to a stronger calibration, since the service can't know that the one it leaves is mistyped. A proposal or a required maneuver may be made any size, even if approved requests then don't fit.
+**An approved request can't outgrow the budget.** Its change is refused if it leaves the pessimistic margin below zero, and either lowers that margin or raises the share of the craft's mass that the request burns at worst, by its size or by its calibration. To make such a change, withdraw the approval first. A proposal or a required maneuver may be made any size, even if approved requests then don't fit.
 
 A flown or canceled maneuver is 409 "closed", and a time at which its thruster has no calibration is 409 "not_calibrated". `GET /maneuvers` is paged by time, so one that's moved between two pages can be missed, or listed twice.
 
@@ -165,9 +165,20 @@ A flown or canceled maneuver is 409 "closed", and a time at which its thruster h
 
 A maneuver is flown once a firing names it, and nothing is then set aside for it. So if it's required or approved, the firings that name it have to come in one request, and their recorded use has to be at least 90% of the expected cost that `GET /budget` shows just before. Firings on any thruster count, and the rule binds the manager too. A refusal gives the maneuver, the use and the least that would do, and records nothing.
 
-After an aborted burn, the manager plans the rest as a new maneuver and cancels the original, which the firing may then name. Its use isn't charged until it's entered, and a firing that names no maneuver can be entered at once.
+After an aborted burn, the manager plans the rest as a new maneuver and cancels the original. The firing may then name the original, however little it used. Its use isn't charged until it's entered.
 
-The rule has two limits. Up to a tenth of a maneuver may go unflown. And only entry is checked, so a maneuver stays flown while any firing names it, even if its other firings are deleted or a calibration lowers their use.
+## Limits, and what to do about them
+
+- **An approved request can grow past a mistyped calibration.** If one is entered as far too weak, a request that it prices can be moved to a sound one and made much larger, since it then burns a smaller share. It stays approved without cover, because the service can't know that a calibration is mistyped. Correct or delete the mistake before you change any plan. Then read `GET /budget`, and withdraw any approval that doesn't fit.
+- **A full burn can be refused as a `short_burn`.** That happens if it takes so many pulses that the 1,000 of one request fall short. It also happens if it's entered after a much weaker calibration has begun, since an overdue maneuver is priced at today's. In either case, the manager cancels the maneuver, and the firings can then name it, in as many requests as they need. Approve nothing until they're all in. Don't get round it by leaving out `maneuver_id`, or the burn is charged twice.
+- **An aborted burn that names no maneuver can be absorbed by an allowance.** It counts as routine, so it may use up what was set aside and leave the margin as it was. Have it name the canceled maneuver. If it's already been entered without that, delete it and enter it again.
+- **A maneuver can be flown for less than its cost.** Up to a tenth of it may go unflown, so plan any rest as a new maneuver. The 90% is also only checked on entry, so a maneuver stays flown while any firing names it, even if the others are deleted or a calibration lowers their use. To have it planned again, delete them all.
+- **A coming calibration's impact leaves out overdue maneuvers.** Those are priced at the calibration in force now, so the margin can fall without warning when the new one begins. Move each overdue maneuver to the time that it will really be flown, or read the budget again once the calibration has begun.
+- **A required maneuver's growth saves no impact.** It may leave approved requests uncovered, and the reply doesn't say so. Read `GET /budget` after such a change, and look for requests that no longer fit.
+- **An estimate that only just agrees makes the figure look exact.** With a load of 100 ± 1 kg, an estimate of 90 ± 9 kg gives just 99 kg, with an uncertainty of 0, and isn't listed. A milligram less would be listed, and make the pessimistic figure 81 kg. If `uncertainty_mg` is far below any record's own, check the records. Delete a doubtful estimate, or enter it again with a wider uncertainty.
+- **Tiny pulses can be recorded as nothing.** Each firing's use is rounded to the nearest milligram, so 1,000 pulses of 0.4 mg add nothing to `used_mg`. The bounds still hold, so go by `left.low_mg`. To have such pulses counted, enter a train of them as one firing of their total duration.
+- **No route lists or removes accounts, or changes a role.** Keep your own list of the ids that `POST /accounts` returns, or read the database's `account` table, which also has those that other managers added. To shut someone out, give their account a new token and discard it. To change their role, do that and add a new account.
+- **A repeat with an Idempotency-Key gets its first reply,** even if the record has since been deleted. It's told 201, and nothing is saved. To enter a deleted record again, use a new key, so don't make keys from what you send.
 
 ## Size and speed
 
