@@ -197,33 +197,39 @@ Changes to the records take turns, so a slow one keeps the others waiting, for u
 
 ## What's proved
 
-Three gaps are shared by the rules below:
+The compiler proves the rules below for every input. Each says what it leaves to tests, and all of them share three gaps:
 
 - A proof can't see what a SQL statement does, so each rule is about the rows that were read.
 - The range of what's left and the budget are proved separately. Handing that range to the budget, and putting either in a reply, are only tested.
 - The maneuvers' order in time is only tested. So is the share of the craft's mass that each burns, both expected and at worst, which comes from its calibration and the rocket equation.
 
-A plan is *covered* if the pessimistic estimate pays for its maneuvers at their worst, every allowance and the reserve. The *commitments* are the required and approved maneuvers.
+### What's left
 
-- **A firing's use,** or that of any part of one. Given its thruster's calibrations in order, each microsecond is charged at the last that had begun. The use is the nearest milligram to that sum, and its bounds are the closest that hold. That they're the right calibrations, in the right order, is checked by the database for a whole firing, and only tested for a part.
-- **The total.** The use that's reported is exactly the sum of the thrusters' own. Until there's a tank estimate, it and the expected propellant add up to the load. Adding up the firings themselves is done in SQL, and is checked and tested.
-- **What's left.** If every firing has been entered, and the load, the use and the tank estimates are within their uncertainties, the true amount is in the range, and no estimate is said to disagree. While none disagrees, the range is inside the one that the load gives alone, and each that an estimate does. Working out the use before and since each estimate, including how a firing that was under way is shared between them, is only tested.
-- **Estimates that disagree.** Whatever estimates are entered, the pessimistic figure is never more than the load or any one estimate allows, less the use since. While any disagrees, the pessimistic and the expected figure are exactly the lowest that those records give alone. So adding estimates never raises the pessimistic figure if any then disagrees, given that it doesn't change the use since the others, which is only tested. Which estimates are listed, and the high end while any is, are only tested.
-- **The expected figure.** Whatever estimates are entered, it's within the range, and never more than the load and the firings allow. Where it lies in the range while the estimates agree is only tested.
-- **What's set aside.** Given the use of an allowance's routine firings and when the latest ended, it sets aside just what NOTES.md says, and never less by a later time. The plan counts all of that, for every allowance that was read. Finding those firings and adding them up are only tested.
+- **Each microsecond of a firing is charged at the last calibration that had begun,** given its thruster's calibrations in order. The use of a firing, or of any part of one, is the nearest milligram to that sum, and its bounds are the closest that hold. That they're the right calibrations, in the right order, is checked by the database for a whole firing, and only tested for a part.
+- **The use that's reported is exactly the sum of the thrusters' own.** Until there's a tank estimate, it and the expected propellant add up to the load. The firings themselves are added up in SQL, which is checked as it runs and tested.
+- **With honest figures, the true amount is in the range.** That holds if every firing has been entered, and the load, the use and the tank estimates are within their uncertainties. No estimate is then said to disagree. While none disagrees, the range is inside the one that the load gives alone, and each that an estimate does. Working out the use before and since each estimate, including how a firing that was under way is shared between them, is only tested.
+- **The pessimistic figure is never more than the load or any one estimate allows,** less the use since, whatever estimates are entered. While any disagrees, the pessimistic and the expected figure are exactly the lowest that those records give alone. So adding estimates never raises the pessimistic figure if any then disagrees, given that it doesn't change the use since the others, which is only tested. Which estimates are listed, and the high end while any is, are only tested.
+- **The expected figure is within the range,** and never more than the load and the firings allow, whatever estimates are entered. Where it lies in the range while the estimates agree is only tested.
+
+### The budget
+
+- **An allowance sets aside just what NOTES.md says,** given the use of its routine firings and when the latest ended. It never sets aside less by a later time. The plan counts all of that, for every allowance that was read. Finding those firings and adding them up are only tested.
 - **A routine firing is charged once.** If an allowance's firings have kept within its rate, their recorded use and what it still sets aside add up to what it would set aside without them.
 - **Time to come keeps its rate.** An allowance sets aside its full rate for all the time that's after both `logged_until` and its latest routine firing. Each stretch of that time gets its own share, less under a milligram of rounding. The route never logs an allowance to a future time. That a new one is logged to its start, and that a firing can't end in the future, are only tested.
-- **Prices.** Each maneuver costs its share of the craft's mass, rounded up. That mass is what's left after the maneuvers before it, and after what's set aside by its planned time. That `GET /budget` counts just the commitments among those earlier maneuvers is only tested.
+- **Each maneuver costs its share of the craft's mass, rounded up.** That mass is what's left after the maneuvers before it, and after what's set aside by its planned time. That `GET /budget` counts just the commitments among those earlier maneuvers is only tested.
 - **A firing replaces its planned cost.** The budget plans each open maneuver that was read once, and none that's flown or canceled. If the next burn is flown and takes just its price from the tank, the plan leaves what it did before, and if it takes less, at least as much. That a maneuver reads as flown exactly when a firing names it, and burns that are flown out of order, are only tested.
-- **No short burn completes a maneuver.** Firings are refused as a short burn exactly when they name a commitment, and together use less than 90% of its expected cost. `POST /firings` checks that against the budget from before it saved any, unless the database says that they name no commitment. The database's answer, and that `GET /budget` shows the same cost, are only tested.
-- **The check for approval,** which the route calls, passes exactly when the pessimistic estimate covers that maneuver, every required and approved one, every allowance and the reserve. If it passes, the route goes on to approve the maneuver, and if not, the request fails.
-- **An approval that names figures never commits others.** If the request has a body, the route only gets the right to approve a maneuver that it found with just that time and size. That the right figures are accepted is only tested.
+- **A plan that's covered never dips into the reserve,** at any point. That holds if the tank has at least the pessimistic estimate, and no burn or stretch of routine use takes more than its worst case. A stretch's worst case is what the pessimistic outlook sets aside for it.
+- **The requests that fit are covered all together,** with every required maneuver and allowance. While the commitments are covered they all fit, and a proposal fits exactly when it's covered along with them and the proposals of higher priority that fit. Once they aren't, no proposal fits, and the approved requests are served in the same way after the required ones. Every request is ranked once, by priority and then by age.
+
+### Approvals and other changes
+
+- **The check for approval passes exactly when the maneuver is covered,** along with every commitment, every allowance and the reserve. If it passes, the route goes on to approve the maneuver, and if not, the request fails.
 - **No route skips that check.** The right to approve a maneuver is only given once the check has passed for it, on a budget that was loaded in the same transaction and since any other approval. Until then, that transaction has written nothing else that the budget depends on. That nothing approves without that right is checked on every write.
+- **An approval that names figures never commits others.** If the request has a body, the route only gets the right to approve a maneuver that it found with just that time and size. That the right figures are accepted is only tested.
 - **Changing an approved request is checked.** It only succeeds if it passes a check that compares two budgets, and no other maneuver is put to that check. If the commitments are covered in the first, it passes exactly when they are in the second. If they aren't, it passes exactly when the second has no shortfall, or one that's no larger while the request burns no larger a share. That these are the budgets without and with the change is only tested, as are finding the request's size and exhaust speed in each, and that a refusal changes nothing.
 - **A flown or canceled maneuver isn't moved or resized.** Only `PUT /maneuvers/:id/plan` gets the right to change a time or a size, and never for a maneuver that it found flown or canceled. That it saves the figures that were sent, and that the budget then has the maneuver once at those figures, are only tested.
+- **No short burn completes a maneuver.** Firings are refused as a short burn exactly when they name a commitment, and together use less than 90% of its expected cost. `POST /firings` checks that against the budget from before it saved any, unless the database says that they name no commitment. The database's answer, and that `GET /budget` shows the same cost, are only tested.
 - **Changes take turns.** A change asks for its turn before it writes any of the mission's records, and reads none before that. That the database's lock then keeps the others out is only tested.
-- **The reserve.** A plan that's covered never dips into it, at any point, if the tank holds at least the pessimistic estimate and no burn, or stretch of routine use before or after one, is worse than its worst case. A stretch's worst case is what the pessimistic outlook sets aside for it.
-- **Which requests fit.** Those that fit are covered all together, with every required maneuver and allowance. While the commitments are covered they all fit, and a proposal fits exactly when it's covered along with them and the proposals of higher priority that fit. Once they aren't, no proposal fits, and the approved requests are served in the same way after the required ones. Every request is ranked once, by priority and then by age.
 
 ## What's checked as it runs
 
@@ -232,12 +238,17 @@ These aren't proved, but a request that would break one fails and changes nothin
 - At every commit, the database checks that each firing's use and bounds are those of the calibrations in force during it, and that it names the one in force when it began, unless it's been deleted. So a calibration can't be saved without repricing the firings that it covers any part of, and a deleted one prices none.
 - It also checks that a firing's end matches its duration, and that a thruster's firings don't overlap.
 - It checks that a thruster's allowances don't overlap either, and that each is logged to a time within its span.
-- Each of the service's writes to a maneuver, other than the approval above, is refused if it would approve an optional one. That doesn't bind someone who writes to the database directly.
+- Each of the service's writes to a maneuver, other than an approval, is refused if it would approve an optional one. That doesn't bind someone who writes to the database directly.
 - A change of plan only reaches that one maneuver, while it's still to be flown, and is refused if it would alter more than its time and size. The service's other writes are refused if they'd alter either.
 - `GET /propellant` adds up the recorded and the worst-case use twice, by thruster and between estimates, and fails if the totals differ. The budget uses the second sum without comparing them.
 
 ## What's only tested
 
-Besides what's named above: which maneuvers a calibration or an allowance puts at risk, which calibrations may be deleted, who may do what, and callers who act at the same time or retry.
+Everything else is only tested. That includes which maneuvers a calibration or an allowance puts at risk, which calibrations may be deleted, who may do what, and callers who act at the same time or retry.
 
-src/model.tests runs generated missions on the server and on plain lists, and compares the propellant and the whole budget after each step. src/propellant.tests follows a real tank, to see that the truth stays in the range. test/largest.py races two copies of the built program, reprices while every kind of write goes on, and fills its quotas, and slow/long_mission.sh does so with 200,000 firings.
+- src/model.tests runs generated missions on the server and on plain lists, and compares the propellant and the whole budget after each step.
+- src/propellant.tests follows a real tank, to see that the truth stays in the range.
+- src/limits.tests shows most of the limits above, with their figures.
+- test/largest.py races two copies of the built program, reprices while every kind of write goes on, and fills the quotas. slow/long_mission.sh does the same with 200,000 firings.
+
+To check all of this but slow/long_mission.sh, run `stet prove --thorough`, and then `stet test --thorough --scripts`.
