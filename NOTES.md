@@ -35,95 +35,91 @@ These hold even when people act at the same moment.
 
 ## Other rules
 
+README.md has the rest.
+
+### Figures and times
+
 - The service follows one craft, with one tank. Its dry mass is taken as exact.
-- Pessimistic means the worst case: every uncertainty is a hard bound, and all of them go against the
-  craft at once. A team that wants three sigma enters three sigma as each uncertainty.
+- Every uncertainty is a hard bound, so a team that wants three sigma enters three sigma.
+- Figures go below zero if the records or the plan use more than there is.
+- A day is 86,400 s, and a leap second is read as the second after it.
+- A deleted calibration, firing, tank estimate or allowance stays in the database, but no longer
+  counts, even for overlaps or a quota, and isn't listed.
+
+### Calibrations and firings
+
 - A calibration is in force from its `effective_from` until the thruster's next one. Of two with the
   same time, the one entered last wins, which is how a wrong one is corrected.
-- A calibration can be deleted while its `effective_from` is in the future, if its thruster has another
-  that isn't deleted and is dated no later. It stays in the database, but no longer counts or is listed.
-  No impact is saved for that, so only the budget shows an approval that it leaves uncovered.
 - A calibration that's dated in the past reprices the firings that it covers any part of, and its
   impact includes that. A firing's `calibration_id` is the one in force when it began.
-- A calibration or an allowance puts a maneuver at risk if it fitted just before and doesn't just
-  after. That's saved with it, so the craft's figures have to be set before the first one. A saved
-  impact never changes, even if an upgrade reprices firings.
-- A firing, a maneuver or a change of plan is refused if the thruster has no calibration in force at
-  its time.
-- A firing's parts are timed to the microsecond, added exactly and rounded once. Its recorded use is
-  the nearest milligram, with a half going up, and its bounds are rounded outward.
-- A thruster's firings can't overlap, but one may begin as another ends.
-- A leap second is read as the second after it.
+- The craft's figures have to be set before the first calibration or allowance, since each is saved
+  with its impact. That never changes afterwards, and a deletion saves none.
+- A firing or a new maneuver is refused if the thruster has no calibration in force at its time.
+- A firing's parts are timed to the microsecond, added exactly and rounded once. Half a milligram goes
+  up in its recorded use, and its bounds are rounded outward.
+- A thruster's firing may begin as another ends, and so may its allowance.
 - A firing has to have ended, and a tank estimate to have been taken, before it's entered.
 - A firing may name a proposed, canceled or flown maneuver, however little it used, since it has
   happened anyway.
 - A request is only refused as a `short_burn` if there's no other reason to refuse it. If it's short
   for several maneuvers, the message gives the one that's planned first.
-- A deleted firing or tank estimate stays in the database, but no longer counts. If no other firing
-  names its maneuver, that maneuver is planned again.
-- A tank estimate includes the firings that had ended when it was taken, and what each that was under
-  way had burned by then. Only the rest is charged after it. Each part goes by the calibrations in
-  force during it, and is rounded as a firing is. Recorded use doesn't change.
-- What a record leaves now goes by its own use since, in which a firing is cut at most once. So
-  rounding the parts never widens the range beyond what any record gives alone, while they all agree.
-- An estimate disagrees if it's outside the range that the records before it give, which an earlier
-  one may have widened. So deleting one that's reported can bring another to light. One that only fits
-  by the rounding of several parts disagrees too, if what it leaves now is outside what they leave.
+
+### Tank estimates
+
+- Where an estimate cuts a firing, each part goes by the calibrations in force during it, and is
+  rounded as a firing is. What a record leaves now goes by its own use since, in which a firing is cut
+  at most once. So rounding the parts never widens the range while the records agree.
+- An estimate disagrees if it's outside the range that the records before it give for its time. One
+  that only fits by the rounding of several parts disagrees too, if what it leaves now is outside the
+  range that they alone would report.
 - When an estimate disagrees, the range that later ones are compared with grows to cover both it and
-  the other records, and from then on its low end isn't raised. Its high end, less the least use
-  since, is the one that's reported.
-- While any estimate disagrees, the load and every estimate are each taken alone, listed or not. The
-  pessimistic figure is the lowest of their low ends, each less the worst-case use since. The expected
-  figure is the lowest of their amounts, each less the use since. Good estimates don't outvote a stray
-  one, so a low one holds up approvals however many follow.
-- The expected propellant is the load less the recorded use, until there's a tank estimate. While they
-  all agree, it's the middle of the range at the latest, less the use since, and kept within the range.
-- Figures go below zero if the records or the plan use more than there is.
-- A maneuver is priced at the mass that's left after the required and approved maneuvers before it
-  and what's set aside by its planned time, with the calibration in force then. Costs are rounded up.
+  the other records, so deleting one that's listed can bring another to light. From then on, its low
+  end isn't raised. Its high end, less the least use since, is the one that's reported.
+- While the estimates all agree, the expected figure is the middle of the range at the latest, less
+  the use since, and kept within the range.
+
+### Prices and requests
+
+- A maneuver is priced with the calibration in force at its time, or now if it's overdue. It's then
+  charged until it's flown or canceled, and its mass still goes by what's set aside by its planned
+  time.
 - A pessimistic price is for the emptiest tank, and a lighter craft burns less. So it can be below the
   expected price, though it never leaves more, apart from the rounding of what's set aside.
-- A maneuver whose time has passed is charged until it's flown or canceled, with the calibration
-  that's in force now. Its mass still goes by what's set aside by its planned time.
 - A required maneuver or an allowance is accepted whether or not it's affordable. If those together
   aren't covered, nothing fits.
 - Priority 1 is the highest. Requests without one come last, and ties go to the earlier request.
-- Approved requests are served before proposed ones, whatever their priority. A request that
-  doesn't fit is skipped, so a cheaper one below it may still fit.
-- The manager may approve out of priority order, as long as rule 1 holds.
+- A request that doesn't fit is skipped, so a cheaper one below it may still fit.
+- The manager may approve out of priority order, as long as rule 1 holds. Approved requests are then
+  served before proposed ones, and are charged even if they no longer fit.
+- Scientists share one quota, so one who makes 1,000 proposals keeps the others from making any until
+  some are canceled.
+
+### Approvals and changes of plan
+
 - An approval is refused for the first of these that applies: 403, 400, 404, `required`, `closed`,
   `changed` and `unaffordable`. Its figures are compared as instants and sizes, even if it's already
   approved. Only a body of no bytes names none, so `{}` and `null` are 400.
-- An approval doesn't lapse when it's no longer covered, since its commands may already be on the
-  craft. The maneuver is still charged, the budget shows that it doesn't fit, and nothing more can be
-  approved until the commitments are covered again, as when the manager withdraws enough approvals.
-- A change to an approved optional maneuver is refused if it leaves the pessimistic margin below zero,
-  and either lowers that margin or raises the share of the craft's mass that it burns at worst. Shares
-  are compared exactly, as its size over the lowest exhaust speed of the calibration that prices it. So
-  one that's no longer covered may still be made cheaper, or sent as it is. A proposal or a required
-  maneuver is changed whether or not it's affordable.
 - A change of plan is refused for the first of these that applies: 400, 404, 403, `closed`,
   `not_calibrated` and `unaffordable`. Whoever proposed a maneuver that's since been flown or canceled
   gets `closed`, even if it had been approved.
-- A change of plan may be to a time in the past, and uses none of the quota. The earlier figures aren't
-  kept, and no impact is saved.
-- Scientists share one quota, so one who makes 1,000 proposals keeps the others from making any until
-  some are canceled.
-- A thruster's allowances can't overlap, but one may begin as another ends. Once there are 100, even
-  one that overlaps is refused as over the `quota`.
+- When an approved request is changed, its shares of the craft's mass are compared exactly, as its size
+  over the lowest exhaust speed of the calibration that prices it. So one that's no longer covered may
+  still be made cheaper, or sent as it is.
+- A change of plan may be to a time in the past. The earlier figures aren't kept, and no impact is
+  saved.
+
+### Allowances
+
 - An allowance's routine firings are its thruster's that name no maneuver, and begin at or after
   `logged_until` and before `ends_at`. They count as they now stand, in whatever order they came.
 - By any time up to `ends_at`, an allowance sets aside the larger of its rate from `logged_until` less
   the recorded use of all its routine firings, and its rate from the end of the latest of them. The
-  pessimistic outlook adds the uncertainty to the rate, and subtracts the same use.
-- A day is 86,400 s. Each of those spans is timed to the microsecond, a backward one counts as nothing,
-  and each amount is rounded up once, to a milligram.
+  pessimistic outlook adds the uncertainty to the rate, and subtracts the same use. Each of those spans
+  is timed to the microsecond, a backward one counts as nothing, and each amount is rounded up once.
 - Routine firings are within their allowance if they used no more than its rate from `logged_until` to
   the end of the latest, or to `ends_at` if that's earlier. Any more is charged on top.
-- The worst case of a stretch of routine use is how much more the pessimistic outlook sets aside by its
-  end than by its start.
-- Neither time passing nor a tank estimate frees anything that's set aside.
-- Both margins are after all that's set aside, even for use that follows the last maneuver.
+- Both margins are after all that's set aside, even for use that follows the last maneuver. A tank
+  estimate frees none of it.
 - `logged_until` may move either way within the allowance's span, but never to a future time, so an
   allowance that hasn't begun can't be logged.
-- A deleted allowance stays in the database, but no longer counts, even for overlaps or the quota.
+- Once there are 100 allowances, even one that overlaps another is refused as over the `quota`.

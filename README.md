@@ -89,7 +89,7 @@ The thruster turns out to be weaker than was thought.
 {"id": 2, "impact": {"put_at_risk": [2], "margin_before_mg": 1734924, "margin_after_mg": -5064439}}
 ```
 
-A calibration's *impact* is what it did to the budget when it was entered. The pessimistic margin fell from 1.7 kg to -5.1 kg, and the flyby fitted before but doesn't now. It stays approved, since its commands may already be on the craft. Nothing more can be approved until the commitments are covered again, so the manager should withdraw that approval or make the flyby smaller.
+A calibration's *impact* is what it did to the budget when it was entered, and `put_at_risk` lists the maneuvers that fitted just before and don't just after. Here the pessimistic margin fell from 1.7 kg to -5.1 kg, so the flyby no longer fits. It stays approved, since its commands may already be on the craft. Nothing more can be approved until the commitments are covered again, so the manager should withdraw that approval or make the flyby smaller.
 
 ## Routes
 
@@ -157,7 +157,7 @@ A maneuver can be moved or resized where it stands, and keeps its id, its status
     api /maneuvers/2/plan -X PUT --json '{"planned_at": "2030-07-01T00:00:00Z",
       "delta_v_mm_per_s": 60000}'
 
-**An approved request can't outgrow the budget.** Its change is refused if it leaves the pessimistic margin below zero, and either lowers that margin or raises the share of the craft's mass that the request burns at worst, by its size or by its calibration. To make such a change, withdraw the approval first. A proposal or a required maneuver may be made any size, even if approved requests then don't fit.
+**An approved request can't outgrow the budget,** but for the first of the limits below. Its change is refused if it leaves the pessimistic margin below zero, and either lowers that margin or raises the share of the craft's mass that the request burns at worst, by its size or by its calibration. To make such a change, withdraw the approval first. A proposal or a required maneuver may be made any size, even if approved requests then don't fit.
 
 A flown or canceled maneuver is 409 "closed", and a time at which its thruster has no calibration is 409 "not_calibrated". `GET /maneuvers` is paged by time, so one that's moved between two pages can be missed, or listed twice.
 
@@ -170,7 +170,7 @@ After an aborted burn, the manager plans the rest as a new maneuver and cancels 
 ## Limits, and what to do about them
 
 - **An approved request can grow past a mistyped calibration.** If one is entered as far too weak, a request that it prices can be moved to a sound one and made much larger, since it then burns a smaller share. It stays approved without cover, because the service can't know that a calibration is mistyped. Correct or delete the mistake before you change any plan. Then read `GET /budget`, and withdraw any approval that doesn't fit.
-- **A full burn can be refused as a `short_burn`.** That happens if it takes so many pulses that the 1,000 of one request fall short. It also happens if it's entered after a much weaker calibration has begun, since an overdue maneuver is priced at today's. In either case, the manager cancels the maneuver, and the firings can then name it, in as many requests as they need. Approve nothing until they're all in. Don't get round it by leaving out `maneuver_id`, or the burn is charged twice.
+- **A full burn can be refused as a `short_burn`.** That happens if it takes over 1,000 pulses, and the 1,000 that one request can hold fall short. It also happens if it's entered after a much weaker calibration has begun, since an overdue maneuver is priced at today's. In either case, the manager cancels the maneuver, and the firings can then name it, in as many requests as they need. Approve nothing until they're all in. Don't get round it by leaving out `maneuver_id`, or the burn is charged twice.
 - **An aborted burn that names no maneuver can be absorbed by an allowance.** It counts as routine, so it may use up what was set aside and leave the margin as it was. Have it name the canceled maneuver. If it's already been entered without that, delete it and enter it again.
 - **A maneuver can be flown for less than its cost.** Up to a tenth of it may go unflown, so plan any rest as a new maneuver. The 90% is also only checked on entry, so a maneuver stays flown while any firing names it, even if the others are deleted or a calibration lowers their use. To have it planned again, delete them all.
 - **A coming calibration's impact leaves out overdue maneuvers.** Those are priced at the calibration in force now, so the margin can fall without warning when the new one begins. Move each overdue maneuver to the time that it will really be flown, or read the budget again once the calibration has begun.
