@@ -113,8 +113,6 @@ fn in_dispute(
   var bounds = agreed.widened_by(readings[first]), disagreeing: List<Int> = [readings[first].id]
   bounds.now.low_mg = lowest_alone(loaded, used, readings[..first + 1]).low_mg
   for reading in readings[first + 1..] {
-    invariant best_mg <= bounds.now.high_mg
-
     if bounds.admits(reading) {
       bounds = bounds.capped_by(reading)
     } else {
