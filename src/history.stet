@@ -85,20 +85,23 @@ fn Checkpoint.held(self) -> Amount {
   Amount.around(@amount_mg, @uncertainty_mg)
 }
 
+// Without `offset 0`, Postgres would work out `is_cut` again for each column.
 fn load_checkpoints(edit tx: Tx) -> List<Checkpoint> {
   tx.all<Checkpoint>("""
-    select id, measured_at, amount_mg, uncertainty_mg, begun.*
+    select id, measured_at, amount_mg, uncertainty_mg, totals.*
     from (
-      select *, lag(measured_at, 1, '-infinity') over (order by measured_at, id) as since
+      select id, measured_at, amount_mg, uncertainty_mg,
+        lag(measured_at, 1, '-infinity') over (order by measured_at, id) as since
       from {access.estimates()}) as taken,
     lateral (
-      select
-        coalesce(sum(low_mg) filter (where ended_at <= taken.measured_at), 0)::bigint as low_mg,
-        coalesce(sum(best_mg) filter (where ended_at <= taken.measured_at), 0)::bigint as best_mg,
-        coalesce(sum(high_mg) filter (where ended_at <= taken.measured_at), 0)::bigint as high_mg,
-        coalesce(array_agg(firing.id) filter (where ended_at > taken.measured_at), '\{}') as under_way
-      from {access.firings()}
-      where started_at >= taken.since and started_at < taken.measured_at) as begun
+      select coalesce(sum(low_mg) filter (where not is_cut), 0)::bigint as low_mg,
+        coalesce(sum(best_mg) filter (where not is_cut), 0)::bigint as best_mg,
+        coalesce(sum(high_mg) filter (where not is_cut), 0)::bigint as high_mg,
+        coalesce(array_agg(begun.id) filter (where is_cut), '\{}') as under_way
+      from (
+        select firing.id, low_mg, best_mg, high_mg, ended_at > taken.measured_at as is_cut
+        from {access.firings()}
+        where started_at >= taken.since and started_at < taken.measured_at offset 0) as begun) as totals
     order by measured_at, id
     """)
 }
